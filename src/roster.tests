@@ -1,0 +1,27 @@
+import ./brute_force { Need, Ticket, most_places, only }
+
+test "one person can't fill two roles" {
+  expect fullest([1, 1], [[0, 1]]) == Roster { posts: [0], is_essential: [true] }
+}
+
+test "people change roles to make room for someone who's only qualified for one" {
+  expect fullest([1, 1, 1], [[0, 1], [1, 2], [0]]).posts == [1, 2, 0]
+}
+
+test "nobody is essential if a chain of swaps could free each of them" {
+  expect fullest([1, 1], [[0], [0, 1], [1]]).is_essential == [false, false, false]
+}
+
+test "it agrees with trying every roster" (counts: [Need; 3], tickets: [Ticket; 6]) {
+  needs: List<Size> = counts.map(count => count)
+  qualified = tickets.map(ticket => ticket.list())
+  roster = fullest(needs, qualified)
+  most = most_places(needs, qualified)
+  expect roster.posts.count(post => post is not none) == most
+  for role, need in needs { expect roster.posts.count(post => post == role) <= need }
+  for person, post in roster.posts {
+    if post is some(role) { expect qualified[person].has(role) }
+    most_without = most_places(needs, only(qualified, other => other != person))
+    expect roster.is_essential[person] == (most_without < most)
+  }
+}
