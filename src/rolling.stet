@@ -1,0 +1,81 @@
+// Adds up one person's rest in every window of a given length, and compares it with a limit.
+
+// What's known of one minute of a person's time. The columns say whether the sheet shows rest,
+// whether it's sure that they rested, whether it's sure that they worked, and whether there's a
+// sheet.
+pub table Minute  | is_declared: Bool | is_rest: Bool | is_work: Bool | has_sheet: Bool {
+  work            | false             | false         | true          | true
+  rest            | true              | true          | false         | true
+  doubtful_rest   | true              | false         | false         | true
+  disproved_rest  | true              | false         | true          | true
+  unrecorded      | false             | false         | false         | false
+  unrecorded_work | false             | false         | true          | false
+}
+
+// At least `rest` minutes of rest in any `window` minutes.
+pub data Limit { window: Size, rest: Size } where 0 < rest <= window
+
+// The minutes of rest in one window. The corrected total is from `least` to `most`.
+pub data Totals { declared: Int, least: Int, most: Int, without_sheet: Int }
+
+pub type Verdict = met | may_fall_short | falls_short
+
+pub fn Totals.verdict(self, limit: Limit) -> Verdict {
+  if @most < limit.rest { return :falls_short }
+  if @least < limit.rest { :may_fall_short } else { :met }
+}
+
+// Counts a minute in a window in place of an unrecorded one, or with a `sign` of -1, undoes that.
+fn Totals.count(edit self, minute: Minute, sign: Int) {
+  if minute.is_declared { @declared += sign }
+  if minute.is_rest { @least += sign }
+  if minute.is_work { @most -= sign }
+  if minute.has_sheet { @without_sheet -= sign }
+}
+
+// Returns the totals of the window that starts at each minute, as far as whole windows go. If there
+// are too few minutes for one, there's a single window, whose remainder is unrecorded.
+pub fn rolling_totals(minutes: [Minute], window: Size) -> List<Totals> {
+  var totals = Totals { declared: 0, least: 0, most: window, without_sheet: window }
+  for minute in minutes.first_items(window) { totals.count(minute, 1) }
+
+  var all: List<Totals> = [totals]
+  for end in window..minutes.size {
+    totals.count(minutes[end - window], -1)
+    totals.count(minutes[end], 1)
+    all.push(totals)
+  }
+
+  all
+}
+
+// The windows from `first` to `last`, which all have the same verdict. `worst` is the earliest of
+// those with the least rest.
+pub data Run { verdict: Verdict, first: Size, last: Size, worst: Size }
+
+// A certain shortfall is measured by the most rest that's possible, and a doubtful one by the
+// least.
+fn is_worse(a: Totals, b: Totals, verdict: Verdict) -> Bool {
+  if verdict == :falls_short {
+    (a.most, a.least) < (b.most, b.least)
+  } else {
+    (a.least, a.most) < (b.least, b.most)
+  }
+}
+
+// Returns the runs of windows that don't surely meet the limit, in order.
+pub fn shortfalls(windows: [Totals], limit: Limit) -> List<Run> {
+  var runs = List<Run>()
+  for at, totals in windows {
+    verdict = totals.verdict(limit)
+    if verdict == :met { continue }
+    if runs.last() is some(run) and run.last == at - 1 and run.verdict == verdict {
+      worst = if is_worse(totals, windows[run.worst], verdict) { at } else { run.worst }
+      runs[runs.size - 1] = Run { ..run, last: at, worst }
+    } else {
+      runs.push(Run { verdict, first: at, last: at, worst: at })
+    }
+  }
+
+  runs
+}
