@@ -1,0 +1,111 @@
+// Reads the ship's log, and the roles that each kind of operation needs.
+import unicode { name_key }
+import ./clock { OutOfOrder, Reading, ShipClock }
+import ./notation { mistake, read_date_and_time }
+import ./roster { Role }
+import ./rows { Row, each_row }
+import ./spans { Span }
+
+const clock_change = "clock change"
+
+pub type Count = u32 where it > 0
+
+pub data Need { role: Role, count: Count }
+
+pub data Operation { name: Text, span: Span, needs: List<Need> }
+
+pub data ClockChange { minute: Int, from: Reading, to: Reading }
+
+pub data Logbook {
+  roles: List<Text> = [],
+  clock: ShipClock = ShipClock.new(),
+  changes: List<ClockChange> = [],
+  operations: List<Operation> = [],  // These are in order of their starts.
+}
+
+pub fn read(needs_csv: Str, log_csv: Str) -> Logbook {
+  var log = Logbook {}, needs = Map<Text, List<Need>>()
+  each_row("needs.csv", needs_csv, ["operation", "role", "count"], row => {
+    log.add_need(row, edit needs)
+  })
+
+  // An operation's times can't be placed until all of the clock's changes are known.
+  columns = ["start", "end", "event"]
+  each_row("log.csv", log_csv, columns, row => if is_clock_change(row) { log.add_change(row) })
+
+  var seen = Set<(Text, Span)>()
+  each_row("log.csv", log_csv, columns, row => if not is_clock_change(row) {
+    operation = read_operation(row, log.clock, needs)
+
+    // A repeated row would double what was needed, and accuse people who really rested.
+    if not seen.add((name_key(operation.name), operation.span)) {
+      fail mistake("this operation is already in the log")
+    }
+
+    log.operations.push(operation)
+  })
+
+  log.operations.sort_by(operation => operation.span.start)
+  log
+}
+
+pub fn Logbook.find_role(self, name: Str) -> Role? {
+  key = name_key(name)
+  @roles.find_where(role => name_key(role) == key)
+}
+
+fn Logbook.add_need(edit self, row: Row, edit needs: Map<Text, List<Need>>) {
+  operation = name_key(row.filled_cell("operation"))
+  if operation == clock_change { fail mistake("a clock change isn't an operation") }
+
+  digits = row.cell("count")
+  count = parse_count(digits) else fail mistake("\"{digits}\" isn't a number of people")
+
+  name = row.filled_cell("role")
+  if name.has(';') { fail mistake("each role needs a row of its own") }
+  role = @find_role(name) else @roles.size
+  if role == @roles.size { @roles.push(name) }
+
+  edit listed = needs.get_or_insert(operation, [])
+  if listed.any(need => need.role == role) {
+    fail mistake("this operation already has a row for {name}")
+  }
+
+  listed.push(Need { role, count })
+}
+
+fn parse_count(text: Str) -> Count? { Count.of(try text.to_int()) }
+
+fn is_clock_change(row: Row) -> Bool { name_key(row.cell("event")) == clock_change }
+
+fn Logbook.add_change(edit self, row: Row) {
+  (from, to) = (read_face(row.cell("start")), read_face(row.cell("end")))
+  if from == to {
+    fail mistake("a clock change starts at the old time and ends at the new one")
+  }
+
+  if @changes.last() is some(last) and last.from == from and last.to == to {
+    fail mistake("this clock change is already in the log")
+  }
+
+  minute = @clock.change(from, to) catch OutOfOrder(_) {
+    fail mistake("clock changes have to be listed in the order in which they happened")
+  }
+
+  @changes.push(ClockChange { minute, from, to })
+}
+
+fn read_face(text: Str) -> Reading {
+  time = read_date_and_time(text)
+  if time.pass is some(pass) { fail mistake("a clock change's times don't take a ({pass})") }
+  time.reading
+}
+
+fn read_operation(row: Row, clock: ShipClock, needs: Map<Text, List<Need>>) -> Operation {
+  name = row.filled_cell("event")
+  needed = needs.get(name_key(name)) else fail mistake("needs.csv has no roles for \"{name}\"")
+  start = read_date_and_time(row.cell("start")).minute(clock)
+  end = read_date_and_time(row.cell("end")).minute(clock)
+  span = Span.between(start, end) else fail mistake("an operation has to end after it starts")
+  Operation { name, span, needs: needed }
+}

@@ -1,0 +1,60 @@
+import ./rows { BadInput }
+
+const mooring = "operation,role,count\nmooring,master,1\nMooring,deckhand,2\n"
+
+fn mistakes(needs: Str, log: Str) -> List<Text> {
+  _ = read(needs, "start,end,event\n{log}") catch BadInput(e) { return e.messages }
+  []
+}
+
+test "an operation across a clock change has its real length, wherever the change is listed" {
+  log = read(mooring, """
+    start,end,event
+    1970-01-01 09:00,1970-01-01 10:00,mooring
+    1970-01-01 00:30,1970-01-01 02:30,MOORING
+    1970-01-01 02:00,1970-01-01 01:00,Clock change
+    """)
+  expect log.roles == ["master", "deckhand"]
+  expect log.operations.map(operation => operation.span)
+    == [Span { start: 30, end: 210 }, Span { start: 600, end: 660 }]
+  expect log.operations[0].needs == [Need { role: 0, count: 1 }, Need { role: 1, count: 2 }]
+}
+
+test "mistakes in the needs" {
+  expect mistakes(mooring + "mooring,Master,1\ndrill,a,0\ndrill,a;b,1\nclock change,a,1\n", "") == [
+    "needs.csv:4: this operation already has a row for Master",
+    "needs.csv:5: \"0\" isn't a number of people",
+    "needs.csv:6: each role needs a row of its own",
+    "needs.csv:7: a clock change isn't an operation",
+  ]
+}
+
+test "mistakes in the clock changes" {
+  log = """
+    2027-03-02 02:00,2027-03-02 01:00,clock change
+    2027-03-02 02:00,2027-03-02 01:00,clock change
+    2027-03-01 02:00,2027-03-01 01:00,clock change
+    2027-03-03 02:00,2027-03-03 02:00,clock change
+    2027-03-04 02:00,2027-03-04 01:00(2),clock change
+    """
+  expect mistakes(mooring, log) == [
+    "log.csv:3: this clock change is already in the log",
+    "log.csv:4: clock changes have to be listed in the order in which they happened",
+    "log.csv:5: a clock change starts at the old time and ends at the new one",
+    "log.csv:6: a clock change's times don't take a (2)",
+  ]
+}
+
+test "mistakes in the operations" {
+  log = """
+    2027-03-01 02:00,2027-03-01 03:00,mooring
+    2027-03-01 02:00,2027-03-01 03:00,mooring
+    2027-03-01 02:00,2027-03-01 02:00,mooring
+    2027-03-01 02:00,2027-03-01 03:00,moorin
+    """
+  expect mistakes(mooring, log) == [
+    "log.csv:3: this operation is already in the log",
+    "log.csv:4: an operation has to end after it starts",
+    "log.csv:5: needs.csv has no roles for \"moorin\"",
+  ]
+}
