@@ -1,6 +1,6 @@
 // How times and lengths are written, in the input and in the report.
 import time
-import ./clock { Reading, ShipClock }
+import ./clock { Reading, ShipClock, all_time }
 import ./spans { Span }
 
 const minutes_per_day = 24 * 60
@@ -13,7 +13,7 @@ pub fn mistake(message: Str) -> Mistake { Mistake { message } }
 
 // A time as it's written. `pass` is the 2 of 01:30(2), which means the second time that the clock
 // showed 01:30 on that date.
-pub data ShipTime { reading: Reading, pass: Int? = none }
+pub data ShipTime { text: Text, reading: Reading, pass: Int? = none }
 
 pub fn read_date(text: Str) -> time.Date {
   time.Date.parse(text) else fail mistake("\"{text}\" isn't a date such as 2027-03-01")
@@ -39,9 +39,9 @@ fn parse_time_on(date: time.Date, text: Str) -> ShipTime? {
   if minute >= 60 or hour * 60 + minute > minutes_per_day { return none }
 
   reading = reading_on(date, hour * 60 + minute)
-  some(marked) = mark else return ShipTime { reading }
+  some(marked) = mark else return ShipTime { text: "{date} {text}", reading }
   digits = try marked.strip_suffix(")")
-  ShipTime { reading, pass: try Int.of(try digits.parse_digits(10)) }
+  ShipTime { text: "{date} {text}", reading, pass: try Int.of(try digits.parse_digits(10)) }
 }
 
 // Reads a time from 00:00 to 24:00, which may have a pass.
@@ -55,23 +55,25 @@ pub fn read_date_and_time(text: Str) -> ShipTime {
   read_time_on(read_date(date), face)
 }
 
-// Returns the real minute that this means. It fails unless there's exactly one.
-pub fn ShipTime.minute(self, clock: ShipClock) -> Int {
-  minutes = clock.minutes_at(@reading)
-  if minutes.is_empty() {
-    fail mistake("the ship's clock skipped {reading_text(@reading)}")
+// Returns the real minute that this means, in `bounds` or at the end of one of them. It fails
+// unless there's exactly one.
+pub fn ShipTime.minute(self, clock: ShipClock, bounds: [Span] = [all_time]) -> Int {
+  var minutes = List<Int>()
+  for at, minute in clock.minutes_at(@reading) {
+    is_named_pass = @pass is none or @pass == at + 1
+    if is_named_pass and bounds.any(span => span.start <= minute <= span.end) {
+      minutes.push(minute)
+    }
   }
 
-  if @pass is some(pass) {
-    return minutes.get(pass - 1)
-      else fail mistake("the ship's clock has no {reading_text(@reading)}({pass})")
-  }
+  if minutes is [only] { return only }
 
-  [only] = minutes else fail mistake(
-    "the ship's clock showed {reading_text(@reading)} more than once: "
+  if @pass is not none { fail mistake("{@text} doesn't fit the log's clock changes") }
+  if minutes.is_empty() { fail mistake("the ship's clock skipped {@text}") }
+  fail mistake(
+    "the ship's clock reached {@text} more than once: "
       + "add (1) to the time for the first, or (2) for the second"
   )
-  only
 }
 
 pub fn reading_text(reading: Reading) -> Text {

@@ -1,0 +1,141 @@
+// Reads the crew list and the rest sheets.
+import time
+import unicode { name_key }
+import ./clock { ShipClock, all_time }
+import ./logbook { Logbook }
+import ./notation { mistake, read_date, read_date_and_time, read_time_on, spans_of_day }
+import ./roster { Role }
+import ./rows { Row, bad_file, each_row }
+import ./spans { Span, Spans }
+
+// A time aboard, and the roles that the person was qualified for during it.
+pub data Tour { span: Span, roles: List<Role> }
+
+pub data Seafarer {
+  name: Text,
+  tours: List<Tour> = [],
+  recorded: Spans = Spans.of([]),  // the time aboard that has a sheet
+  rest: Spans = Spans.of([]),      // The rest of the recorded time is work.
+}
+
+pub data Crew {
+  members: List<Seafarer>,
+  unused_roles: List<Text>,  // No operation needs these, so they may be misspelled.
+}
+
+// What one row of a sheet says.
+data Day { recorded: List<Span>, rest: List<Span> }
+
+pub fn read(crew_csv: Str, sheets_csv: Str, log: Logbook) -> Crew {
+  var members = Map<Text, Seafarer>(), unused_roles = List<Text>()
+  each_row("crew.csv", crew_csv, ["name", "roles", "joined", "left"], row => {
+    name = row.filled_cell("name")
+    var roles = List<Role>()
+    for role in row.items("roles") {
+      if log.find_role(role) is some(known) {
+        roles.push_unique(known)
+      } else {
+        unused_roles.push_unique(role)
+      }
+    }
+
+    tour = Tour { span: read_time_aboard(row, log.clock), roles }
+    members.get_or_insert(name_key(name), Seafarer { name }).add_tour(tour)
+  })
+
+  var sheets = Map<Text, Map<time.Date, Day>>()
+  each_row("sheets.csv", sheets_csv, ["name", "date", "rest"], row => {
+    name = row.filled_cell("name")
+    key = name_key(name)
+    seafarer = members.get(key) else fail mistake("\"{name}\" isn't in crew.csv")
+    date = read_date(row.cell("date"))
+    edit days = sheets.get_or_insert(key, Map())
+    if days.has(date) { fail mistake("{name} already has a row for {date}") }
+    days[date] = read_day(row, date, seafarer, log.clock)
+  })
+
+  if sheets.is_empty() { fail bad_file("sheets.csv", "there are no rows") }
+
+  for key, days in sheets {
+    edit seafarer = members.get(key) else panic("only a member's sheets are kept")
+    seafarer.recorded = Spans.of(days.values().flat_map(day => day.recorded))
+    seafarer.rest = Spans.of(days.values().flat_map(day => day.rest))
+  }
+
+  Crew { members: members.values(), unused_roles }
+}
+
+fn Seafarer.add_tour(edit self, take tour: Tour) {
+  if @tours.any(other => other.span.overlap(tour.span) is not none) {
+    fail mistake("{@name} already has a row for some of this time")
+  }
+
+  @tours.push(tour)
+}
+
+pub fn Seafarer.aboard(self) -> Spans { Spans.of(@tours.map(tour => tour.span)) }
+
+// Nobody can take a role while they aren't aboard.
+pub fn Seafarer.roles_at(self, minute: Int) -> List<Role> {
+  tour = @tours.first_where(each => each.span.has(minute)) else return []
+  tour.roles
+}
+
+fn read_time_aboard(row: Row, clock: ShipClock) -> Span {
+  start = read_bounds(row.cell("joined"), clock).0
+  end = read_bounds(row.cell("left"), clock).1
+  Span.between(start, end) else fail mistake("a person has to leave after they join")
+}
+
+// Returns the earliest and latest minutes that a blank, a date, or a date and time can mean.
+fn read_bounds(text: Str, clock: ShipClock) -> (Int, Int) {
+  if text.is_empty() { return (all_time.start, all_time.end) }
+  if text.has(':') {
+    minute = read_date_and_time(text).minute(clock)
+    return (minute, minute)
+  }
+
+  day = spans_of_day(clock, read_date(text))
+  (day[0].start, day[day.size - 1].end)
+}
+
+fn read_day(row: Row, date: time.Date, seafarer: Seafarer, clock: ShipClock) -> Day {
+  day = spans_of_day(clock, date)
+  aboard = seafarer.aboard()
+  recorded = day.flat_map(part => aboard.within(part))
+  if recorded.is_empty() {
+    fail mistake("crew.csv says that {seafarer.name} wasn't aboard on {date}")
+  }
+
+  // A clock that's put back over midnight splits a day, and the part between is another row's.
+  rest = Spans.of(read_rest(row, date, day, clock))
+  Day { recorded, rest: recorded.flat_map(part => rest.within(part)) }
+}
+
+fn read_rest(row: Row, date: time.Date, day: [Span], clock: ShipClock) -> List<Span> {
+  items = row.items("rest")
+  if items.is_empty() {
+    fail mistake(
+      "the rest is blank. Write \"none\" if there was none, or leave out the row if it isn't known"
+    )
+  }
+
+  if items is [only] and name_key(only) == "none" { return [] }
+
+  var periods = List<Span>()
+  for item in items {
+    [from, to] = item.split('-').list()
+      else fail mistake("\"{item}\" isn't a period such as 00:00-06:00. Put a ; between periods")
+    start = read_time_on(date, from.trim()).minute(clock, day)
+    end = read_time_on(date, to.trim()).minute(clock, day)
+    period = Span.between(start, end)
+      else fail mistake("{item} has to end after it starts. A day's last period ends by 24:00")
+    if periods.any(other => other.overlap(period) is not none) {
+      fail mistake("{item} overlaps another period")
+    }
+
+    periods.push(period)
+  }
+
+  periods
+}

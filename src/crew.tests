@@ -1,0 +1,83 @@
+import ./rows { BadInput }
+
+fn crew_of(crew: Str, sheets: Str, change: Str = "") -> Crew {
+  log = logbook.read(
+    "operation,role,count\nmooring,master,1\nmooring,officer,1\n",
+    "start,end,event\n" + if change.is_empty() { "" } else { "{change},clock change\n" },
+  )
+  read("name,roles,joined,left\n{crew}", "name,date,rest\n{sheets}", log)
+}
+
+fn mistakes(crew: Str, sheets: Str, change: Str = "") -> List<Text> {
+  _ = crew_of(crew, sheets, change) catch BadInput(e) { return e.messages }
+  []
+}
+
+// Returns the hours of rest and the hours recorded.
+fn hours(change: Str, sheets: Str) -> (Int, Int) {
+  ana = crew_of("Ana,,,", sheets, change).members[0]
+  (ana.rest.list.sum(span => span.length()) / 60, ana.recorded.list.sum(span => span.length()) / 60)
+}
+
+test hours {
+  "", "Ana,2027-03-01,00:00-06:00; 20:00 - 24:00"                   => (10, 24)
+  "", "ANA,2027-03-01,none"                                         => (0, 24)
+  "2027-03-01 02:00,2027-03-01 03:00", "Ana,2027-03-01,00:00-06:00" => (5, 23)
+  "2027-03-01 02:00,2027-03-01 01:00", "Ana,2027-03-01,00:00-06:00" => (7, 25)
+  "2027-03-01 24:00,2027-03-01 23:00", "Ana,2027-03-01,20:00-24:00(2)" => (5, 25)
+  "2027-03-01 24:00,2027-03-01 23:00", "Ana,2027-03-02,00:00-06:00" => (6, 24)
+  "2027-03-01 24:00,2027-03-01 00:00", "Ana,2027-03-01,20:00(1)-06:00(2)" => (10, 48)
+  "2027-03-02 01:00,2027-03-01 23:00", "Ana,2027-03-01,22:00-24:00(2)" => (3, 25)
+}
+
+test "a person can leave, and come back in another role" {
+  crew = crew_of(
+    "Ana,Officer; cook,,1970-01-01\nAna,master,1970-01-03 12:00,",
+    "Ana,1970-01-03,00:00-14:00",
+  )
+  ana = crew.members[0]
+  expect crew.unused_roles == ["cook"]
+  expect ana.roles_at(24 * 60 - 1) == [1]
+  expect ana.roles_at(24 * 60).is_empty()
+  expect ana.roles_at(60 * 60) == [0]
+  expect ana.rest.list == [Span { start: 60 * 60, end: 62 * 60 }]
+}
+
+test "mistakes in the crew list" {
+  expect mistakes("Ana,,,\nana,,2027-03-01,\nBo,,2027-03-02,2027-03-01", "") == [
+    "crew.csv:3: Ana already has a row for some of this time",
+    "crew.csv:4: a person has to leave after they join",
+  ]
+  expect mistakes("Ana,,,", "") == ["sheets.csv: there are no rows"]
+}
+
+test "mistakes in the sheets" {
+  sheets = """
+    Ana,2027-03-01,none
+    Ana,2027-03-01,none
+    Bo,2027-03-01,none
+    Ana,2027-03-02,none
+    Ana,2027-03-03,
+    Ana,2027-03-04,22:00-06:00
+    Ana,2027-03-05,00:00-06:00;05:00-07:00
+    Ana,2027-03-06,00:00-06:00 08:00-09:00
+    Ana,2027-03-10,none
+    """
+  expect mistakes("Ana,,,2027-03-09", sheets, "2027-03-01 24:00,2027-03-03 00:00") == [
+    "sheets.csv:3: Ana already has a row for 2027-03-01",
+    "sheets.csv:4: \"Bo\" isn't in crew.csv",
+    "sheets.csv:5: the ship's clock skipped 2027-03-02",
+    "sheets.csv:6: the rest is blank. Write \"none\" if there was none, or leave out the row if it isn't known",
+    "sheets.csv:7: 22:00-06:00 has to end after it starts. A day's last period ends by 24:00",
+    "sheets.csv:8: 05:00-07:00 overlaps another period",
+    "sheets.csv:9: \"00:00-06:00 08:00-09:00\" isn't a period such as 00:00-06:00. Put a ; between periods",
+    "sheets.csv:10: crew.csv says that Ana wasn't aboard on 2027-03-10",
+  ]
+}
+
+test "the end of a day that's repeated isn't guessed" {
+  expect mistakes("Ana,,,", "Ana,2027-03-01,20:00(1)-24:00", "2027-03-01 24:00,2027-03-01 00:00")
+    == [
+      "sheets.csv:2: the ship's clock reached 2027-03-01 24:00 more than once: add (1) to the time for the first, or (2) for the second",
+    ]
+}
