@@ -81,6 +81,10 @@ pub fn Seafarer.roles_at(self, minute: Int) -> List<Role> {
   tour.roles
 }
 
+pub fn Seafarer.is_recorded_working(self, minute: Int) -> Bool {
+  @recorded.has(minute) and not @rest.has(minute)
+}
+
 fn read_time_aboard(row: Row, clock: ShipClock) -> Span {
   start = read_bounds(row.cell("joined"), clock).0
   end = read_bounds(row.cell("left"), clock).1
