@@ -12,6 +12,20 @@ pub table Minute  | is_declared: Bool | is_rest: Bool | is_work: Bool | has_shee
   unrecorded_work | false             | false         | true          | false
 }
 
+// Returns what's known once the log shows that the person may have been working.
+pub fn Minute.doubted(self) -> Minute {
+  if self == :rest { :doubtful_rest } else { self }
+}
+
+// Returns what's known once the log shows that the person must have been working.
+pub fn Minute.disproved(self) -> Minute {
+  match self {
+    :work => :work
+    :rest | :doubtful_rest | :disproved_rest => :disproved_rest
+    :unrecorded | :unrecorded_work => :unrecorded_work
+  }
+}
+
 // At least `rest` minutes of rest in any `window` minutes.
 pub data Limit { window: Size, rest: Size } where 0 < rest <= window
 

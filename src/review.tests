@@ -1,0 +1,71 @@
+import ./contradictions
+import ./crew
+import ./logbook
+
+// Ana is the only master, and Bo and Cy are deckhands. The limit is 10 hours in any `window_hours`.
+fn reviews_of(log_rows: Str, sheets: Str, window_hours: Size = 24) -> List<Review> {
+  log = logbook.read(
+    "operation,role,count\npilotage,master,1\nmooring,deckhand,1\n",
+    "start,end,event\n{log_rows}",
+  )
+  members = crew.read(
+    "name,roles,joined,left\nAna,master,,\nBo,deckhand,,\nCy,deckhand,,\n",
+    "name,date,rest\n{sheets}",
+    log,
+  ).members
+  limit = Limit { window: window_hours * 60, rest: 600 }
+  review_all(members, contradictions.find(log, members), [limit])
+}
+
+fn Review.verdicts(self) -> List<Verdict> { @limits[0].shortfalls.map(each => each.verdict) }
+
+const ten_hours_each = ["Ana", "Bo", "Cy"].map(name => "{name},1970-01-01,00:00-10:00\n").join("")
+
+test "a named person loses the rest, and a group gets a range" {
+  log = "1970-01-01 02:00,1970-01-01 03:00,pilotage\n1970-01-01 02:00,1970-01-01 04:00,mooring"
+  [ana, bo, cy] = reviews_of(log, ten_hours_each) else panic("there are three")
+  expect ana.limits[0].lowest == Lowest { declared: 600, least: 540, most: 540 }
+  expect ana.verdicts() == [:falls_short]
+  expect bo.limits[0].lowest == Lowest { declared: 600, least: 480, most: 600 }
+  expect bo.verdicts() == [:may_fall_short]
+  expect cy == bo
+}
+
+test "an hour that the clock skips isn't rest" {
+  ana = reviews_of("1970-01-01 02:00,1970-01-01 03:00,clock change", ten_hours_each)[0]
+  expect ana.limits[0].lowest == Lowest { declared: 540, least: 540, most: 600 }
+}
+
+test "a shortfall is found across midnight, though each day has enough" {
+  ana = reviews_of("", "Ana,1970-01-01,00:00-10:00\nAna,1970-01-02,14:00-24:00")[0]
+  expect ana.limits[0].shortfalls == [
+    Shortfall {
+      verdict: :falls_short,
+      first_start: 1,
+      last_start: 24 * 60 - 1,
+      worst_start: 600,
+      worst: Totals { declared: 0, least: 0, most: 0, without_sheet: 0 },
+    },
+  ]
+}
+
+test "a missing day is listed, and is unknown in a window that spans it" {
+  [ana, bo, _] = reviews_of("", "Ana,1970-01-01,00:00-04:00\nAna,1970-01-03,00:00-04:00", 72)
+    else panic("there are three")
+  expect ana.missing == [Span { start: 24 * 60, end: 48 * 60 }]
+  expect ana.limits[0].lowest == Lowest { declared: 480, least: 480, most: 480 + 24 * 60 }
+  expect bo.missing == [Span { start: 0, end: 72 * 60 }]
+  expect bo.limits[0].lowest is none
+}
+
+test "work that's known only from the log can make a shortfall certain" {
+  ana = reviews_of("1970-01-02 00:00,1970-01-02 01:00,pilotage", ten_hours_each)[0]
+  expect ana.limits[0].lowest == Lowest { declared: 540, least: 540, most: 540 }
+}
+
+test "a date that's thousands of years out costs no more than another" {
+  log = "1970-01-01 23:00,9970-01-01 00:00,pilotage"
+  ana = reviews_of(log, ten_hours_each)[0]
+  expect ana.limits[0].lowest == Lowest { declared: 0, least: 0, most: 0 }
+  expect reviews_of("", ten_hours_each + "Bo,9970-01-01,00:00-10:00")[1].verdicts().is_empty()
+}
