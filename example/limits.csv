@@ -1,0 +1,3 @@
+window,min_rest
+24h,10h
+7d,77h

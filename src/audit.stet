@@ -1,0 +1,46 @@
+// Reads the five files, and works out all that the report shows.
+import ./contradictions { Contradiction }
+import ./crew { Crew }
+import ./logbook { Logbook }
+import ./notation { mistake, read_length }
+import ./review { Review }
+import ./rolling { Limit }
+import ./rows { bad_file, each_row }
+
+// The text of each CSV file.
+pub data Files { crew: Text, sheets: Text, log: Text, needs: Text, limits: Text }
+
+pub data Audit {
+  log: Logbook,
+  crew: Crew,
+  contradictions: List<Contradiction>,
+  reviews: List<Review>,  // There's one for each member of the crew.
+}
+
+pub fn Audit.of(files: Files) -> Audit {
+  limits = read_limits(files.limits)
+  log = logbook.read(files.needs, files.log)
+  listed = crew.read(files.crew, files.sheets, log)
+  found = contradictions.find(log, listed.members)
+  reviews = review.review_all(listed.members, found, limits)
+  Audit { log, crew: listed, contradictions: found, reviews }
+}
+
+// Whether the sheets are complete, agree with the log and meet every limit.
+pub fn Audit.is_clear(self) -> Bool {
+  @contradictions.is_empty() and @reviews.all(each => {
+    each.missing.is_empty() and each.limits.all(limit => limit.shortfalls.is_empty())
+  })
+}
+
+fn read_limits(text: Str) -> List<Limit> {
+  var limits = List<Limit>()
+  each_row("limits.csv", text, ["window", "min_rest"], row => {
+    (window, rest) = (read_length(row.cell("window")), read_length(row.cell("min_rest")))
+    if rest > window { fail mistake("the rest is longer than its window") }
+    limits.push_unique(Limit { window, rest })
+  })
+
+  if limits.is_empty() { fail bad_file("limits.csv", "there are no rows") }
+  limits
+}
