@@ -13,18 +13,44 @@ pub const all_time = Span { start: -(1 << 60), end: 1 << 60 }
 data Setting { span: Span, ahead: Int }
 
 pub type ShipClock { settings: List<Setting> } where settings.size > 0
+  // The clock has exactly one setting at each real minute.
+  claim every i in 0..@settings.size {
+    every j in i + 1..@settings.size { @settings[i].span.end <= @settings[j].span.start }
+  }
+  claim @settings[@settings.size - 1].span.end == all_time.end
+  claim every minute in all_time.start..all_time.end {
+    any each in @settings { each.span.has(minute) }
+  }
+
+pub spec fn ShipClock.shown(self, minute: Int) -> Int {
+  setting = @settings.first_where(each => each.span.has(minute)) else return minute
+  minute + setting.ahead
+}
 
 // A clock change has to come after the one before it.
 pub data OutOfOrder {}
 
 // Real time is counted by this clock, as it ran before its first change.
 pub fn ShipClock.new() -> ShipClock {
+  claim every minute in all_time.start..all_time.end { result.shown(minute) == minute }
+
   ShipClock { settings: [Setting { span: all_time, ahead: 0 }] }
 }
 
 // Records that the clock was set to `to` when it showed `from`, and returns the real minute of
 // that.
 pub fn ShipClock.change(edit self, from: Reading, to: Reading) -> Int {
+  // A change leaves the past alone, and the clock runs on from its new time.
+  claim if succeeds {
+    every minute in all_time.start..result { @shown(minute) == (old self).shown(minute) }
+  }
+
+  claim if succeeds {
+    every minute in result..all_time.end { @shown(minute) == to.minutes + (minute - result) }
+  }
+
+  claim if succeeds { (old self).shown(result) == from.minutes }
+
   last = @settings[@settings.size - 1]
   minute = from.minutes - last.ahead
   before = Span.between(last.span.start, minute) else fail OutOfOrder {}
@@ -36,6 +62,8 @@ pub fn ShipClock.change(edit self, from: Reading, to: Reading) -> Int {
 
 // Returns what the clock showed. At the moment of a change, that's the new time.
 pub fn ShipClock.reading_at(self, minute: Int) -> Reading {
+  claim result.minutes == @shown(minute)
+
   setting =
     @settings.first_where(each => each.span.has(minute)) else panic("the settings cover all time")
   Reading { minutes: minute + setting.ahead }
@@ -45,8 +73,17 @@ pub fn ShipClock.reading_at(self, minute: Int) -> Reading {
 // jumped over it, and several if it was put back. The moment of a change counts for both the old
 // time and the new one.
 pub fn ShipClock.minutes_at(self, reading: Reading) -> List<Int> {
+  // No reading is taken as unique if the clock also showed it at another time.
+  claim every minute in all_time.start..all_time.end {
+    if @shown(minute) == reading.minutes { result.has(minute) }
+  }
+
   var minutes = List<Int>()
-  for setting in @settings {
+  for at, setting in @settings {
+    invariant every each in @settings[..at] {
+      if each.span.has(reading.minutes - each.ahead) { minutes.has(reading.minutes - each.ahead) }
+    }
+
     minute = reading.minutes - setting.ahead
     if setting.span.start <= minute <= setting.span.end { minutes.push_unique(minute) }
   }
@@ -57,8 +94,21 @@ pub fn ShipClock.minutes_at(self, reading: Reading) -> List<Int> {
 // Returns the real time, in order, during which the clock showed at least `from` and less than
 // `to`. A day has several parts if the clock was changed on it, and none if it was skipped.
 pub fn ShipClock.spans_showing(self, from: Reading, to: Reading) -> List<Span> {
+  // A real minute is counted once if the clock showed such a time, and otherwise not at all. So
+  // each minute belongs to exactly one day.
+  claim every minute in all_time.start..all_time.end {
+    result.count(span => span.has(minute)) == Int(from.minutes <= @shown(minute) < to.minutes)
+  }
+
   var spans = List<Span>()
-  for setting in @settings {
+  for at, setting in @settings {
+    invariant every minute in all_time.start..all_time.end {
+      spans.count(span => span.has(minute)) == Int(
+        from.minutes <= @shown(minute) < to.minutes
+          and any each in @settings[..at] { each.span.has(minute) }
+      )
+    }
+
     start = max(setting.span.start, from.minutes - setting.ahead)
     end = min(setting.span.end, to.minutes - setting.ahead)
     if start < end { spans.push(Span { start, end }) }

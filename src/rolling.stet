@@ -47,16 +47,64 @@ fn Totals.count(edit self, minute: Minute, sign: Int) {
   if minute.has_sheet { @without_sheet -= sign }
 }
 
+// The minutes of the window that starts at `start`, as far as the record goes.
+pub spec fn window_at(minutes: [Minute], start: Int, window: Int) -> [Minute] {
+  if 0 <= start <= minutes.size and window >= 0 {
+    minutes[start..min(start + window, minutes.size)]
+  } else {
+    []
+  }
+}
+
+pub spec fn are_totals_of(totals: Totals, minutes: [Minute], window: Int) -> Bool {
+  totals.declared == minutes.count(minute => minute.is_declared)
+    and totals.least == minutes.count(minute => minute.is_rest)
+    and totals.most == window - minutes.count(minute => minute.is_work)
+    and totals.without_sheet == window - minutes.count(minute => minute.has_sheet)
+}
+
+// However each uncertain minute was really spent, the rest is within the range. And rest that's
+// certain was declared, so a correction never adds any.
+pub proof fn range_holds_the_truth(totals: Totals, minutes: [Minute], rested: [Bool]) {
+  require minutes.size <= rested.size, are_totals_of(totals, minutes, rested.size)
+  require every at, minute in minutes {
+    if minute.is_rest { rested[at] }
+  }
+
+  require every at, minute in minutes {
+    if minute.is_work { not rested[at] }
+  }
+
+  claim totals.least <= rested.count(is_resting => is_resting) <= totals.most
+  claim totals.least <= totals.declared and totals.most <= totals.declared + totals.without_sheet
+}
+
 // Returns the totals of the window that starts at each minute, as far as whole windows go. If there
 // are too few minutes for one, there's a single window, whose remainder is unrecorded.
 pub fn rolling_totals(minutes: [Minute], window: Size) -> List<Totals> {
+  claim result.size == max(minutes.size - window + 1, 1)
+  claim every start, totals in result {
+    are_totals_of(totals, window_at(minutes, start, window), window)
+  }
+
   var totals = Totals { declared: 0, least: 0, most: window, without_sheet: window }
-  for minute in minutes.first_items(window) { totals.count(minute, 1) }
+  for end in 0..min(window, minutes.size) {
+    invariant are_totals_of(totals, minutes[..end], window)
+
+    totals.count(minutes[end], 1)
+  }
 
   var all: List<Totals> = [totals]
   for end in window..minutes.size {
+    invariant all.size == end - window + 1
+    invariant are_totals_of(totals, window_at(minutes, end - window, window), window)
+    invariant every start, each in all {
+      are_totals_of(each, window_at(minutes, start, window), window)
+    }
+
     totals.count(minutes[end - window], -1)
     totals.count(minutes[end], 1)
+    prove are_totals_of(totals, window_at(minutes, all.size, window), window)
     all.push(totals)
   }
 
@@ -77,10 +125,37 @@ fn is_worse(a: Totals, b: Totals, verdict: Verdict) -> Bool {
   }
 }
 
+// A run is called certain exactly if even the most rest is too little, in each of its windows.
+pub spec fn is_fair(run: Run, windows: [Totals], limit: Limit) -> Bool {
+  run.first <= run.worst <= run.last < windows.size and every at in run.first..=run.last {
+    match run.verdict {
+      :falls_short => windows[at].most < limit.rest
+      :may_fall_short => windows[at].least < limit.rest <= windows[at].most
+      :met => false
+    }
+  }
+}
+
 // Returns the runs of windows that don't surely meet the limit, in order.
 pub fn shortfalls(windows: [Totals], limit: Limit) -> List<Run> {
+  // No window that may be short is left out.
+  claim every at, totals in windows {
+    if totals.least < limit.rest {
+      any run in result { run.first <= at <= run.last }
+    }
+  }
+
+  claim every run in result { is_fair(run, windows, limit) }
+
   var runs = List<Run>()
   for at, totals in windows {
+    invariant every run in runs { run.last < at and is_fair(run, windows, limit) }
+    invariant every done in 0..at {
+      if windows[done].least < limit.rest {
+        any run in runs { run.first <= done <= run.last }
+      }
+    }
+
     verdict = totals.verdict(limit)
     if verdict == :met { continue }
     if runs.last() is some(run) and run.last == at - 1 and run.verdict == verdict {
