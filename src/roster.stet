@@ -14,6 +14,17 @@ pub data Roster {
   is_essential: List<Bool>,  // Without this person, fewer places could be filled.
 }
 
+// Everyone's qualified for their post, and no role has more people than it needs.
+pub spec fn is_lawful(posts: [Role?], needs: [Size], qualified: [List<Role>]) -> Bool {
+  posts.size == qualified.size
+    and (every person, post in posts {
+      if post is some(role) { role < needs.size and qualified[person].has(role) }
+    })
+    and every role, need in needs { posts.count(post => post == role) <= need }
+}
+
+pub spec fn places_filled(posts: [Role?]) -> Int { posts.count(post => post is not none) }
+
 pub fn holders(posts: [Role?], role: Int) -> Int { posts.count(post => post == role) }
 
 // Whether a person with this post could take another role without leaving a place empty.
@@ -24,12 +35,26 @@ fn is_free(post: Role?, reliefs: [Person?]) -> Bool {
 // For each role, finds someone who could step into it. That person has no post, or has one whose
 // relief was found earlier, so following the reliefs always ends with a person who has no post.
 fn find_reliefs(posts: [Role?], qualified: [List<Role>], role_count: Size) -> List<Person?> {
+  claim result.size == role_count and are_qualified(result, qualified)
+  claim every person, roles in qualified { has_offered(posts, person, roles, result) }
+
   var reliefs = List<Person?>.filled(role_count, none)
   loop {
+    invariant reliefs.size == role_count and are_qualified(reliefs, qualified)
+
     var has_grown = false
     for person, roles in qualified {
+      invariant reliefs.size == role_count and are_qualified(reliefs, qualified)
+      invariant has_grown
+        or every done in 0..person { has_offered(posts, done, qualified[done], reliefs) }
+
       if not is_free(posts[person], reliefs) { continue }
-      for role in roles {
+      for at, role in roles {
+        invariant reliefs.size == role_count and are_qualified(reliefs, qualified)
+        invariant has_grown
+          or every done in 0..person { has_offered(posts, done, qualified[done], reliefs) }
+        invariant every earlier in roles[..at] { has_relief(earlier, reliefs) }
+
         if reliefs[role] is none {
           reliefs[role] = person
           has_grown = true
@@ -42,30 +67,177 @@ fn find_reliefs(posts: [Role?], qualified: [List<Role>], role_count: Size) -> Li
 }
 
 // Moves the vacancy's relief into it, and then theirs into the place that they left, and so on.
-fn fill(edit posts: List<Role?>, vacancy: Role, reliefs: [Person?]) {
+fn fill(
+  edit posts: List<Role?>,
+  vacancy: Role,
+  reliefs: [Person?],
+  needs: [Size],
+  qualified: [List<Role>],
+) {
+  proved require is_lawful(posts, needs, qualified), are_qualified(reliefs, qualified)
+  proved require vacancy < needs.size, posts.count(post => post == vacancy) < needs[vacancy]
+  claim is_lawful(posts, needs, qualified)
+
   var role = vacancy
   loop {
+    invariant is_lawful(posts, needs, qualified)
+    invariant role < needs.size and posts.count(post => post == role) < needs[role]
+
     person = reliefs[role] else panic("a relief only leaves a role that has a relief")
     role = replace(edit posts[person], role) else return
   }
 }
 
+// `other` fills no more places than `posts`, and fewer if it leaves out anyone who's essential.
+pub spec fn is_no_better(other: [Role?], posts: [Role?], is_essential: [Bool]) -> Bool {
+  places_filled(other) <= places_filled(posts) and every person, post in other {
+    if post is none and is_essential.get(person) == true {
+      places_filled(other) < places_filled(posts)
+    }
+  }
+}
+
 pub fn fullest(needs: [Size], qualified: [List<Role>]) -> Roster {
+  claim is_lawful(result.posts, needs, qualified) and result.is_essential.size == qualified.size
+  claim every other: List<Role?> {
+    if is_lawful(other, needs, qualified) { is_no_better(other, result.posts, result.is_essential) }
+  }
+
   var posts = List<Role?>.filled(qualified.size, none)
   loop {
-    reliefs = find_reliefs(posts, qualified, needs.size)
-    vacancy = find_vacancy(posts, needs, reliefs)
-      else return Roster { is_essential: posts.map(post => not is_free(post, reliefs)), posts }
+    invariant is_lawful(posts, needs, qualified)
 
-    fill(edit posts, vacancy, reliefs)
+    reliefs = find_reliefs(posts, qualified, needs.size)
+    vacancy = find_vacancy(posts, needs, reliefs) else {
+      is_essential = posts.map(post => not is_free(post, reliefs))
+      prove every other: List<Role?> {
+        if is_lawful(other, needs, qualified) { is_no_better(other, posts, is_essential) }
+      } by {
+        nothing_is_better(other, posts, is_essential, reliefs, needs, qualified)
+      }
+
+      return Roster { posts, is_essential }
+    }
+
+    fill(edit posts, vacancy, reliefs, needs, qualified)
   }
 }
 
 // Returns a role that has an empty place and someone to fill it.
 fn find_vacancy(posts: [Role?], needs: [Size], reliefs: [Person?]) -> Role? {
+  claim if result is some(role) {
+    role < needs.size and posts.count(post => post == role) < needs[role]
+  }
+
+  claim if result is none { are_full(posts, needs, reliefs) }
+
   for role, need in needs {
     if reliefs[role] is not none and holders(posts, role) < need { return role }
   }
 
   none
+}
+
+// ## Why no roster is better
+// Once the search ends, each role with a relief is full, so no roster has more people in those.
+// Everyone who's qualified for any other role holds such a role already, so no roster has more
+// people in those either, and one that leaves any of them out has fewer.
+
+spec fn has_relief(role: Int, reliefs: [Person?]) -> Bool {
+  0 <= role < reliefs.size and reliefs[role] is not none
+}
+
+spec fn is_tied(post: Role?, reliefs: [Person?]) -> Bool {
+  post is some(role) and not has_relief(role, reliefs)
+}
+
+spec fn are_qualified(reliefs: [Person?], qualified: [List<Role>]) -> Bool {
+  every role, relief in reliefs {
+    if relief is some(person) { person < qualified.size and qualified[person].has(role) }
+  }
+}
+
+// If this person is free, each role that they could take has a relief.
+spec fn has_offered(posts: [Role?], person: Int, roles: [Role], reliefs: [Person?]) -> Bool {
+  0 <= person < posts.size
+    and (is_tied(posts[person], reliefs) or every role in roles { has_relief(role, reliefs) })
+}
+
+spec fn are_full(posts: [Role?], needs: [Size], reliefs: [Person?]) -> Bool {
+  every role, need in needs {
+    if has_relief(role, reliefs) { posts.count(post => post == role) >= need }
+  }
+}
+
+// How many people hold a role that's below `end` and has a relief.
+spec fn relieved_below(posts: [Role?], reliefs: [Person?], end: Int) -> Int {
+  posts.count(post => post is some(role) and role < end and has_relief(role, reliefs))
+}
+
+proof fn relieved_below_next(posts: [Role?], reliefs: [Person?], role: Int) {
+  claim relieved_below(posts, reliefs, role + 1)
+    == relieved_below(posts, reliefs, role)
+      + if has_relief(role, reliefs) { posts.count(post => post == role) } else { 0 }
+}
+
+proof fn no_more_relieved(
+  other: [Role?],
+  posts: [Role?],
+  reliefs: [Person?],
+  needs: [Size],
+  end: Int,
+) {
+  require 0 <= end <= needs.size, are_full(posts, needs, reliefs)
+  require every role, need in needs { other.count(post => post == role) <= need }
+  claim relieved_below(other, reliefs, end) <= relieved_below(posts, reliefs, end)
+
+  if end > 0 {
+    no_more_relieved(other, posts, reliefs, needs, end - 1)
+    relieved_below_next(other, reliefs, end - 1)
+    relieved_below_next(posts, reliefs, end - 1)
+  }
+}
+
+proof fn no_more_tied(other: [Role?], posts: [Role?], reliefs: [Person?]) {
+  require other.size == posts.size
+  require every person, post in other {
+    if is_tied(post, reliefs) { is_tied(posts[person], reliefs) }
+  }
+
+  claim other.count(post => is_tied(post, reliefs)) <= posts.count(post => is_tied(post, reliefs))
+  claim every person, left_out in other {
+    if left_out is none and is_tied(posts[person], reliefs) {
+      other.count(post => is_tied(post, reliefs)) < posts.count(post => is_tied(post, reliefs))
+    }
+  }
+
+  if other.size > 0 {
+    no_more_tied(other[..other.size - 1], posts[..posts.size - 1], reliefs)
+  }
+}
+
+proof fn tied_or_relieved(posts: [Role?], reliefs: [Person?]) {
+  claim places_filled(posts)
+    == posts.count(post => is_tied(post, reliefs)) + relieved_below(posts, reliefs, reliefs.size)
+}
+
+proof fn nothing_is_better(
+  other: [Role?],
+  posts: [Role?],
+  is_essential: [Bool],
+  reliefs: [Person?],
+  needs: [Size],
+  qualified: [List<Role>],
+) {
+  require is_lawful(other, needs, qualified), posts.size == qualified.size
+  require reliefs.size == needs.size, are_full(posts, needs, reliefs)
+  require every person, roles in qualified { has_offered(posts, person, roles, reliefs) }
+  require is_essential.size == posts.size
+  require every person, post in posts { is_essential[person] == is_tied(post, reliefs) }
+  claim is_no_better(other, posts, is_essential)
+
+  no_more_relieved(other, posts, reliefs, needs, needs.size)
+  no_more_tied(other, posts, reliefs)
+  tied_or_relieved(other, reliefs)
+  tied_or_relieved(posts, reliefs)
 }
