@@ -1,6 +1,6 @@
 // Compares, for one moment, the roles that were needed with the people recorded as working.
 import graph
-import ./roster { Person, Role }
+import ./roster { Person, Role, is_complete, is_lawful }
 
 // Some roles that needed more people than were recorded as working in them. The places are shared
 // out as `needed == working + named.size + from_group + unfilled`.
@@ -14,27 +14,71 @@ pub data Gap {
   unfilled: Int,        // the places that even the whole crew couldn't have filled
 }
 
-// Returns no gaps if those who were working could fill every place. Roles that no person links get
-// gaps of their own.
+// These posts fill every place, each with a different person who's qualified for it.
+spec fn fills_all(posts: [Role?], needs: [Size], qualified: [List<Role>]) -> Bool {
+  is_lawful(posts, needs, qualified) and is_complete(posts, needs)
+}
+
+spec fn only_uses(posts: [Role?], is_working: [Bool]) -> Bool {
+  every person, post in posts { post is none or is_working.get(person) == true }
+}
+
+// Roles that no person links get gaps of their own.
 pub fn find_gaps(needs: [Size], qualified: [List<Role>], is_working: [Bool]) -> List<Gap> {
+  // There's a gap exactly if those who were working couldn't have filled every place.
+  claim result.is_empty() == any posts: List<Role?> {
+    fills_all(posts, needs, qualified) and only_uses(posts, is_working)
+  }
+
+  // Nobody is named if the places could all have been filled without them.
+  claim every posts: List<Role?> {
+    if fills_all(posts, needs, qualified) {
+      every gap in result {
+        every person in gap.named { person < posts.size and posts[person] is not none }
+      }
+    }
+  }
+
   workers = List<List<Role>>.filled_by(qualified.size, person => if is_working[person] {
     qualified[person]
   } else {
     []
   })
 
-  is_short = short_roles(needs, workers, roster.fullest(needs, workers).posts)
-  if not is_short.has(true) { return [] }
+  recorded = roster.fullest(needs, workers)
+  is_vacant = List.filled_by(needs.size, role => roster.holders(recorded.posts, role) < needs[role])
+  if not is_vacant.has(true) {
+    prove fills_all(recorded.posts, needs, qualified) and only_uses(recorded.posts, is_working)
+    return []
+  }
+
+  prove not is_complete(recorded.posts, needs)
+  prove every posts: List<Role?> {
+    if fills_all(posts, needs, qualified) and only_uses(posts, is_working) { false }
+  } by {
+    prove is_lawful(posts, needs, workers)
+    roster.complete_fills_most(posts, recorded.posts, needs, workers)
+  }
 
   best = roster.fullest(needs, qualified)
-  linked_roles(is_short, qualified)
+  prove every posts: List<Role?> {
+    if fills_all(posts, needs, qualified) {
+      every person, post in posts { post is not none or not best.is_essential[person] }
+    }
+  } by {
+    roster.complete_fills_most(posts, best.posts, needs, qualified)
+  }
+
+  linked_roles(short_roles(is_vacant, workers, recorded.posts), qualified)
     .map(roles => describe(roles, needs, qualified, is_working, best))
 }
 
 // Marks each role in which one more person would help. It has an empty place, or one of its holders
 // could move to such a role.
-fn short_roles(needs: [Size], workers: [List<Role>], posts: [Role?]) -> List<Bool> {
-  var is_short = List.filled_by(needs.size, role => roster.holders(posts, role) < needs[role])
+fn short_roles(is_vacant: [Bool], workers: [List<Role>], posts: [Role?]) -> List<Bool> {
+  claim if is_vacant.has(true) { result.has(true) }
+
+  var is_short = copy is_vacant
   loop {
     var has_grown = false
     for person, post in posts {
@@ -50,6 +94,8 @@ fn short_roles(needs: [Size], workers: [List<Role>], posts: [Role?]) -> List<Boo
 
 // Splits the short roles into sets, so that nobody is qualified for roles in two of them.
 fn linked_roles(is_short: [Bool], qualified: [List<Role>]) -> List<List<Role>> {
+  claim if is_short.has(true) { not result.is_empty() }
+
   var links = graph.UnionFind.new()
   for roles in qualified {
     short = roles.filter(role => is_short[role])
@@ -58,6 +104,8 @@ fn linked_roles(is_short: [Bool], qualified: [List<Role>]) -> List<List<Role>> {
 
   var sets = Map<Size, List<Role>>()
   for role, is_included in is_short {
+    invariant if is_short[..role].has(true) { sets.size > 0 }
+
     if is_included { sets.get_or_insert(links.find(role), []).push(role) }
   }
 
@@ -71,6 +119,10 @@ fn describe(
   is_working: [Bool],
   best: roster.Roster,
 ) -> Gap {
+  claim every person in result.named {
+    person < qualified.size and best.is_essential.get(person) == true
+  }
+
   var working = 0, named = List<Person>(), group = List<Person>()
   for person, held in qualified {
     if not held.any(role => roles.has(role)) { continue }

@@ -23,6 +23,10 @@ pub spec fn is_lawful(posts: [Role?], needs: [Size], qualified: [List<Role>]) ->
     and every role, need in needs { posts.count(post => post == role) <= need }
 }
 
+pub spec fn is_complete(posts: [Role?], needs: [Size]) -> Bool {
+  every role, need in needs { posts.count(post => post == role) >= need }
+}
+
 pub spec fn places_filled(posts: [Role?]) -> Int { posts.count(post => post is not none) }
 
 pub fn holders(posts: [Role?], role: Int) -> Int { posts.count(post => post == role) }
@@ -240,4 +244,48 @@ proof fn nothing_is_better(
   no_more_tied(other, posts, reliefs)
   tied_or_relieved(other, reliefs)
   tied_or_relieved(posts, reliefs)
+}
+
+// ## Complete rosters
+
+spec fn filled_below(posts: [Role?], end: Int) -> Int {
+  posts.count(post => post is some(role) and role < end)
+}
+
+proof fn filled_below_next(posts: [Role?], role: Int) {
+  claim filled_below(posts, role + 1)
+    == filled_below(posts, role) + posts.count(post => post == role)
+}
+
+proof fn complete_below(complete: [Role?], posts: [Role?], needs: [Size], end: Int) {
+  require 0 <= end <= needs.size, is_complete(complete, needs)
+  require every role, need in needs { posts.count(post => post == role) <= need }
+  claim filled_below(posts, end) <= filled_below(complete, end)
+  claim every role in 0..end {
+    if posts.count(post => post == role) < needs[role] {
+      filled_below(posts, end) < filled_below(complete, end)
+    }
+  }
+
+  if end > 0 {
+    complete_below(complete, posts, needs, end - 1)
+    filled_below_next(complete, end - 1)
+    filled_below_next(posts, end - 1)
+  }
+}
+
+// A complete roster fills as many places as any other, and more than one that isn't complete.
+pub proof fn complete_fills_most(
+  complete: [Role?],
+  posts: [Role?],
+  needs: [Size],
+  qualified: [List<Role>],
+) {
+  require is_lawful(posts, needs, qualified), is_complete(complete, needs)
+  claim places_filled(posts) <= places_filled(complete)
+  claim is_complete(posts, needs) or places_filled(posts) < places_filled(complete)
+
+  complete_below(complete, posts, needs, needs.size)
+  prove places_filled(posts) == filled_below(posts, needs.size)
+  prove filled_below(complete, needs.size) <= places_filled(complete)
 }
