@@ -47,16 +47,14 @@ pub fn find_gaps(needs: [Size], qualified: [List<Role>], is_working: [Bool]) -> 
 
   recorded = roster.fullest(needs, workers)
   is_vacant = List.filled_by(needs.size, role => roster.holders(recorded.posts, role) < needs[role])
-  if not is_vacant.has(true) {
-    prove fills_all(recorded.posts, needs, qualified) and only_uses(recorded.posts, is_working)
-    return []
-  }
+  if not is_vacant.has(true) { return [] }
 
-  prove not is_complete(recorded.posts, needs)
+  // If the workers could have filled every place, their fullest roster would have no vacancy.
   prove every posts: List<Role?> {
-    if fills_all(posts, needs, qualified) and only_uses(posts, is_working) { false }
+    if fills_all(posts, needs, qualified) and only_uses(posts, is_working) {
+      is_complete(recorded.posts, needs)
+    }
   } by {
-    prove is_lawful(posts, needs, workers)
     roster.complete_fills_most(posts, recorded.posts, needs, workers)
   }
 
@@ -104,8 +102,6 @@ fn linked_roles(is_short: [Bool], qualified: [List<Role>]) -> List<List<Role>> {
 
   var sets = Map<Size, List<Role>>()
   for role, is_included in is_short {
-    invariant if is_short[..role].has(true) { sets.size > 0 }
-
     if is_included { sets.get_or_insert(links.find(role), []).push(role) }
   }
 

@@ -150,11 +150,6 @@ pub fn shortfalls(windows: [Totals], limit: Limit) -> List<Run> {
   var runs = List<Run>()
   for at, totals in windows {
     invariant every run in runs { run.last < at and is_fair(run, windows, limit) }
-    invariant every done in 0..at {
-      if windows[done].least < limit.rest {
-        any run in runs { run.first <= done <= run.last }
-      }
-    }
 
     verdict = totals.verdict(limit)
     if verdict == :met { continue }

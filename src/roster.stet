@@ -44,20 +44,12 @@ fn find_reliefs(posts: [Role?], qualified: [List<Role>], role_count: Size) -> Li
 
   var reliefs = List<Person?>.filled(role_count, none)
   loop {
-    invariant reliefs.size == role_count and are_qualified(reliefs, qualified)
-
     var has_grown = false
     for person, roles in qualified {
-      invariant reliefs.size == role_count and are_qualified(reliefs, qualified)
-      invariant has_grown
-        or every done in 0..person { has_offered(posts, done, qualified[done], reliefs) }
-
       if not is_free(posts[person], reliefs) { continue }
-      for at, role in roles {
-        invariant reliefs.size == role_count and are_qualified(reliefs, qualified)
+      for role in roles {
         invariant has_grown
           or every done in 0..person { has_offered(posts, done, qualified[done], reliefs) }
-        invariant every earlier in roles[..at] { has_relief(earlier, reliefs) }
 
         if reliefs[role] is none {
           reliefs[role] = person
@@ -109,8 +101,6 @@ pub fn fullest(needs: [Size], qualified: [List<Role>]) -> Roster {
 
   var posts = List<Role?>.filled(qualified.size, none)
   loop {
-    invariant is_lawful(posts, needs, qualified)
-
     reliefs = find_reliefs(posts, qualified, needs.size)
     vacancy = find_vacancy(posts, needs, reliefs) else {
       is_essential = posts.map(post => not is_free(post, reliefs))
@@ -198,7 +188,7 @@ proof fn no_more_relieved(
   if end > 0 {
     no_more_relieved(other, posts, reliefs, needs, end - 1)
     relieved_below_next(other, reliefs, end - 1)
-    relieved_below_next(posts, reliefs, end - 1)
+    relieved_below_next(posts, reliefs, end - 1)  // Both counts grow by the last role's holders.
   }
 }
 
@@ -243,7 +233,7 @@ proof fn nothing_is_better(
   no_more_relieved(other, posts, reliefs, needs, needs.size)
   no_more_tied(other, posts, reliefs)
   tied_or_relieved(other, reliefs)
-  tied_or_relieved(posts, reliefs)
+  tied_or_relieved(posts, reliefs)  // Both totals split into the two parts compared above.
 }
 
 // ## Complete rosters
@@ -270,7 +260,7 @@ proof fn complete_below(complete: [Role?], posts: [Role?], needs: [Size], end: I
   if end > 0 {
     complete_below(complete, posts, needs, end - 1)
     filled_below_next(complete, end - 1)
-    filled_below_next(posts, end - 1)
+    filled_below_next(posts, end - 1)  // Both counts grow by the last role's holders.
   }
 }
 
@@ -286,6 +276,4 @@ pub proof fn complete_fills_most(
   claim is_complete(posts, needs) or places_filled(posts) < places_filled(complete)
 
   complete_below(complete, posts, needs, needs.size)
-  prove places_filled(posts) == filled_below(posts, needs.size)
-  prove filled_below(complete, needs.size) <= places_filled(complete)
 }
