@@ -13,3 +13,20 @@
 5. My corrected rest is a range that holds every way in which the gaps could have been covered, and a correction never adds rest.
 6. No shortfall is missed, whichever minute its window starts on, and a doubtful one is never called certain.
 7. A record that's unclear is refused or shown as unknown, and never guessed at.
+
+## Other rules
+- The period under review runs from the first sheet to the last, over the whole crew. Time aboard in it with no sheet is listed as missing, and is a finding.
+- Someone who's aboard with no sheet isn't recorded as working, but could have covered. They can be named or be in a group. Someone who isn't aboard can't.
+- An operation outside the period is still checked, against people who have no sheet for it.
+- Operations that overlap are staffed together, and a gap lists each one that needed its roles.
+- Roles share a gap if one person is qualified for both. "At least 2 of this group" doesn't mean that any two would do.
+- A person's known time is their sheets, and any work that the log proves within one window's length of the period. Windows start at every minute and stay inside a stretch of known time.
+- A break in known time that's shorter than the window, whether aboard or ashore, is part of the stretch. It may have been all rest or none. A longer break ends the stretch.
+- A stretch that's shorter than the window gets one window, whose remainder is unknown. So a few days of sheets usually "may fall short" of a weekly limit.
+- Exactly the limit is enough. A limit is only called met for a person who has no sheet missing.
+- A bare date in `joined` means the start of that day, and in `left` its end. The part of a sheet's day that's outside a tour is ignored, and a row that's wholly outside is refused.
+- If the clock is put back over midnight, each minute goes by the row for the date that the clock showed.
+- Names, roles, events and headers match whatever their case. Other columns and blank rows are ignored. Files are UTF-8, with commas.
+- These are refused: a blank rest cell, periods or tours that overlap, a second row for a person's date, a repeated row in the log or the needs, an event with no needs, a name that isn't in the crew list, and a sheets or limits file with no rows.
+- Refused input gets no report. The mistaken rows of the first file that has any are listed together, with the log's clock changes ahead of its operations.
+- A crew role that no operation needs is listed at the end, in case it's misspelled. That isn't a finding.
