@@ -1,0 +1,158 @@
+// What SPEC.md and NOTES.md say of a voyage, worked out a minute at a time. It never looks at the
+// ship's clock, and calls none of the program's code.
+import ./brute_force { most_places, only }
+import ./review { Lowest, Shortfall }
+import ./rolling { Totals, Verdict }
+import ./voyages { Entry, Limit, Voyage, horizon }
+
+// What the log shows of one minute.
+pub data Finding { is_short: Bool = false, named: List<Size> = [], group: List<Size> = [] }
+
+data Situation { needs: List<Size>, qualified: List<List<Size>>, is_working: List<Bool> }
+
+fn Situation.finding(self) -> Finding {
+  by_workers = most_places(@needs, only(@qualified, person => @is_working[person]))
+  by_all = most_places(@needs, @qualified)
+  var finding = Finding { is_short: by_workers < @needs.sum() }
+  for person, is_working in @is_working {
+    if is_working { continue }
+    with_person = most_places(@needs, only(@qualified, each => @is_working[each] or each == person))
+    if most_places(@needs, only(@qualified, each => each != person)) < by_all {
+      finding.named.push(person)
+    } else if with_person > by_workers {
+      finding.group.push(person)
+    }
+  }
+
+  finding
+}
+
+// Returns one for each real minute.
+pub fn findings(voyage: Voyage) -> List<Finding> {
+  var known = Map<Situation, Finding>(), all = List.filled(horizon, Finding {})
+  for minute in 0..horizon {
+    if not voyage.operations.any(each => each.start <= minute < each.end) { continue }
+    running = voyage.operations.filter(each => each.start <= minute < each.end)
+    situation = Situation {
+      needs: List<Size>.filled_by(3, role => running.sum(each => each.needs[role])),
+      qualified: voyage.sailors.map(sailor => sailor.roles),
+      is_working: voyage.sailors.map(sailor => sailor.sheet[minute] == :work),
+    }
+
+    all[minute] = known.get_or_insert_by(situation, () => situation.finding())
+  }
+
+  all
+}
+
+// The real minutes from the first sheet to the last, of which the second is past the end.
+pub fn period(voyage: Voyage) -> (Int, Int) {
+  var start = horizon, end = 0
+  for sailor in voyage.sailors {
+    start = min(start, sailor.sheet.find_where(entry => entry != :no_sheet) else horizon)
+    end = max(end, 1 + (sailor.sheet.find_last_where(entry => entry != :no_sheet) else -1))
+  }
+
+  (start, end)
+}
+
+// How many of the minutes before each real minute passed a test.
+type Tally { before: List<Int> }
+
+fn Tally.of(is_counted: fn(Int) -> Bool) -> Tally {
+  var before: List<Int> = [0]
+  for minute in 0..horizon { before.push(before[minute] + Int(is_counted(minute))) }
+  Tally { before }
+}
+
+fn Tally.between(self, start: Int, end: Int) -> Int {
+  @before[end.clamp(0, horizon)] - @before[start.clamp(0, horizon)]
+}
+
+// One person's time.
+pub type Record { declared: Tally, sure_rest: Tally, sure_work: Tally, with_sheet: Tally }
+
+pub fn Record.of(person: Size, sheet: [Entry], found: [Finding]) -> Record {
+  Record {
+    declared: Tally.of(at => sheet[at] == :rest),
+    sure_rest: Tally.of(at => {
+      sheet[at] == :rest and not found[at].named.has(person) and not found[at].group.has(person)
+    }),
+    sure_work: Tally.of(at => sheet[at] == :work or found[at].named.has(person)),
+    with_sheet: Tally.of(at => sheet[at] != :no_sheet),
+  }
+}
+
+pub fn Record.totals(self, start: Int, window: Int) -> Totals {
+  end = start + window
+  Totals {
+    declared: @declared.between(start, end),
+    least: @sure_rest.between(start, end),
+    most: window - @sure_work.between(start, end),
+    without_sheet: window - @with_sheet.between(start, end),
+  }
+}
+
+// Returns each stretch of known time, as its first minute and the one past its end.
+fn Record.stretches(self, window: Int, period: (Int, Int)) -> List<(Int, Int)> {
+  var stretches = List<(Int, Int)>()
+  for at in max(period.0 - window, 0)..min(period.1 + window, horizon) {
+    if @with_sheet.between(at, at + 1) + @sure_work.between(at, at + 1) == 0 { continue }
+    if stretches.last() is some((start, end)) and at - end < window {
+      stretches[stretches.size - 1] = (start, at + 1)
+    } else {
+      stretches.push((at, at + 1))
+    }
+  }
+
+  stretches
+}
+
+data Window { start: Int, totals: Totals, verdict: Verdict }
+
+fn verdict_on(totals: Totals, limit: Limit) -> Verdict {
+  if totals.least >= limit.rest { return :met }
+  if totals.most >= limit.rest { :may_fall_short } else { :falls_short }
+}
+
+fn shortfall_of(run: [Window]) -> Shortfall {
+  worst = run.min_by(each => if each.verdict == :falls_short {
+    (each.totals.most, each.totals.least)
+  } else {
+    (each.totals.least, each.totals.most)
+  }) else panic("no run is empty")
+
+  Shortfall {
+    verdict: worst.verdict,
+    first_start: run[0].start,
+    last_start: run[run.size - 1].start,
+    worst_start: worst.start,
+    worst: worst.totals,
+  }
+}
+
+pub fn Record.review(self, limit: Limit, period: (Int, Int)) -> (Lowest?, List<Shortfall>) {
+  var all = List<Window>(), shortfalls = List<Shortfall>()
+  for (first, end) in @stretches(limit.window, period) {
+    windows = List.filled_by(max(end - first - limit.window, 0) + 1, at => {
+      totals = @totals(first + at, limit.window)
+      Window { start: first + at, totals, verdict: verdict_on(totals, limit) }
+    })
+
+    for run in windows.chunks_by(window => window.verdict) {
+      if run[0].verdict != :met { shortfalls.push(shortfall_of(run)) }
+    }
+
+    all.append(windows)
+  }
+
+  (lowest_of(all), shortfalls)
+}
+
+fn lowest_of(windows: [Window]) -> Lowest? {
+  Lowest {
+    declared: try windows.map(window => window.totals.declared).min(),
+    least: try windows.map(window => window.totals.least).min(),
+    most: try windows.map(window => window.totals.most).min(),
+  }
+}

@@ -1,0 +1,193 @@
+// Makes up a voyage in real minutes, and writes its files as a ship with a changing clock would.
+// It calls none of the program's code.
+import ./audit { Files }
+import ./brute_force { Need, Ticket }
+
+pub const day = 24 * 60
+
+// Real minutes count from 2027-03-01 00:00. The clock has room to be put back before the departure.
+const departure = 4 * day
+const arrival = departure + 2 * day
+pub const horizon = arrival + day
+
+type Hour = Int where 0 <= it < 48
+type Hours = Int where 0 <= it <= 12
+type Minutes = Int where 0 <= it < 60
+
+data Time { hour: Hour, minute: Minutes }
+data Stint { start: Time, hours: Hours, minutes: Minutes }
+
+table Shift    | minutes: Int {
+  unchanged    | 0
+  back         | -60
+  forward      | 60
+  nudged_back  | -20
+  nudged_on    | 30
+  far_back     | -180
+  day_repeated | -1440
+  day_skipped  | 1440
+}
+
+data Hand {
+  ticket: Ticket,
+  rests: [Stint; 6],
+  lost_sheet: Time?,  // There's no row for the date that the clock showed at this time.
+}
+
+data Job { stint: Stint, needs: [Need; 3] }
+
+pub type Draw {
+  changes: [(Time, Shift); 2],
+  hands: [Hand; 4],
+  jobs: [Job; 3],
+  limit: (Time, Time),
+  marks_every_time: Bool,  // A time that the clock only reached once may still have a (1).
+}
+
+pub type Entry = no_sheet | work | rest
+
+pub data Sailor {
+  roles: List<Size>,
+  sheet: List<Entry>,  // for each real minute
+}
+
+pub data Operation { name: Text, start: Int, end: Int, needs: List<Size> }
+
+pub data Limit { window: Int, rest: Int }
+
+pub data Voyage {
+  faces: List<Int>,             // what the clock showed in each real minute
+  reached_at: List<List<Int>>,  // for each face, the real minutes at which the clock got to it
+  marks_every_time: Bool,
+  sailors: List<Sailor> = [],
+  operations: List<Operation> = [],
+  limits: List<Limit> = [],
+}
+
+fn Time.minutes(self) -> Int { @hour * 60 + @minute }
+
+fn Time.real(self) -> Int { departure + @minutes() }
+
+fn Stint.end(self) -> Int { min(@start.real() + max(@hours * 60 + @minutes, 1), arrival) }
+
+pub fn Voyage.of(draw: Draw) -> Voyage {
+  // The clock runs on until it has caught up, since that decides which times need a mark.
+  faces = List.filled_by(horizon + 3 * day, minute => {
+    minute
+      + draw.changes.sum(((time, shift)) => if time.real() <= minute { shift.minutes } else { 0 })
+  })
+
+  // At a change, the clock gets to the old time and to the new one.
+  var reached_at = List<List<Int>>.filled(faces.size + 3 * day, [])
+  for minute in 1..faces.size {
+    reached_at[faces[minute - 1] + 1].push(minute)
+    reached_at[faces[minute]].push_unique(minute)
+  }
+
+  var voyage = Voyage { faces, reached_at, marks_every_time: draw.marks_every_time }
+  for hand in draw.hands { voyage.sailors.push(voyage.sailor(hand)) }
+  for at, job in draw.jobs {
+    if job.needs.sum() == 0 { continue }
+    (start, end) = (job.stint.start.real(), job.stint.end())
+    voyage.operations.push(Operation { name: "job{at}", start, end, needs: job.needs.map(n => n) })
+  }
+
+  window = max(draw.limit.0.minutes(), 1)
+  voyage.limits.push(Limit { window, rest: draw.limit.1.minutes().clamp(1, window) })
+  voyage
+}
+
+fn Voyage.date(self, minute: Int) -> Int { @faces[minute] / day }
+
+fn Voyage.sailor(self, hand: Hand) -> Sailor {
+  lost_date = hand.lost_sheet.map(time => @date(time.real()))
+  var sheet = List.filled(horizon, Entry.no_sheet)
+  for minute in departure..arrival {
+    if @date(minute) != lost_date { sheet[minute] = :work }
+  }
+
+  for stint in hand.rests {
+    for minute in stint.start.real()..stint.end() {
+      if sheet[minute] == :work { sheet[minute] = :rest }
+    }
+  }
+
+  Sailor { roles: hand.ticket.list(), sheet }
+}
+
+pub fn Voyage.is_aboard(self, _person: Int, minute: Int) -> Bool { departure <= minute < arrival }
+
+fn date_text(date: Int) -> Text { "2027-03-{(date + 1).zero_pad(2)}" }
+
+fn clock_text(minutes: Int) -> Text { "{minutes / 60}:{(minutes % 60).zero_pad(2)}" }
+
+fn face_text(face: Int) -> Text { "{date_text(face / day)} {clock_text(face % day)}" }
+
+// Says how often the clock had got to this face by this real minute.
+fn Voyage.mark(self, face: Int, minute: Int) -> Text {
+  if @reached_at[face].size == 1 and not @marks_every_time { return "" }
+  "({@reached_at[face].count(each => each <= minute)})"
+}
+
+pub fn Voyage.time(self, minute: Int) -> Text {
+  face_text(@faces[minute]) + @mark(@faces[minute], minute)
+}
+
+// Writes the real minutes from `first` to `last`, which are all on one date.
+fn Voyage.period(self, first: Int, last: Int) -> Text {
+  (from, to) = (@faces[first], @faces[last] + 1)
+  midnight = @date(first) * day
+  "{clock_text(from - midnight)}{@mark(from, first)}-{clock_text(to - midnight)}{@mark(to, last + 1)}"
+}
+
+fn Voyage.sheet_rows(self, person: Int) -> Text {
+  sheet = @sailors[person].sheet
+  var dates = Map<Int, List<Text>>(), first = 0
+  for minute in 1..horizon {
+    if sheet[minute] == sheet[first] and @date(minute) == @date(first) { continue }
+    if sheet[first] != :no_sheet {
+      edit periods = dates.get_or_insert(@date(first), [])
+      if sheet[first] == :rest { periods.push(@period(first, minute - 1)) }
+    }
+
+    first = minute
+  }
+
+  dates
+    .map((date, periods) => {
+      "p{person},{date_text(date)},{if periods.is_empty() { "none" } else { periods.join(";") }}\n"
+    })
+    .join("")
+}
+
+pub fn Voyage.files(self) -> Files {
+  var files = Files {
+    crew: "name,roles,joined,left\n",
+    sheets: "name,date,rest\n",
+    log: "start,end,event\n",
+    needs: "operation,role,count\n",
+    limits: "window,min_rest\n" + @limits.map(limit => "{limit.window}m,{limit.rest}m\n").join(""),
+  }
+
+  for person, sailor in @sailors {
+    roles = sailor.roles.map(role => "r{role}").join(";")
+    files.crew.add("p{person},{roles},{@time(departure)},{@time(arrival)}\n")
+    files.sheets.add(@sheet_rows(person))
+  }
+
+  for operation in @operations {
+    files.log.add("{@time(operation.start)},{@time(operation.end)},{operation.name}\n")
+    for role, count in operation.needs {
+      if count > 0 { files.needs.add("{operation.name},r{role},{count}\n") }
+    }
+  }
+
+  for minute in 1..horizon {
+    (from, to) = (@faces[minute - 1] + 1, @faces[minute])
+    if from != to {
+      files.log.add("{face_text(from)},{face_text(to)},clock change\n")
+    }
+  }
+
+  files
+}
