@@ -49,17 +49,17 @@ fn expect_agreement(voyage: Voyage) {
   period = slow_audit.period(voyage)
   expect result.reviews.size == voyage.sailors.size
   for person, review in result.reviews {
-    sheet = voyage.sailors[person].sheet
+    sailor = voyage.sailors[person]
     var missing = List<Int>()
     for minute in period.0..period.1 {
-      if voyage.is_aboard(person, minute) and sheet[minute] == :no_sheet { missing.push(minute) }
+      if sailor.is_aboard(minute) and sailor.sheet[minute] == :no_sheet { missing.push(minute) }
     }
 
     expect missing == review.missing.flat_map(span => {
       List.filled_by(span.length(), at => span.start - origin + at)
     })
 
-    record = Record.of(person, sheet, found)
+    record = Record.of(person, sailor.sheet, found)
     expect review.limits.size == voyage.limits.size
     for at, limit in voyage.limits {
       (lowest, shortfalls) = record.review(limit, period)

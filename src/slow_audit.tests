@@ -35,7 +35,7 @@ pub fn findings(voyage: Voyage) -> List<Finding> {
     running = voyage.operations.filter(each => each.start <= minute < each.end)
     situation = Situation {
       needs: List<Size>.filled_by(3, role => running.sum(each => each.needs[role])),
-      qualified: voyage.sailors.map(sailor => sailor.roles),
+      qualified: voyage.sailors.map(sailor => sailor.roles_at(minute)),
       is_working: voyage.sailors.map(sailor => sailor.sheet[minute] == :work),
     }
 
@@ -83,8 +83,9 @@ pub fn Record.of(person: Size, sheet: [Entry], found: [Finding]) -> Record {
   }
 }
 
-pub fn Record.totals(self, start: Int, window: Int) -> Totals {
-  end = start + window
+// Nothing counts as known from `known_until` on.
+pub fn Record.totals(self, start: Int, window: Int, known_until: Int = horizon) -> Totals {
+  end = min(start + window, known_until)
   Totals {
     declared: @declared.between(start, end),
     least: @sure_rest.between(start, end),
@@ -135,7 +136,7 @@ pub fn Record.review(self, limit: Limit, period: (Int, Int)) -> (Lowest?, List<S
   var all = List<Window>(), shortfalls = List<Shortfall>()
   for (first, end) in @stretches(limit.window, period) {
     windows = List.filled_by(max(end - first - limit.window, 0) + 1, at => {
-      totals = @totals(first + at, limit.window)
+      totals = @totals(first + at, limit.window, end)
       Window { start: first + at, totals, verdict: verdict_on(totals, limit) }
     })
 

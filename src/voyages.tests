@@ -8,7 +8,7 @@ pub const day = 24 * 60
 // Real minutes count from 2027-03-01 00:00. The clock has room to be put back before the departure.
 const departure = 4 * day
 const arrival = departure + 2 * day
-pub const horizon = arrival + day
+pub const horizon = arrival + 4 * day
 
 type Hour = Int where 0 <= it < 48
 type Hours = Int where 0 <= it <= 12
@@ -28,13 +28,29 @@ table Shift    | minutes: Int {
   day_skipped  | 1440
 }
 
+// When someone joins or leaves. It may be moved back to the start of its date.
+data Turn { time: Time, is_bare_date: Bool }
+
+// A first tour ends, and a second begins at once or after a time ashore.
+data Return { left: Turn, ashore: Time?, ticket: Ticket }
+
 data Hand {
   ticket: Ticket,
+  joined: Turn?,
+  left: Turn?,
+  second_tour: Return?,
   rests: [Stint; 6],
   lost_sheet: Time?,  // There's no row for the date that the clock showed at this time.
 }
 
-data Job { stint: Stint, needs: [Need; 3] }
+// An operation may be moved out of the time that has sheets.
+table Drift | minutes: Int {
+  early     | -1440
+  late      | 1440
+  far_late  | 2880
+}
+
+data Job { stint: Stint, drift: Drift?, needs: [Need; 3] }
 
 pub type Draw {
   changes: [(Time, Shift); 2],
@@ -46,9 +62,12 @@ pub type Draw {
 
 pub type Entry = no_sheet | work | rest
 
-pub data Sailor {
-  roles: List<Size>,
-  sheet: List<Entry>,  // for each real minute
+// One that's open starts at 0, or ends at the horizon.
+data Tour { start: Int, end: Int, roles: List<Size> }
+
+pub type Sailor {
+  tours: List<Tour>,
+  pub sheet: List<Entry>,  // for each real minute
 }
 
 pub data Operation { name: Text, start: Int, end: Int, needs: List<Size> }
@@ -68,7 +87,7 @@ fn Time.minutes(self) -> Int { @hour * 60 + @minute }
 
 fn Time.real(self) -> Int { departure + @minutes() }
 
-fn Stint.end(self) -> Int { min(@start.real() + max(@hours * 60 + @minutes, 1), arrival) }
+fn Stint.end(self) -> Int { @start.real() + max(@hours * 60 + @minutes, 1) }
 
 pub fn Voyage.of(draw: Draw) -> Voyage {
   // The clock runs on until it has caught up, since that decides which times need a mark.
@@ -88,7 +107,8 @@ pub fn Voyage.of(draw: Draw) -> Voyage {
   for hand in draw.hands { voyage.sailors.push(voyage.sailor(hand)) }
   for at, job in draw.jobs {
     if job.needs.sum() == 0 { continue }
-    (start, end) = (job.stint.start.real(), job.stint.end())
+    drift = job.drift?.minutes else 0
+    (start, end) = (job.stint.start.real() + drift, job.stint.end() + drift)
     voyage.operations.push(Operation { name: "job{at}", start, end, needs: job.needs.map(n => n) })
   }
 
@@ -99,11 +119,45 @@ pub fn Voyage.of(draw: Draw) -> Voyage {
 
 fn Voyage.date(self, minute: Int) -> Int { @faces[minute] / day }
 
+// A date is in several parts if the clock was put back over midnight.
+fn Voyage.start_of(self, date: Int) -> Int? { @faces.find_where(face => face / day == date) }
+
+fn Voyage.end_of(self, date: Int) -> Int? {
+  1 + try @faces.find_last_where(face => face / day == date)
+}
+
+fn Voyage.real(self, turn: Turn) -> Int {
+  if not turn.is_bare_date { return turn.time.real() }
+  @start_of(@date(turn.time.real())) else panic("the clock showed that date")
+}
+
+fn Voyage.tours(self, hand: Hand) -> List<Tour> {
+  start = hand.joined.map(turn => @real(turn)) else 0
+  left = hand.left.map(turn => @real(turn)) else horizon
+  end = if left > start { left } else { horizon }
+  first = Tour { start, end, roles: hand.ticket.list() }
+  second = hand.second_tour else return [first]
+
+  gone = @real(second.left)
+  back = gone + (second.ashore.map(time => time.minutes()) else 0)
+  if gone <= start or back >= end { return [first] }
+
+  // The rows of a crew list needn't be in order.
+  [Tour { start: back, end, roles: second.ticket.list() }, Tour { ..first, end: gone }]
+}
+
+// There's a sheet for each date that the clock showed between the departure and the arrival.
 fn Voyage.sailor(self, hand: Hand) -> Sailor {
-  lost_date = hand.lost_sheet.map(time => @date(time.real()))
+  var has_row = List.filled(@reached_at.size / day + 1, false)
+  for minute in departure..arrival { has_row[@date(minute)] = true }
+  if hand.lost_sheet is some(time) { has_row[@date(time.real())] = false }
+
+  tours = @tours(hand)
   var sheet = List.filled(horizon, Entry.no_sheet)
-  for minute in departure..arrival {
-    if @date(minute) != lost_date { sheet[minute] = :work }
+  for tour in tours {
+    for minute in tour.start..tour.end {
+      if has_row[@date(minute)] { sheet[minute] = :work }
+    }
   }
 
   for stint in hand.rests {
@@ -112,10 +166,16 @@ fn Voyage.sailor(self, hand: Hand) -> Sailor {
     }
   }
 
-  Sailor { roles: hand.ticket.list(), sheet }
+  Sailor { tours, sheet }
 }
 
-pub fn Voyage.is_aboard(self, _person: Int, minute: Int) -> Bool { departure <= minute < arrival }
+pub fn Sailor.is_aboard(self, minute: Int) -> Bool {
+  @tours.any(tour => tour.start <= minute < tour.end)
+}
+
+pub fn Sailor.roles_at(self, minute: Int) -> List<Size> {
+  @tours.filter(tour => tour.start <= minute < tour.end).flat_map(tour => tour.roles)
+}
 
 fn date_text(date: Int) -> Text { "2027-03-{(date + 1).zero_pad(2)}" }
 
@@ -131,6 +191,16 @@ fn Voyage.mark(self, face: Int, minute: Int) -> Text {
 
 pub fn Voyage.time(self, minute: Int) -> Text {
   face_text(@faces[minute]) + @mark(@faces[minute], minute)
+}
+
+fn Voyage.joined_text(self, minute: Int) -> Text {
+  if minute == 0 { return "" }
+  if @start_of(@date(minute)) == minute { date_text(@date(minute)) } else { @time(minute) }
+}
+
+fn Voyage.left_text(self, minute: Int) -> Text {
+  if minute == horizon { return "" }
+  if @end_of(@date(minute - 1)) == minute { date_text(@date(minute - 1)) } else { @time(minute) }
 }
 
 // Writes the real minutes from `first` to `last`, which are all on one date.
@@ -170,8 +240,11 @@ pub fn Voyage.files(self) -> Files {
   }
 
   for person, sailor in @sailors {
-    roles = sailor.roles.map(role => "r{role}").join(";")
-    files.crew.add("p{person},{roles},{@time(departure)},{@time(arrival)}\n")
+    for tour in sailor.tours {
+      roles = tour.roles.map(role => "r{role}").join(";")
+      files.crew.add("p{person},{roles},{@joined_text(tour.start)},{@left_text(tour.end)}\n")
+    }
+
     files.sheets.add(@sheet_rows(person))
   }
 
