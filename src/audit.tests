@@ -2,12 +2,12 @@
 // so it only agrees if the clock changes made no difference.
 import ./review { Shortfall }
 import ./slow_audit { Finding, Record }
-import ./voyages { Draw, Voyage, horizon }
+import ./voyages { Draw, Voyage }
 
 // The voyage's minutes count from 2027-03-01 00:00, and the program's from 1970.
 const origin = 20_878 * 24 * 60
 
-fn Audit.findings(self) -> List<Finding> {
+fn Audit.findings(self, horizon: Int) -> List<Finding> {
   var all = List.filled(horizon, Finding {})
   for each in @contradictions {
     for edit finding in all[each.span.start - origin..each.span.end - origin] {
@@ -44,7 +44,7 @@ fn expect_agreement(voyage: Voyage) {
 
   result = Audit.of(files)
   found = slow_audit.findings(voyage)
-  for minute, finding in result.findings() { expect finding == found[minute] }
+  for minute, finding in result.findings(voyage.horizon) { expect finding == found[minute] }
 
   period = slow_audit.period(voyage)
   expect result.reviews.size == voyage.sailors.size
@@ -68,7 +68,7 @@ fn expect_agreement(voyage: Voyage) {
 
       // Whichever windows were looked at, a certain shortfall that touches the period isn't lost.
       for start in period.0 - limit.window + 1..period.1 {
-        if record.totals(start, limit.window).most >= limit.rest { continue }
+        if record.totals(start, limit.window, voyage.horizon).most >= limit.rest { continue }
         expect shortfalls.any(each => {
           each.verdict == :falls_short
             and each.first_start - limit.window < start < each.last_start + limit.window
@@ -78,4 +78,8 @@ fn expect_agreement(voyage: Voyage) {
   }
 }
 
-test "a voyage's audit agrees with a slow model" (draw: Draw) { expect_agreement(Voyage.of(draw)) }
+test "two crowded days agree with a slow model" (draw: Draw) {
+  expect_agreement(Voyage.of(draw, 2))
+}
+
+test "ten days agree with a slow model" (draw: Draw) { expect_agreement(Voyage.of(draw, 10)) }

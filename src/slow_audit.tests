@@ -3,7 +3,7 @@
 import ./brute_force { most_places, only }
 import ./review { Lowest, Shortfall }
 import ./rolling { Totals, Verdict }
-import ./voyages { Entry, Limit, Voyage, horizon }
+import ./voyages { Entry, Limit, Voyage }
 
 // What the log shows of one minute.
 pub data Finding { is_short: Bool = false, named: List<Size> = [], group: List<Size> = [] }
@@ -29,8 +29,8 @@ fn Situation.finding(self) -> Finding {
 
 // Returns one for each real minute.
 pub fn findings(voyage: Voyage) -> List<Finding> {
-  var known = Map<Situation, Finding>(), all = List.filled(horizon, Finding {})
-  for minute in 0..horizon {
+  var known = Map<Situation, Finding>(), all = List.filled(voyage.horizon, Finding {})
+  for minute in 0..voyage.horizon {
     if not voyage.operations.any(each => each.start <= minute < each.end) { continue }
     running = voyage.operations.filter(each => each.start <= minute < each.end)
     situation = Situation {
@@ -47,9 +47,9 @@ pub fn findings(voyage: Voyage) -> List<Finding> {
 
 // The real minutes from the first sheet to the last, of which the second is past the end.
 pub fn period(voyage: Voyage) -> (Int, Int) {
-  var start = horizon, end = 0
+  var start = voyage.horizon, end = 0
   for sailor in voyage.sailors {
-    start = min(start, sailor.sheet.find_where(entry => entry != :no_sheet) else horizon)
+    start = min(start, sailor.sheet.find_where(entry => entry != :no_sheet) else start)
     end = max(end, 1 + (sailor.sheet.find_last_where(entry => entry != :no_sheet) else -1))
   }
 
@@ -59,14 +59,14 @@ pub fn period(voyage: Voyage) -> (Int, Int) {
 // How many of the minutes before each real minute passed a test.
 type Tally { before: List<Int> }
 
-fn Tally.of(is_counted: fn(Int) -> Bool) -> Tally {
+fn Tally.of(horizon: Int, is_counted: fn(Int) -> Bool) -> Tally {
   var before: List<Int> = [0]
   for minute in 0..horizon { before.push(before[minute] + Int(is_counted(minute))) }
   Tally { before }
 }
 
 fn Tally.between(self, start: Int, end: Int) -> Int {
-  @before[end.clamp(0, horizon)] - @before[start.clamp(0, horizon)]
+  @before[end.clamp(0, @before.size - 1)] - @before[start.clamp(0, @before.size - 1)]
 }
 
 // One person's time.
@@ -74,17 +74,17 @@ pub type Record { declared: Tally, sure_rest: Tally, sure_work: Tally, with_shee
 
 pub fn Record.of(person: Size, sheet: [Entry], found: [Finding]) -> Record {
   Record {
-    declared: Tally.of(at => sheet[at] == :rest),
-    sure_rest: Tally.of(at => {
+    declared: Tally.of(sheet.size, at => sheet[at] == :rest),
+    sure_rest: Tally.of(sheet.size, at => {
       sheet[at] == :rest and not found[at].named.has(person) and not found[at].group.has(person)
     }),
-    sure_work: Tally.of(at => sheet[at] == :work or found[at].named.has(person)),
-    with_sheet: Tally.of(at => sheet[at] != :no_sheet),
+    sure_work: Tally.of(sheet.size, at => sheet[at] == :work or found[at].named.has(person)),
+    with_sheet: Tally.of(sheet.size, at => sheet[at] != :no_sheet),
   }
 }
 
 // Nothing counts as known from `known_until` on.
-pub fn Record.totals(self, start: Int, window: Int, known_until: Int = horizon) -> Totals {
+pub fn Record.totals(self, start: Int, window: Int, known_until: Int) -> Totals {
   end = min(start + window, known_until)
   Totals {
     declared: @declared.between(start, end),
@@ -97,7 +97,7 @@ pub fn Record.totals(self, start: Int, window: Int, known_until: Int = horizon) 
 // Returns each stretch of known time, as its first minute and the one past its end.
 fn Record.stretches(self, window: Int, period: (Int, Int)) -> List<(Int, Int)> {
   var stretches = List<(Int, Int)>()
-  for at in max(period.0 - window, 0)..min(period.1 + window, horizon) {
+  for at in period.0 - window..period.1 + window {
     if @with_sheet.between(at, at + 1) + @sure_work.between(at, at + 1) == 0 { continue }
     if stretches.last() is some((start, end)) and at - end < window {
       stretches[stretches.size - 1] = (start, at + 1)

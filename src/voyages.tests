@@ -7,13 +7,12 @@ pub const day = 24 * 60
 
 // Real minutes count from 2027-03-01 00:00. The clock has room to be put back before the departure.
 const departure = 4 * day
-const arrival = departure + 2 * day
-pub const horizon = arrival + 4 * day
 
-type Hour = Int where 0 <= it < 48
+type Hour = Int where 0 <= it < 240
 type Hours = Int where 0 <= it <= 12
 type Minutes = Int where 0 <= it < 60
 
+// A time after the departure, or a length. It wraps round if the voyage is shorter.
 data Time { hour: Hour, minute: Minutes }
 data Stint { start: Time, hours: Hours, minutes: Minutes }
 
@@ -39,8 +38,8 @@ data Hand {
   joined: Turn?,
   left: Turn?,
   second_tour: Return?,
-  rests: [Stint; 6],
-  lost_sheet: Time?,  // There's no row for the date that the clock showed at this time.
+  rests: [Stint; 6],        // These come round again every 48 real hours.
+  lost_sheets: [Time?; 2],  // There's no row for the date that the clock showed at such a time.
 }
 
 // An operation may be moved out of the time that has sheets.
@@ -57,6 +56,7 @@ pub type Draw {
   hands: [Hand; 4],
   jobs: [Job; 3],
   limit: (Time, Time),
+  weekly_rest: Time?,
   marks_every_time: Bool,  // A time that the clock only reached once may still have a (1).
 }
 
@@ -75,6 +75,8 @@ pub data Operation { name: Text, start: Int, end: Int, needs: List<Size> }
 pub data Limit { window: Int, rest: Int }
 
 pub data Voyage {
+  length: Int,
+  horizon: Int,                 // Nothing happens from this real minute on.
   faces: List<Int>,             // what the clock showed in each real minute
   reached_at: List<List<Int>>,  // for each face, the real minutes at which the clock got to it
   marks_every_time: Bool,
@@ -85,15 +87,25 @@ pub data Voyage {
 
 fn Time.minutes(self) -> Int { @hour * 60 + @minute }
 
-fn Time.real(self) -> Int { departure + @minutes() }
+fn Time.real(self, length: Int) -> Int { departure + @minutes() % length }
 
-fn Stint.end(self) -> Int { @start.real() + max(@hours * 60 + @minutes, 1) }
+fn Stint.length(self) -> Int { max(@hours * 60 + @minutes, 1) }
 
-pub fn Voyage.of(draw: Draw) -> Voyage {
+fn Limit.of(window: Int, rest: Time) -> Limit {
+  Limit { window, rest: max(rest.minutes() % (window + 1), 1) }
+}
+
+pub fn Voyage.of(draw: Draw, days: Int) -> Voyage {
+  length = days * day
+  horizon = departure + length + 4 * day
+
   // The clock runs on until it has caught up, since that decides which times need a mark.
   faces = List.filled_by(horizon + 3 * day, minute => {
-    minute
-      + draw.changes.sum(((time, shift)) => if time.real() <= minute { shift.minutes } else { 0 })
+    minute + draw.changes.sum(((time, shift)) => if time.real(length) <= minute {
+      shift.minutes
+    } else {
+      0
+    })
   })
 
   // At a change, the clock gets to the old time and to the new one.
@@ -103,17 +115,24 @@ pub fn Voyage.of(draw: Draw) -> Voyage {
     reached_at[faces[minute]].push_unique(minute)
   }
 
-  var voyage = Voyage { faces, reached_at, marks_every_time: draw.marks_every_time }
+  var voyage = Voyage {
+    length,
+    horizon,
+    faces,
+    reached_at,
+    marks_every_time: draw.marks_every_time,
+  }
+
   for hand in draw.hands { voyage.sailors.push(voyage.sailor(hand)) }
   for at, job in draw.jobs {
     if job.needs.sum() == 0 { continue }
-    drift = job.drift?.minutes else 0
-    (start, end) = (job.stint.start.real() + drift, job.stint.end() + drift)
+    start = job.stint.start.real(length) + (job.drift?.minutes else 0)
+    end = start + job.stint.length()
     voyage.operations.push(Operation { name: "job{at}", start, end, needs: job.needs.map(n => n) })
   }
 
-  window = max(draw.limit.0.minutes(), 1)
-  voyage.limits.push(Limit { window, rest: draw.limit.1.minutes().clamp(1, window) })
+  voyage.limits.push(Limit.of(max(draw.limit.0.minutes() % (2 * day), 1), draw.limit.1))
+  if draw.weekly_rest is some(rest) { voyage.limits.push(Limit.of(7 * day, rest)) }
   voyage
 }
 
@@ -127,19 +146,19 @@ fn Voyage.end_of(self, date: Int) -> Int? {
 }
 
 fn Voyage.real(self, turn: Turn) -> Int {
-  if not turn.is_bare_date { return turn.time.real() }
-  @start_of(@date(turn.time.real())) else panic("the clock showed that date")
+  if not turn.is_bare_date { return turn.time.real(@length) }
+  @start_of(@date(turn.time.real(@length))) else panic("the clock showed that date")
 }
 
 fn Voyage.tours(self, hand: Hand) -> List<Tour> {
   start = hand.joined.map(turn => @real(turn)) else 0
-  left = hand.left.map(turn => @real(turn)) else horizon
-  end = if left > start { left } else { horizon }
+  left = hand.left.map(turn => @real(turn)) else @horizon
+  end = if left > start { left } else { @horizon }
   first = Tour { start, end, roles: hand.ticket.list() }
   second = hand.second_tour else return [first]
 
   gone = @real(second.left)
-  back = gone + (second.ashore.map(time => time.minutes()) else 0)
+  back = gone + (second.ashore.map(time => time.minutes() % @length) else 0)
   if gone <= start or back >= end { return [first] }
 
   // The rows of a crew list needn't be in order.
@@ -149,11 +168,13 @@ fn Voyage.tours(self, hand: Hand) -> List<Tour> {
 // There's a sheet for each date that the clock showed between the departure and the arrival.
 fn Voyage.sailor(self, hand: Hand) -> Sailor {
   var has_row = List.filled(@reached_at.size / day + 1, false)
-  for minute in departure..arrival { has_row[@date(minute)] = true }
-  if hand.lost_sheet is some(time) { has_row[@date(time.real())] = false }
+  for minute in departure..departure + @length { has_row[@date(minute)] = true }
+  for lost in hand.lost_sheets {
+    if lost is some(time) { has_row[@date(time.real(@length))] = false }
+  }
 
   tours = @tours(hand)
-  var sheet = List.filled(horizon, Entry.no_sheet)
+  var sheet = List.filled(@horizon, Entry.no_sheet)
   for tour in tours {
     for minute in tour.start..tour.end {
       if has_row[@date(minute)] { sheet[minute] = :work }
@@ -161,8 +182,10 @@ fn Voyage.sailor(self, hand: Hand) -> Sailor {
   }
 
   for stint in hand.rests {
-    for minute in stint.start.real()..stint.end() {
-      if sheet[minute] == :work { sheet[minute] = :rest }
+    for start in stint.start.real(2 * day)..departure + @length by 2 * day {
+      for minute in start..start + stint.length() {
+        if sheet[minute] == :work { sheet[minute] = :rest }
+      }
     }
   }
 
@@ -199,7 +222,7 @@ fn Voyage.joined_text(self, minute: Int) -> Text {
 }
 
 fn Voyage.left_text(self, minute: Int) -> Text {
-  if minute == horizon { return "" }
+  if minute == @horizon { return "" }
   if @end_of(@date(minute - 1)) == minute { date_text(@date(minute - 1)) } else { @time(minute) }
 }
 
@@ -213,7 +236,7 @@ fn Voyage.period(self, first: Int, last: Int) -> Text {
 fn Voyage.sheet_rows(self, person: Int) -> Text {
   sheet = @sailors[person].sheet
   var dates = Map<Int, List<Text>>(), first = 0
-  for minute in 1..horizon {
+  for minute in 1..@horizon {
     if sheet[minute] == sheet[first] and @date(minute) == @date(first) { continue }
     if sheet[first] != :no_sheet {
       edit periods = dates.get_or_insert(@date(first), [])
@@ -255,7 +278,7 @@ pub fn Voyage.files(self) -> Files {
     }
   }
 
-  for minute in 1..horizon {
+  for minute in 1..@horizon {
     (from, to) = (@faces[minute - 1] + 1, @faces[minute])
     if from != to {
       files.log.add("{face_text(from)},{face_text(to)},clock change\n")
