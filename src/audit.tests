@@ -2,18 +2,22 @@
 // so it only agrees if the clock changes made no difference.
 import ./review { Shortfall }
 import ./slow_audit { Finding, Record }
-import ./voyages { Draw, Voyage }
-
-// The voyage's minutes count from 2027-03-01 00:00, and the program's from 1970.
-const origin = 20_878 * 24 * 60
+import ./voyages { Draw, Voyage, is_refused, origin }
 
 fn Audit.findings(self, horizon: Int) -> List<Finding> {
   var all = List.filled(horizon, Finding {})
   for each in @contradictions {
     for edit finding in all[each.span.start - origin..each.span.end - origin] {
-      finding.is_short = true
+      for at in each.operations {
+        finding.short_operations.push_unique(@log.operations[at].name)
+      }
+
+      finding.short_operations.sort()
       finding.named = (finding.named + each.gap.named).sorted()
       finding.group = (finding.group + each.gap.group).sorted()
+      finding.without_sheet = (finding.without_sheet + each.without_sheet).sorted()
+      finding.from_groups += each.gap.from_group
+      finding.unfilled += each.gap.unfilled
     }
   }
 
@@ -29,12 +33,6 @@ fn on_voyage(shortfall: Shortfall) -> Shortfall {
   }
 }
 
-// NOTES.md has a log refused if it repeats a row, and the sheets if they have none.
-fn is_refused(files: Files) -> Bool {
-  changes = files.log.lines().filter(line => line.ends_with("clock change"))
-  files.sheets.lines().size == 1 or changes is [first, second] and first == second
-}
-
 fn expect_agreement(voyage: Voyage) {
   files = voyage.files()
   if is_refused(files) {
@@ -46,6 +44,7 @@ fn expect_agreement(voyage: Voyage) {
   found = slow_audit.findings(voyage)
   for minute, finding in result.findings(voyage.horizon) { expect finding == found[minute] }
 
+  var is_clear = found.all(finding => finding.short_operations.is_empty())
   period = slow_audit.period(voyage)
   expect result.reviews.size == voyage.sailors.size
   for person, review in result.reviews {
@@ -65,6 +64,7 @@ fn expect_agreement(voyage: Voyage) {
       (lowest, shortfalls) = record.review(limit, period)
       expect review.limits[at].lowest == lowest
       expect review.limits[at].shortfalls.map(on_voyage) == shortfalls
+      is_clear = is_clear and missing.is_empty() and shortfalls.is_empty()
 
       // Whichever windows were looked at, a certain shortfall that touches the period isn't lost.
       for start in period.0 - limit.window + 1..period.1 {
@@ -76,6 +76,8 @@ fn expect_agreement(voyage: Voyage) {
       }
     }
   }
+
+  expect result.is_clear() == is_clear
 }
 
 test "two crowded days agree with a slow model" (draw: Draw) {

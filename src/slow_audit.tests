@@ -3,27 +3,49 @@
 import ./brute_force { most_places, only }
 import ./review { Lowest, Shortfall }
 import ./rolling { Totals, Verdict }
-import ./voyages { Entry, Limit, Voyage }
+import ./voyages { Entry, Limit, Operation, Voyage }
 
 // What the log shows of one minute.
-pub data Finding { is_short: Bool = false, named: List<Size> = [], group: List<Size> = [] }
+pub data Finding {
+  short_operations: List<Text> = [],
+  named: List<Size> = [],
+  group: List<Size> = [],
+  without_sheet: List<Size> = [],
+  from_groups: Int = 0,
+  unfilled: Int = 0,
+}
 
-data Situation { needs: List<Size>, qualified: List<List<Size>>, is_working: List<Bool> }
+data Situation { running: List<Operation>, qualified: List<List<Size>>, entries: List<Entry> }
 
 fn Situation.finding(self) -> Finding {
-  by_workers = most_places(@needs, only(@qualified, person => @is_working[person]))
-  by_all = most_places(@needs, @qualified)
-  var finding = Finding { is_short: by_workers < @needs.sum() }
-  for person, is_working in @is_working {
-    if is_working { continue }
-    with_person = most_places(@needs, only(@qualified, each => @is_working[each] or each == person))
-    if most_places(@needs, only(@qualified, each => each != person)) < by_all {
-      finding.named.push(person)
-    } else if with_person > by_workers {
-      finding.group.push(person)
+  needs = List<Size>.filled_by(3, role => @running.sum(each => each.needs[role]))
+  workers = only(@qualified, person => @entries[person] == :work)
+  (by_workers, by_all) = (most_places(needs, workers), most_places(needs, @qualified))
+  var finding = Finding { unfilled: needs.sum() - by_all }
+
+  // An operation is short if one more worker would have helped in any of its roles.
+  for operation in @running {
+    for role, need in operation.needs {
+      if need > 0 and most_places(needs, workers + [[role]]) > by_workers {
+        finding.short_operations.push_unique(operation.name)
+      }
     }
   }
 
+  for person, entry in @entries {
+    if entry == :work { continue }
+    if most_places(needs, only(@qualified, each => each != person)) < by_all {
+      finding.named.push(person)
+    } else if most_places(needs, workers + [@qualified[person]]) > by_workers {
+      finding.group.push(person)
+    } else {
+      continue
+    }
+
+    if entry == :no_sheet { finding.without_sheet.push(person) }
+  }
+
+  finding.from_groups = by_all - by_workers - finding.named.size
   finding
 }
 
@@ -32,11 +54,10 @@ pub fn findings(voyage: Voyage) -> List<Finding> {
   var known = Map<Situation, Finding>(), all = List.filled(voyage.horizon, Finding {})
   for minute in 0..voyage.horizon {
     if not voyage.operations.any(each => each.start <= minute < each.end) { continue }
-    running = voyage.operations.filter(each => each.start <= minute < each.end)
     situation = Situation {
-      needs: List<Size>.filled_by(3, role => running.sum(each => each.needs[role])),
+      running: voyage.operations.filter(each => each.start <= minute < each.end),
       qualified: voyage.sailors.map(sailor => sailor.roles_at(minute)),
-      is_working: voyage.sailors.map(sailor => sailor.sheet[minute] == :work),
+      entries: voyage.sailors.map(sailor => sailor.sheet[minute]),
     }
 
     all[minute] = known.get_or_insert_by(situation, () => situation.finding())

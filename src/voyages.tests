@@ -5,7 +5,10 @@ import ./brute_force { Need, Ticket }
 
 pub const day = 24 * 60
 
-// Real minutes count from 2027-03-01 00:00. The clock has room to be put back before the departure.
+// A voyage's real minutes count from 2027-03-01 00:00, and the program's from 1970.
+pub const origin = 20_878 * 24 * 60
+
+// This leaves room for the clock to be put back.
 const departure = 4 * day
 
 type Hour = Int where 0 <= it < 240
@@ -212,7 +215,14 @@ fn Voyage.mark(self, face: Int, minute: Int) -> Text {
   "({@reached_at[face].count(each => each <= minute)})"
 }
 
-pub fn Voyage.time(self, minute: Int) -> Text {
+// A report pads the hour, and only marks a time that needs it.
+pub fn Voyage.printed_time(self, minute: Int) -> Text {
+  face = @faces[minute]
+  mark = if @reached_at[face].size == 1 { "" } else { @mark(face, minute) }
+  "{date_text(face / day)} {clock_text(face % day).pad_start(5, '0')}{mark}"
+}
+
+fn Voyage.time(self, minute: Int) -> Text {
   face_text(@faces[minute]) + @mark(@faces[minute], minute)
 }
 
@@ -286,4 +296,10 @@ pub fn Voyage.files(self) -> Files {
   }
 
   files
+}
+
+// NOTES.md has a log refused if it repeats a row, and the sheets if they have none.
+pub fn is_refused(files: Files) -> Bool {
+  changes = files.log.lines().filter(line => line.ends_with("clock change"))
+  files.sheets.lines().size == 1 or changes is [first, second] and first == second
 }
