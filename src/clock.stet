@@ -17,6 +17,7 @@ pub type ShipClock { settings: List<Setting> } where settings.size > 0
   claim every i in 0..@settings.size {
     every j in i + 1..@settings.size { @settings[i].span.end <= @settings[j].span.start }
   }
+  claim @settings[0].span.start == all_time.start
   claim @settings[@settings.size - 1].span.end == all_time.end
   claim every minute in all_time.start..all_time.end {
     any each in @settings { each.span.has(minute) }
@@ -25,6 +26,22 @@ pub type ShipClock { settings: List<Setting> } where settings.size > 0
 pub spec fn ShipClock.shown(self, minute: Int) -> Int {
   setting = @settings.first_where(each => each.span.has(minute)) else return minute
   minute + setting.ahead
+}
+
+// The clock showed this reading as the minute began, or had just run up to it and was changed.
+pub spec fn ShipClock.reaches(self, reading: Reading, minute: Int) -> Bool {
+  (all_time.start <= minute < all_time.end and @shown(minute) == reading.minutes)
+    or (all_time.start < minute <= all_time.end and @shown(minute - 1) + 1 == reading.minutes)
+}
+
+pub spec fn ShipClock.times_reached_before(self, reading: Reading, end: Int) -> Int {
+  range_list(all_time.start, end).count(minute => @reaches(reading, minute))
+}
+
+pub spec fn is_rising(minutes: [Int]) -> Bool {
+  every j in 0..minutes.size {
+    every i in 0..j { minutes[i] < minutes[j] }
+  }
 }
 
 // A clock change has to come after the one before it.
@@ -73,22 +90,55 @@ pub fn ShipClock.reading_at(self, minute: Int) -> Reading {
 // jumped over it, and several if it was put back. The moment of a change counts for both the old
 // time and the new one.
 pub fn ShipClock.minutes_at(self, reading: Reading) -> List<Int> {
-  // No reading is taken as unique if the clock also showed it at another time.
-  claim every minute in all_time.start..all_time.end {
-    if @shown(minute) == reading.minutes { result.has(minute) }
-  }
+  // The marks (1) and (2) count along this list, so it has just those minutes, each once, in order.
+  claim every minute: Int { result.has(minute) == @reaches(reading, minute) }
+  claim is_rising(result)
+  claim every at, minute in result { @times_reached_before(reading, minute) == at }
 
   var minutes = List<Int>()
   for at, setting in @settings {
     invariant every each in @settings[..at] {
-      if each.span.has(reading.minutes - each.ahead) { minutes.has(reading.minutes - each.ahead) }
+      if each.span.start <= reading.minutes - each.ahead <= each.span.end {
+        minutes.has(reading.minutes - each.ahead)
+      }
     }
+
+    invariant every minute in minutes {
+      @reaches(reading, minute) and at > 0 and minute <= @settings[at - 1].span.end
+    }
+
+    invariant is_rising(minutes)
 
     minute = reading.minutes - setting.ahead
     if setting.span.start <= minute <= setting.span.end { minutes.push_unique(minute) }
   }
 
+  prove every at, minute in minutes { @times_reached_before(reading, minute) == at } by {
+    all_are_counted(minutes, self, reading, minute)
+    position_is_count(minutes, at)
+  }
+
   minutes
+}
+
+// Returns the n of the mark (n) that this real minute is written with, or none if the clock reached
+// its reading at no other.
+pub fn ShipClock.pass_at(self, minute: Int) -> Int? {
+  claim (result is none)
+    == every other: Int { other == minute or not @reaches(@reading_at(minute), other) }
+  claim if result is some(pass) {
+    pass == @times_reached_before(@reading_at(minute), minute) + 1
+  }
+
+  minutes = @minutes_at(@reading_at(minute))
+  prove minutes.has(minute)
+  prove minutes.size == 1
+    or (minutes[0] != minutes[1] and minutes.has(minutes[0]) and minutes.has(minutes[1]))
+  prove every at, each in minutes { minutes.count(other => other <= each) == at + 1 } by {
+    position_is_count(minutes, at)
+  }
+
+  if minutes.size == 1 { none } else { minutes.count(each => each <= minute) }
 }
 
 // Returns the real time, in order, during which the clock showed at least `from` and less than
@@ -115,4 +165,37 @@ pub fn ShipClock.spans_showing(self, from: Reading, to: Reading) -> List<Span> {
   }
 
   spans
+}
+
+// ## Why a minute's position is the number of earlier ones
+
+proof fn all_are_counted(minutes: [Int], clock: ShipClock, reading: Reading, end: Int) {
+  require is_rising(minutes), all_time.start <= end <= all_time.end
+  require every minute: Int { minutes.has(minute) == clock.reaches(reading, minute) }
+  decreases end - all_time.start
+  claim clock.times_reached_before(reading, end) == minutes.count(minute => minute < end)
+
+  if end > all_time.start {
+    all_are_counted(minutes, clock, reading, end - 1)
+    counted_once(minutes, end - 1)
+  }
+}
+
+proof fn counted_once(minutes: [Int], last: Int) {
+  require is_rising(minutes)
+  claim minutes.count(minute => minute < last + 1)
+    == minutes.count(minute => minute < last) + Int(minutes.has(last))
+
+  if minutes.size > 0 { counted_once(minutes[..minutes.size - 1], last) }
+}
+
+proof fn position_is_count(minutes: [Int], at: Int) {
+  require is_rising(minutes), 0 <= at < minutes.size
+  claim minutes.count(minute => minute < minutes[at]) == at
+  claim minutes.count(minute => minute <= minutes[at]) == at + 1
+
+  prove minutes[..at].count(minute => minute < minutes[at]) == at
+  prove minutes[at..].count(minute => minute < minutes[at]) == 0
+  prove minutes[..at + 1].count(minute => minute <= minutes[at]) == at + 1
+  prove minutes[at + 1..].count(minute => minute <= minutes[at]) == 0
 }

@@ -23,6 +23,13 @@ test "a clock that's put back shows an hour twice, and one that's put on skips i
   expect changed(2, 3).minutes_at(at(3)) == [120]
 }
 
+test "a clock that's put back twice reaches a time three times" {
+  var clock = changed(2, 1)
+  _ = clock.change(at(2), at(1))
+  expect clock.minutes_at(Reading { minutes: 90 }) == [90, 150, 210]
+  expect [30, 90, 150, 210, 270].map(minute => clock.pass_at(minute)) == [none, 1, 2, 3, none]
+}
+
 test "changes have to come in order" {
   var clock = changed(2, 3)
   expect clock.change(at(1), at(2)) fails OutOfOrder {}

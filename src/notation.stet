@@ -1,6 +1,6 @@
 // How times and lengths are written, in the input and in the report.
 import time
-import ./clock { Reading, ShipClock, all_time }
+import ./clock { Reading, ShipClock, all_time, is_rising }
 import ./spans { Span }
 
 const minutes_per_day = 24 * 60
@@ -55,11 +55,38 @@ pub fn read_date_and_time(text: Str) -> ShipTime {
   read_time_on(read_date(date), face)
 }
 
+// Whether the writer could have meant this real minute.
+pub spec fn ShipTime.could_mean(self, minute: Int, clock: ShipClock, bounds: [Span]) -> Bool {
+  clock.reaches(@reading, minute)
+    and (if @pass is some(pass) { pass == clock.times_reached_before(@reading, minute) + 1 })
+    and any span in bounds { span.start <= minute <= span.end }
+}
+
 // Returns the real minute that this means, in `bounds` or at the end of one of them. It fails
 // unless there's exactly one.
 pub fn ShipTime.minute(self, clock: ShipClock, bounds: [Span] = [all_time]) -> Int {
+  // A time is never guessed at, and one that's clear is never refused.
+  claim if succeeds {
+    every minute: Int { @could_mean(minute, clock, bounds) == (minute == result) }
+  }
+
+  claim if fails {
+    every minute: Int {
+      if @could_mean(minute, clock, bounds) {
+        any other: Int { other != minute and @could_mean(other, clock, bounds) }
+      }
+    }
+  }
+
+  reached = clock.minutes_at(@reading)
   var minutes = List<Int>()
-  for at, minute in clock.minutes_at(@reading) {
+  for at, minute in reached {
+    invariant every each: Int {
+      minutes.has(each) == (reached[..at].has(each) and @could_mean(each, clock, bounds))
+    }
+
+    invariant is_rising(minutes)
+
     is_named_pass = @pass is none or @pass == at + 1
     if is_named_pass and bounds.any(span => span.start <= minute <= span.end) {
       minutes.push(minute)
@@ -68,6 +95,10 @@ pub fn ShipTime.minute(self, clock: ShipClock, bounds: [Span] = [all_time]) -> I
 
   if minutes is [only] { return only }
 
+  prove minutes.is_empty()
+    or (minutes[0] != minutes[1]
+      and @could_mean(minutes[0], clock, bounds)
+      and @could_mean(minutes[1], clock, bounds))
   if @pass is not none { fail mistake("{@text} doesn't fit the log's clock changes") }
   if minutes.is_empty() { fail mistake("the ship's clock skipped {@text}") }
   fail mistake(
@@ -85,10 +116,8 @@ pub fn reading_text(reading: Reading) -> Text {
 
 // Writes a real minute in ship's time, with its pass if it needs one.
 pub fn minute_text(clock: ShipClock, minute: Int) -> Text {
-  reading = clock.reading_at(minute)
-  minutes = clock.minutes_at(reading)
-  if minutes.size == 1 { return reading_text(reading) }
-  "{reading_text(reading)}({minutes.count(each => each <= minute)})"
+  face = reading_text(clock.reading_at(minute))
+  if clock.pass_at(minute) is some(pass) { "{face}({pass})" } else { face }
 }
 
 // Reads a length such as 10h, 10h30m or 7d, and returns its minutes.
