@@ -6,17 +6,24 @@ import ./logbook { Logbook }
 import ./notation { mistake, read_date, read_date_and_time, read_time_on, spans_of_day }
 import ./roster { Role }
 import ./rows { Row, bad_file, each_row }
-import ./spans { Span, Spans }
+import ./spans { Span, Spans, covers }
 
 // A time aboard, and the roles that the person was qualified for during it.
 pub data Tour { span: Span, roles: List<Role> }
 
-pub data Seafarer {
-  name: Text,
-  tours: List<Tour> = [],
-  recorded: Spans = Spans.of([]),  // the time aboard that has a sheet
-  rest: Spans = Spans.of([]),      // The rest of the recorded time is work.
+spec fn is_within(rest: [Span], recorded: [Span]) -> Bool {
+  every minute: Int {
+    if covers(rest, minute) { covers(recorded, minute) }
+  }
 }
+
+pub type Seafarer {
+  pub readonly name: Text,
+  pub readonly tours: List<Tour> = [],
+  pub readonly recorded: Spans = Spans.of([]),  // the time aboard that has a sheet
+  pub readonly rest: Spans = Spans.of([]),      // The rest of the recorded time is work.
+}
+  claim is_within(@rest.list, @recorded.list)
 
 pub data Crew {
   members: List<Seafarer>,
@@ -24,7 +31,8 @@ pub data Crew {
 }
 
 // What one row of a sheet says.
-data Day { recorded: List<Span>, rest: List<Span> }
+type Day { recorded: List<Span>, rest: List<Span> }
+  claim is_within(@rest, @recorded)
 
 pub fn read(crew_csv: Str, sheets_csv: Str, log: Logbook) -> Crew {
   var members = Map<Text, Seafarer>(), unused_roles = List<Text>()
@@ -58,8 +66,7 @@ pub fn read(crew_csv: Str, sheets_csv: Str, log: Logbook) -> Crew {
 
   for key, days in sheets {
     edit seafarer = members.get(key) else panic("only a member's sheets are kept")
-    seafarer.recorded = Spans.of(days.values().flat_map(day => day.recorded))
-    seafarer.rest = Spans.of(days.values().flat_map(day => day.rest))
+    seafarer.set_days(days.values())
   }
 
   Crew { members: members.values(), unused_roles }
@@ -73,7 +80,20 @@ fn Seafarer.add_tour(edit self, take tour: Tour) {
   @tours.push(tour)
 }
 
-pub fn Seafarer.aboard(self) -> Spans { Spans.of(@tours.map(tour => tour.span)) }
+fn Seafarer.set_days(edit self, days: [Day]) {
+  @recorded = Spans.of(days.flat_map(day => day.recorded))
+  @rest = Spans.of(days.flat_map(day => day.rest))
+}
+
+pub spec fn Seafarer.is_aboard(self, minute: Int) -> Bool {
+  any tour in @tours { tour.span.start <= minute < tour.span.end }
+}
+
+pub fn Seafarer.aboard(self) -> Spans {
+  claim every minute: Int { covers(result.list, minute) == @is_aboard(minute) }
+
+  Spans.of(@tours.map(tour => tour.span))
+}
 
 // Nobody can take a role while they aren't aboard.
 pub fn Seafarer.roles_at(self, minute: Int) -> List<Role> {

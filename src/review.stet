@@ -3,7 +3,7 @@ import ./contradictions { Contradiction }
 import ./crew { Seafarer }
 import ./rolling { Limit, Minute, Totals, Verdict }
 import ./roster { Person }
-import ./spans { Span, Spans }
+import ./spans { Span, Spans, covers }
 
 // Each window that starts from `first_start` to `last_start` has this verdict.
 pub data Shortfall {
@@ -48,8 +48,28 @@ pub fn review_all(members: [Seafarer], found: [Contradiction], limits: [Limit]) 
 }
 
 fn evidence_on(person: Person, found: [Contradiction]) -> Evidence {
+  claim every minute: Int {
+    covers(result.must_have_worked.list, minute)
+      == any each in found { each.span.has(minute) and each.gap.named.has(person) }
+  }
+
+  claim every minute: Int {
+    covers(result.may_have_worked.list, minute)
+      == any each in found { each.span.has(minute) and each.gap.group.has(person) }
+  }
+
   var must = List<Span>(), may = List<Span>()
-  for contradiction in found {
+  for at, contradiction in found {
+    invariant every minute: Int {
+      covers(must, minute)
+        == any each in found[..at] { each.span.has(minute) and each.gap.named.has(person) }
+    }
+
+    invariant every minute: Int {
+      covers(may, minute)
+        == any each in found[..at] { each.span.has(minute) and each.gap.group.has(person) }
+    }
+
     if contradiction.gap.named.has(person) { must.push(contradiction.span) }
     if contradiction.gap.group.has(person) { may.push(contradiction.span) }
   }
@@ -75,7 +95,30 @@ fn review_limit(seafarer: Seafarer, evidence: Evidence, limit: Limit, period: Sp
   review
 }
 
+// Declared rest stands unless a gap names the person, or has them in its group.
+spec fn surely_rested(seafarer: Seafarer, evidence: Evidence, at: Int) -> Bool {
+  covers(seafarer.rest.list, at)
+    and not covers(evidence.must_have_worked.list, at)
+    and not covers(evidence.may_have_worked.list, at)
+}
+
+// Being in a group is never taken as proof of work, and nor is having no sheet.
+spec fn surely_worked(seafarer: Seafarer, evidence: Evidence, at: Int) -> Bool {
+  (covers(seafarer.recorded.list, at) and not covers(seafarer.rest.list, at))
+    or covers(evidence.must_have_worked.list, at)
+}
+
+spec fn describes(minute: Minute, seafarer: Seafarer, evidence: Evidence, at: Int) -> Bool {
+  minute.has_sheet == covers(seafarer.recorded.list, at)
+    and minute.is_declared == covers(seafarer.rest.list, at)
+    and minute.is_rest == surely_rested(seafarer, evidence, at)
+    and minute.is_work == surely_worked(seafarer, evidence, at)
+}
+
 fn minutes_in(stretch: Span, seafarer: Seafarer, evidence: Evidence) -> List<Minute> {
+  claim result.size == stretch.end - stretch.start
+  claim every at, minute in result { describes(minute, seafarer, evidence, stretch.start + at) }
+
   var minutes = List.filled(stretch.length(), Minute.unrecorded)
   mark(edit minutes, stretch, seafarer.recorded, _ => :work)
   mark(edit minutes, stretch, seafarer.rest, _ => :rest)
@@ -85,8 +128,30 @@ fn minutes_in(stretch: Span, seafarer: Seafarer, evidence: Evidence) -> List<Min
 }
 
 fn mark(edit minutes: List<Minute>, stretch: Span, spans: Spans, change: fn(Minute) -> Minute) {
-  for span in spans.within(stretch) {
+  require minutes.size == stretch.length()
+  claim minutes.size == old minutes.size
+  claim every at, was in old minutes {
+    minutes[at] == if covers(spans.list, stretch.start + at) { change(was) } else { was }
+  }
+
+  parts = spans.within(stretch)
+  for done, span in parts {
+    invariant minutes.size == old minutes.size
+    invariant every i, was in old minutes {
+      minutes[i] == if covers(parts[..done], stretch.start + i) { change(was) } else { was }
+    }
+
     for at in span.start - stretch.start..span.end - stretch.start {
+      invariant minutes.size == old minutes.size
+      invariant every i, was in old minutes {
+        minutes[i]
+          == if covers(parts[..done], stretch.start + i) or span.start - stretch.start <= i < at {
+            change(was)
+          } else {
+            was
+          }
+      }
+
       minutes[at] = change(minutes[at])
     }
   }

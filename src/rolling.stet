@@ -14,11 +14,18 @@ pub table Minute  | is_declared: Bool | is_rest: Bool | is_work: Bool | has_shee
 
 // Returns what's known once the log shows that the person may have been working.
 pub fn Minute.doubted(self) -> Minute {
+  // Their rest is no longer sure, and nothing is held against them.
+  claim not result.is_rest and result.is_work == @is_work
+  claim result.is_declared == @is_declared and result.has_sheet == @has_sheet
+
   if self == :rest { :doubtful_rest } else { self }
 }
 
 // Returns what's known once the log shows that the person must have been working.
 pub fn Minute.disproved(self) -> Minute {
+  claim not result.is_rest and result.is_work
+  claim result.is_declared == @is_declared and result.has_sheet == @has_sheet
+
   match self {
     :work => :work
     :rest | :doubtful_rest | :disproved_rest => :disproved_rest
