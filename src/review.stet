@@ -1,9 +1,11 @@
 // Corrects one person's sheet by the contradictions, and holds it against each limit.
+part proofs/review
+
 import ./contradictions { Contradiction }
 import ./crew { Seafarer }
-import ./rolling { Limit, Minute, Totals, Verdict }
+import ./rolling { Limit, Minute, Totals, Verdict, are_totals_of, window_at }
 import ./roster { Person }
-import ./spans { Span, Spans, covers }
+import ./spans { Span, Spans, are_apart, bridges, covers }
 
 // Each window that starts from `first_start` to `last_start` has this verdict.
 pub data Shortfall {
@@ -33,18 +35,42 @@ data Evidence { must_have_worked: Spans, may_have_worked: Spans }
 
 // Returns a review for each member, of the time from the first sheet to the last.
 pub fn review_all(members: [Seafarer], found: [Contradiction], limits: [Limit]) -> List<Review> {
-  period = Spans.of(members.flat_map(seafarer => seafarer.recorded.list)).extent()
-    else panic("crew.read refuses a file with no sheets")
+  period = period_of(members)
   var reviews = List<Review>()
   for person, seafarer in members {
     evidence = evidence_on(person, found)
     reviews.push(Review {
-      missing: seafarer.aboard().within(period).flat_map(span => seafarer.recorded.holes(span)),
+      missing: missing_sheets(seafarer, period),
       limits: limits.map(limit => review_limit(seafarer, evidence, limit, period)),
     })
   }
 
   reviews
+}
+
+spec fn has_any_sheet(members: [Seafarer], minute: Int) -> Bool {
+  any seafarer in members { covers(seafarer.recorded.list, minute) }
+}
+
+fn period_of(members: [Seafarer]) -> Span {
+  claim has_any_sheet(members, result.start) and has_any_sheet(members, result.end - 1)
+  claim every minute: Int {
+    if has_any_sheet(members, minute) { result.has(minute) }
+  }
+
+  Spans.of(members.flat_map(seafarer => seafarer.recorded.list)).extent()
+    else panic("crew.read refuses a file with no sheets")
+}
+
+fn missing_sheets(seafarer: Seafarer, period: Span) -> List<Span> {
+  claim every minute: Int {
+    covers(result, minute)
+      == (period.has(minute)
+        and seafarer.is_aboard(minute)
+        and not covers(seafarer.recorded.list, minute))
+  }
+
+  seafarer.aboard().within(period).flat_map(span => seafarer.recorded.holes(span))
 }
 
 fn evidence_on(person: Person, found: [Contradiction]) -> Evidence {
@@ -77,19 +103,130 @@ fn evidence_on(person: Person, found: [Contradiction]) -> Evidence {
   Evidence { must_have_worked: Spans.of(must), may_have_worked: Spans.of(may) }
 }
 
+// One person and one limit, in real minutes. A window goes by the minute at which it starts.
+spec data Case { seafarer: Seafarer, evidence: Evidence, limit: Limit, period: Span }
+
+spec fn Case.is_known(self, at: Int) -> Bool {
+  covers(@seafarer.recorded.list, at)
+    or (covers(@evidence.must_have_worked.list, at)
+      and @period.start - @limit.window <= at < @period.end + @limit.window)
+}
+
+// The minute is known, or is in a break that's shorter than the window.
+spec fn Case.is_in_stretch(self, at: Int) -> Bool {
+  any before: Int {
+    any after: Int {
+      before <= at <= after
+        and after - before <= @limit.window
+        and @is_known(before)
+        and @is_known(after)
+    }
+  }
+}
+
+// The window lies inside a stretch, or is the first of one.
+spec fn Case.is_reviewed(self, start: Int) -> Bool {
+  @is_in_stretch(start)
+    and (@is_in_stretch(start + @limit.window - 1) or not @is_in_stretch(start - 1))
+}
+
+spec fn Case.declared(self, start: Int) -> Int {
+  range_list(start, start + @limit.window).count(at => covers(@seafarer.rest.list, at))
+}
+
+spec fn Case.least(self, start: Int) -> Int {
+  range_list(start, start + @limit.window).count(at => surely_rested(@seafarer, @evidence, at))
+}
+
+spec fn Case.most(self, start: Int) -> Int {
+  @limit.window - range_list(start, start + @limit.window)
+    .count(at => @is_known(at) and surely_worked(@seafarer, @evidence, at))
+}
+
+spec fn Case.has_totals(self, start: Int, totals: Totals) -> Bool {
+  totals.declared == @declared(start)
+    and totals.least == @least(start)
+    and totals.most == @most(start)
+}
+
+// The window is in a shortfall if it may be under the limit, and has no total below the lowest.
+spec fn Case.is_answered(self, start: Int, review: LimitReview) -> Bool {
+  (@least(start) >= @limit.rest
+      or any each in review.shortfalls { each.first_start <= start <= each.last_start })
+    and review.lowest is some(lowest)
+    and lowest.declared <= @declared(start)
+    and lowest.least <= @least(start)
+    and lowest.most <= @most(start)
+}
+
+// It's called certain exactly if even the most rest is too little, in each of its windows.
+spec fn Case.is_true(self, shortfall: Shortfall) -> Bool {
+  shortfall.first_start <= shortfall.worst_start <= shortfall.last_start
+    and @has_totals(shortfall.worst_start, shortfall.worst)
+    and every start in shortfall.first_start..=shortfall.last_start {
+      @is_reviewed(start) and match shortfall.verdict {
+        :falls_short => @most(start) < @limit.rest
+        :may_fall_short => @least(start) < @limit.rest <= @most(start)
+        :met => false
+      }
+    }
+}
+
+// Each of the lowest totals is that of some window.
+spec fn Case.reaches(self, lowest: Lowest?) -> Bool {
+  if lowest is some(low) {
+    (any start: Int { @is_reviewed(start) and @declared(start) == low.declared })
+      and (any start: Int { @is_reviewed(start) and @least(start) == low.least })
+      and any start: Int { @is_reviewed(start) and @most(start) == low.most }
+  }
+}
+
 fn review_limit(seafarer: Seafarer, evidence: Evidence, limit: Limit, period: Span) -> LimitReview {
+  proved require every at: Int {
+    if covers(seafarer.recorded.list, at) { period.has(at) }
+  }
+
+  spec case = Case { seafarer, evidence, limit, period }
+  claim result.limit == limit
+  claim every start: Int {
+    if case.is_reviewed(start) { case.is_answered(start, result) }
+  }
+
+  claim every shortfall in result.shortfalls { case.is_true(shortfall) }
+  claim case.reaches(result.lowest)
+
   // Work that's known only from the log counts too, as far as a window can reach from the period.
   reach = Span { start: period.start - limit.window, end: period.end + limit.window }
   known = seafarer.recorded.list + evidence.must_have_worked.within(reach)
 
   // A window that runs off a stretch holds no known work that one inside the stretch doesn't, so no
   // certain shortfall is lost by looking only at those.
+  stretches = Spans.bridging(known, limit.window).list
+  prove every at: Int { covers(known, at) == case.is_known(at) }
+  proof bridging_gives_stretches(case, known, stretches)
+
   var review = LimitReview { limit }
-  for stretch in Spans.bridging(known, limit.window).list {
-    review.add(
-      stretch.start,
-      rolling.rolling_totals(minutes_in(stretch, seafarer, evidence), limit.window),
-    )
+  for done, stretch in stretches {
+    invariant review.limit == limit and case.reaches(review.lowest)
+    invariant every shortfall in review.shortfalls { case.is_true(shortfall) }
+    invariant every start: Int {
+      if starts_in(stretches[..done], limit.window, start) { case.is_answered(start, review) }
+    }
+
+    minutes = minutes_in(stretch, seafarer, evidence)
+    windows = rolling.rolling_totals(minutes, limit.window)
+    prove every at, totals in windows { case.has_totals(stretch.start + at, totals) } by {
+      totals_are_real(case, stretches, done, minutes, at, totals)
+    }
+
+    prove every at in 0..windows.size { case.is_reviewed(stretch.start + at) }
+    review.add(stretch.start, windows, proof_only(case))
+  }
+
+  prove every start: Int {
+    if case.is_reviewed(start) { starts_in(stretches, limit.window, start) }
+  } by {
+    reviewed_starts_in(case, stretches, start)
   }
 
   review
@@ -158,8 +295,37 @@ fn mark(edit minutes: List<Minute>, stretch: Span, spans: Spans, change: fn(Minu
 }
 
 // Takes in the windows of a stretch that begins at `start`.
-fn LimitReview.add(edit self, start: Int, windows: [Totals]) {
-  for totals in windows {
+fn LimitReview.add(edit self, start: Int, windows: [Totals], case: ProofOnly<Case>) {
+  proved require @limit == case.limit and case.reaches(@lowest)
+  proved require every at, totals in windows {
+    case.is_reviewed(start + at) and case.has_totals(start + at, totals)
+  }
+
+  proved require every shortfall in @shortfalls { case.is_true(shortfall) }
+  claim case.reaches(@lowest)
+  claim @limit == case.limit and every shortfall in @shortfalls { case.is_true(shortfall) }
+  claim every at: Int {
+    if start <= at < start + windows.size or case.is_answered(at, old self) {
+      case.is_answered(at, self)
+    }
+  }
+
+  for done, totals in windows {
+    invariant case.reaches(@lowest)
+    invariant if old @lowest is some(was) {
+      @lowest is some(now)
+        and now.declared <= was.declared
+        and now.least <= was.least
+        and now.most <= was.most
+    }
+
+    invariant every each in windows[..done] {
+      @lowest is some(now)
+        and now.declared <= each.declared
+        and now.least <= each.least
+        and now.most <= each.most
+    }
+
     lowest = @lowest
       else Lowest { declared: totals.declared, least: totals.least, most: totals.most }
     @lowest = Lowest {
@@ -169,7 +335,20 @@ fn LimitReview.add(edit self, start: Int, windows: [Totals]) {
     }
   }
 
-  for run in rolling.shortfalls(windows, @limit) {
+  runs = rolling.shortfalls(windows, @limit)
+  for done, run in runs {
+    invariant every shortfall in @shortfalls { case.is_true(shortfall) }
+    invariant @shortfalls.size == old @shortfalls.size + done
+    invariant every i, was in old @shortfalls { @shortfalls[i] == was }
+    invariant every i in 0..done {
+      @shortfalls[old @shortfalls.size + i].first_start == start + runs[i].first
+        and @shortfalls[old @shortfalls.size + i].last_start == start + runs[i].last
+    }
+
+    prove every at in start + run.first..=start + run.last {
+      case.is_reviewed(at) and case.has_totals(at, windows[at - start])
+    }
+
     @shortfalls.push(Shortfall {
       verdict: run.verdict,
       first_start: start + run.first,
