@@ -172,6 +172,14 @@ spec fn Case.is_true(self, shortfall: Shortfall) -> Bool {
     }
 }
 
+// A certain shortfall is reported in a window that overlaps this one.
+spec fn Case.is_flagged(self, start: Int, review: LimitReview) -> Bool {
+  any each in review.shortfalls {
+    each.verdict == :falls_short
+      and each.first_start - @limit.window < start < each.last_start + @limit.window
+  }
+}
+
 // Each of the lowest totals is that of some window.
 spec fn Case.reaches(self, lowest: Lowest?) -> Bool {
   if lowest is some(low) {
@@ -195,12 +203,15 @@ fn review_limit(seafarer: Seafarer, evidence: Evidence, limit: Limit, period: Sp
   claim every shortfall in result.shortfalls { case.is_true(shortfall) }
   claim case.reaches(result.lowest)
 
+  // Whichever windows are reviewed, nobody who is known to have worked too long is let off.
+  claim every start: Int {
+    if case.most(start) < limit.rest { case.is_flagged(start, result) }
+  }
+
   // Work that's known only from the log counts too, as far as a window can reach from the period.
   reach = Span { start: period.start - limit.window, end: period.end + limit.window }
   known = seafarer.recorded.list + evidence.must_have_worked.within(reach)
 
-  // A window that runs off a stretch holds no known work that one inside the stretch doesn't, so no
-  // certain shortfall is lost by looking only at those.
   stretches = Spans.bridging(known, limit.window).list
   prove every at: Int { covers(known, at) == case.is_known(at) }
   proof bridging_gives_stretches(case, known, stretches)
@@ -227,6 +238,12 @@ fn review_limit(seafarer: Seafarer, evidence: Evidence, limit: Limit, period: Sp
     if case.is_reviewed(start) { starts_in(stretches, limit.window, start) }
   } by {
     reviewed_starts_in(case, stretches, start)
+  }
+
+  prove every start: Int {
+    if case.most(start) < limit.rest { case.is_flagged(start, review) }
+  } by {
+    overwork_is_flagged(case, stretches, review, start)
   }
 
   review

@@ -117,3 +117,83 @@ proof fn totals_are_real(
     at => case.is_known(at) and surely_worked(case.seafarer, case.evidence, at),
   )
 }
+
+// ## Why no certain shortfall is lost
+// A window that runs off a stretch holds no known work that the nearest one inside it doesn't.
+
+proof fn count_splits(start: Int, middle: Int, end: Int, f: fn(Int) -> Bool) {
+  require start <= middle <= end
+  claim range_list(start, end).count(f)
+    == range_list(start, middle).count(f) + range_list(middle, end).count(f)
+
+  range_list_join(start, middle, end)
+}
+
+proof fn no_fewer_inside(start: Int, inside: Int, window: Int, f: fn(Int) -> Bool) {
+  require inside - window < start < inside + window
+  require every at in start..start + window {
+    if f(at) { inside <= at < inside + window }
+  }
+
+  claim range_list(start, start + window).count(f) <= range_list(inside, inside + window).count(f)
+
+  from = max(start, inside)
+  to = min(start, inside) + window
+  count_splits(start, from, start + window, f)
+  count_splits(from, to, start + window, f)
+  count_splits(inside, from, inside + window, f)
+  count_splits(from, to, inside + window, f)
+  prove range_list(start, from).count(f) == 0
+  prove range_list(to, start + window).count(f) == 0
+}
+
+proof fn overwork_is_flagged(case: Case, stretches: [Span], review: LimitReview, start: Int) {
+  require are_stretches(case, stretches), case.most(start) < case.limit.rest
+  require every at: Int {
+    if starts_in(stretches, case.limit.window, at) { case.is_answered(at, review) }
+  }
+
+  require every shortfall in review.shortfalls { case.is_true(shortfall) }
+  require -(1 << 63) <= start < 1 << 63
+  claim case.is_flagged(start, review)
+
+  window = case.limit.window
+  count_range(
+    range_list(start, start + window),
+    at => case.is_known(at) and surely_worked(case.seafarer, case.evidence, at),
+  )
+  if range_list(start, start + window).first_where(at => case.is_known(at)) is some(known) {
+    prove start <= known < start + window and case.is_known(known)
+    prove covers(stretches, known)
+    if stretches.first_where(each => each.start <= known < each.end) is some(stretch) {
+      inside = max(stretch.start, min(start, stretch.end - window))
+      prove starts_in(stretches, window, inside)
+      prove every at in start..start + window {
+        if case.is_known(at) { covers(stretches, at) }
+      }
+
+      prove every at in start..start + window {
+        if case.is_known(at) { stretch.start <= at < stretch.end }
+      }
+
+      no_fewer_inside(
+        start,
+        inside,
+        window,
+        at => case.is_known(at) and surely_worked(case.seafarer, case.evidence, at),
+      )
+      least_is_at_most(case, inside)
+      prove case.most(inside) < case.limit.rest and case.is_answered(inside, review)
+    }
+  }
+}
+
+proof fn least_is_at_most(case: Case, start: Int) {
+  claim case.least(start) <= case.most(start)
+
+  counts_overlap(
+    range_list(start, start + case.limit.window),
+    at => surely_rested(case.seafarer, case.evidence, at),
+    at => case.is_known(at) and surely_worked(case.seafarer, case.evidence, at),
+  )
+}
