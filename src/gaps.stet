@@ -1,6 +1,6 @@
 // Compares, for one moment, the roles that were needed with the people recorded as working.
 import graph
-import ./roster { Person, Role, is_complete, is_lawful }
+import ./roster { Person, Role, is_complete, is_lawful, places_filled }
 
 // Some roles that needed more people than were recorded as working in them. The places are shared
 // out as `needed == working + named.size + from_group + unfilled`.
@@ -23,6 +23,12 @@ spec fn only_uses(posts: [Role?], is_working: [Bool]) -> Bool {
   every person, post in posts { post is none or is_working.get(person) == true }
 }
 
+spec fn is_named(gaps: [Gap], person: Int) -> Bool {
+  any gap in gaps {
+    any each in gap.named { each == person }
+  }
+}
+
 // Roles that no person links get gaps of their own.
 pub fn find_gaps(needs: [Size], qualified: [List<Role>], is_working: [Bool]) -> List<Gap> {
   // There's a gap exactly if those who were working couldn't have filled every place.
@@ -35,6 +41,17 @@ pub fn find_gaps(needs: [Size], qualified: [List<Role>], is_working: [Bool]) -> 
     if fills_all(posts, needs, qualified) {
       every gap in result {
         every person in gap.named { person < posts.size and posts[person] is not none }
+      }
+    }
+  }
+
+  // Even if the whole crew is too few, any roster that leaves out a named person can be bettered.
+  claim every posts: List<Role?> {
+    every person, post in posts {
+      if is_lawful(posts, needs, qualified) and post is none and is_named(result, person) {
+        any other: List<Role?> {
+          is_lawful(other, needs, qualified) and places_filled(other) > places_filled(posts)
+        }
       }
     }
   }
