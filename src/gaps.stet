@@ -1,4 +1,6 @@
 // Compares, for one moment, the roles that were needed with the people recorded as working.
+part proofs/gaps
+
 import graph
 import ./roster { Person, Role, is_complete, is_lawful, places_filled }
 
@@ -29,8 +31,37 @@ spec fn is_named(gaps: [Gap], person: Int) -> Bool {
   }
 }
 
+spec fn is_in_group(gaps: [Gap], person: Int) -> Bool {
+  any gap in gaps {
+    any each in gap.group { each == person }
+  }
+}
+
+// `lean` staffs each role as well as `posts` does. Apart from the workers, it only uses people who
+// are in `posts`, and whom a gap lists.
+spec fn does_as_well(
+  lean: [Role?],
+  posts: [Role?],
+  needs: [Size],
+  is_working: [Bool],
+  gaps: [Gap],
+) -> Bool {
+  (every role in 0..needs.size {
+    lean.count(post => post == role) >= posts.count(post => post == role)
+  })
+    and every person, post in lean {
+      post is none
+        or is_working.get(person) == true
+        or (person < posts.size
+          and posts[person] is not none
+          and (is_named(gaps, person) or is_in_group(gaps, person)))
+    }
+}
+
 // Roles that no person links get gaps of their own.
 pub fn find_gaps(needs: [Size], qualified: [List<Role>], is_working: [Bool]) -> List<Gap> {
+  require is_working.size == qualified.size
+
   // There's a gap exactly if those who were working couldn't have filled every place.
   claim result.is_empty() == any posts: List<Role?> {
     fills_all(posts, needs, qualified) and only_uses(posts, is_working)
@@ -52,6 +83,15 @@ pub fn find_gaps(needs: [Size], qualified: [List<Role>], is_working: [Bool]) -> 
         any other: List<Role?> {
           is_lawful(other, needs, qualified) and places_filled(other) > places_filled(posts)
         }
+      }
+    }
+  }
+
+  // However the roles were really staffed, nobody else's rest was needed for it.
+  claim every posts: List<Role?> {
+    if is_lawful(posts, needs, qualified) {
+      any lean: List<Role?> {
+        is_lawful(lean, needs, qualified) and does_as_well(lean, posts, needs, is_working, result)
       }
     }
   }
@@ -84,19 +124,44 @@ pub fn find_gaps(needs: [Size], qualified: [List<Role>], is_working: [Bool]) -> 
     roster.complete_fills_most(posts, best.posts, needs, qualified)
   }
 
-  linked_roles(short_roles(is_vacant, workers, recorded.posts), qualified)
-    .map(roles => describe(roles, needs, qualified, is_working, best))
+  is_short = short_roles(is_vacant, workers, recorded.posts)
+  sets = linked_roles(is_short, qualified)
+  gaps = sets.map(roles => describe(roles, needs, qualified, is_working, best))
+  prove every person, held in qualified {
+    if not is_working[person] and can_take_short(held, is_short) {
+      is_named(gaps, person) or is_in_group(gaps, person)
+    }
+  }
+
+  prove every posts: List<Role?> {
+    if is_lawful(posts, needs, qualified) {
+      any lean: List<Role?> {
+        is_lawful(lean, needs, qualified) and does_as_well(lean, posts, needs, is_working, gaps)
+      }
+    }
+  } by {
+    nobody_else_is_needed(posts, recorded.posts, is_short, needs, qualified, is_working, gaps)
+  }
+
+  gaps
 }
 
 // Marks each role in which one more person would help. It has an empty place, or one of its holders
 // could move to such a role.
 fn short_roles(is_vacant: [Bool], workers: [List<Role>], posts: [Role?]) -> List<Bool> {
-  claim if is_vacant.has(true) { result.has(true) }
+  claim result.size == is_vacant.size
+  claim every role, is_included in is_vacant {
+    if is_included { result[role] }
+  }
+
+  claim every person in 0..posts.size { stays_put(person, posts, workers, result) }
 
   var is_short = copy is_vacant
   loop {
     var has_grown = false
     for person, post in posts {
+      invariant has_grown or every done in 0..person { stays_put(done, posts, workers, is_short) }
+
       if post is some(role) and not is_short[role] and workers[person].any(to => is_short[to]) {
         is_short[role] = true
         has_grown = true
@@ -109,7 +174,11 @@ fn short_roles(is_vacant: [Bool], workers: [List<Role>], posts: [Role?]) -> List
 
 // Splits the short roles into sets, so that nobody is qualified for roles in two of them.
 fn linked_roles(is_short: [Bool], qualified: [List<Role>]) -> List<List<Role>> {
-  claim if is_short.has(true) { not result.is_empty() }
+  claim every role, is_included in is_short {
+    if is_included {
+      any roles in result { roles.has(role) }
+    }
+  }
 
   var links = graph.UnionFind.new()
   for roles in qualified {
@@ -119,10 +188,27 @@ fn linked_roles(is_short: [Bool], qualified: [List<Role>]) -> List<List<Role>> {
 
   var sets = Map<Size, List<Role>>()
   for role, is_included in is_short {
+    invariant every done in 0..role {
+      if is_short[done] {
+        any _, roles in sets { roles.has(done) }
+      }
+    }
+
     if is_included { sets.get_or_insert(links.find(role), []).push(role) }
   }
 
   sets.values()
+}
+
+spec fn could_cover(
+  person: Int,
+  roles: [Role],
+  qualified: [List<Role>],
+  is_working: [Bool],
+) -> Bool {
+  0 <= person < qualified.size
+    and is_working.get(person) == false
+    and any role in qualified[person] { roles.has(role) }
 }
 
 fn describe(
@@ -132,12 +218,34 @@ fn describe(
   is_working: [Bool],
   best: roster.Roster,
 ) -> Gap {
-  claim every person in result.named {
-    person < qualified.size and best.is_essential.get(person) == true
+  claim every person: Person {
+    result.named.has(person)
+      == (could_cover(person, roles, qualified, is_working)
+        and best.is_essential.get(person) == true)
+  }
+
+  claim every person: Person {
+    result.group.has(person)
+      == (could_cover(person, roles, qualified, is_working)
+        and best.is_essential.get(person) == false)
   }
 
   var working = 0, named = List<Person>(), group = List<Person>()
   for person, held in qualified {
+    invariant every each: Person {
+      named.has(each)
+        == (each < person
+          and could_cover(each, roles, qualified, is_working)
+          and best.is_essential.get(each) == true)
+    }
+
+    invariant every each: Person {
+      group.has(each)
+        == (each < person
+          and could_cover(each, roles, qualified, is_working)
+          and best.is_essential.get(each) == false)
+    }
+
     if not held.any(role => roles.has(role)) { continue }
     if is_working[person] {
       working += 1
