@@ -2,7 +2,7 @@
 part proofs/gaps
 
 import graph
-import ./roster { Person, Role, is_complete, is_lawful, places_filled }
+import ./roster { Person, Role, can_spare, is_complete, is_lawful, places_filled }
 
 // Some roles that needed more people than were recorded as working in them. The places are shared
 // out as `needed == working + named.size + from_group + unfilled`.
@@ -87,6 +87,15 @@ pub fn find_gaps(needs: [Size], qualified: [List<Role>], is_working: [Bool]) -> 
     }
   }
 
+  // Everyone who had to work is named: any roster can be matched without each of the others.
+  claim every posts: List<Role?> {
+    every person, is_at_work in is_working {
+      if is_lawful(posts, needs, qualified) and not is_at_work and not is_named(result, person) {
+        can_spare(person, places_filled(posts), needs, qualified)
+      }
+    }
+  }
+
   // However the roles were really staffed, nobody else's rest was needed for it.
   claim every posts: List<Role?> {
     if is_lawful(posts, needs, qualified) {
@@ -104,7 +113,17 @@ pub fn find_gaps(needs: [Size], qualified: [List<Role>], is_working: [Bool]) -> 
 
   recorded = roster.fullest(needs, workers)
   is_vacant = List.filled_by(needs.size, role => roster.holders(recorded.posts, role) < needs[role])
-  if not is_vacant.has(true) { return [] }
+  if not is_vacant.has(true) {
+    prove every posts: List<Role?> {
+      if is_lawful(posts, needs, qualified) {
+        places_filled(posts) <= places_filled(recorded.posts)
+      }
+    } by {
+      roster.complete_fills_most(recorded.posts, posts, needs, qualified)
+    }
+
+    return []
+  }
 
   // If the workers could have filled every place, their fullest roster would have no vacancy.
   prove every posts: List<Role?> {
@@ -141,6 +160,21 @@ pub fn find_gaps(needs: [Size], qualified: [List<Role>], is_working: [Bool]) -> 
     }
   } by {
     nobody_else_is_needed(posts, recorded.posts, is_short, needs, qualified, is_working, gaps)
+  }
+
+  prove every person, is_at_work in is_working {
+    if not is_at_work and not is_named(gaps, person) {
+      can_spare(person, places_filled(best.posts), needs, qualified)
+    }
+  } by {
+    prove every lean: List<Role?> {
+      if is_lawful(lean, needs, qualified)
+          and does_as_well(lean, best.posts, needs, is_working, gaps) {
+        places_filled(lean) >= places_filled(best.posts)
+      }
+    } by {
+      roster.no_fewer_in_all(lean, best.posts, needs, qualified)
+    }
   }
 
   gaps

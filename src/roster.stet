@@ -1,6 +1,7 @@
 // Gives people roles so that as many places as possible are filled, and finds who can't be spared.
 // Throughout, `needs[role]` is how many people a role needs, and `qualified[person]` lists the
 // roles that a person may take.
+part proofs/roster
 
 // A position in the list of roles.
 pub type Role = Size
@@ -39,19 +40,27 @@ fn is_free(post: Role?, reliefs: [Person?]) -> Bool {
 // For each role, finds someone who could step into it. That person has no post, or has one whose
 // relief was found earlier, so following the reliefs always ends with a person who has no post.
 fn find_reliefs(posts: [Role?], qualified: [List<Role>], role_count: Size) -> List<Person?> {
+  proved require posts.size == qualified.size
   claim result.size == role_count and are_qualified(result, qualified)
   claim every person, roles in qualified { has_offered(posts, person, roles, result) }
+  claim can_all_step_in(result, posts, qualified)
 
   var reliefs = List<Person?>.filled(role_count, none)
   loop {
+    invariant can_all_step_in(reliefs, posts, qualified)
+
     var has_grown = false
     for person, roles in qualified {
+      invariant can_all_step_in(reliefs, posts, qualified)
+
       if not is_free(posts[person], reliefs) { continue }
       for role in roles {
         invariant has_grown
           or every done in 0..person { has_offered(posts, done, qualified[done], reliefs) }
+        invariant can_all_step_in(reliefs, posts, qualified) and not is_tied(posts[person], reliefs)
 
         if reliefs[role] is none {
+          proof one_more_can_step_in(reliefs, posts, qualified, person, role)
           reliefs[role] = person
           has_grown = true
         }
@@ -93,10 +102,24 @@ pub spec fn is_no_better(other: [Role?], posts: [Role?], is_essential: [Bool]) -
   }
 }
 
+// Some roster that leaves this person out fills this many places.
+pub spec fn can_spare(person: Int, places: Int, needs: [Size], qualified: [List<Role>]) -> Bool {
+  any other: List<Role?> {
+    is_lawful(other, needs, qualified)
+      and 0 <= person < other.size
+      and other[person] is none
+      and places_filled(other) >= places
+  }
+}
+
 pub fn fullest(needs: [Size], qualified: [List<Role>]) -> Roster {
   claim is_lawful(result.posts, needs, qualified) and result.is_essential.size == qualified.size
   claim every other: List<Role?> {
     if is_lawful(other, needs, qualified) { is_no_better(other, result.posts, result.is_essential) }
+  }
+
+  claim every person, is_essential in result.is_essential {
+    is_essential or can_spare(person, places_filled(result.posts), needs, qualified)
   }
 
   var posts = List<Role?>.filled(qualified.size, none)
@@ -108,6 +131,12 @@ pub fn fullest(needs: [Size], qualified: [List<Role>]) -> Roster {
         if is_lawful(other, needs, qualified) { is_no_better(other, posts, is_essential) }
       } by {
         nothing_is_better(other, posts, is_essential, reliefs, needs, qualified)
+      }
+
+      prove every person in 0..posts.size {
+        is_essential[person] or can_spare(person, places_filled(posts), needs, qualified)
+      } by {
+        free_person_can_be_spared(person, posts, reliefs, needs, qualified)
       }
 
       return Roster { posts, is_essential }
@@ -276,4 +305,36 @@ pub proof fn complete_fills_most(
   claim is_complete(posts, needs) or places_filled(posts) < places_filled(complete)
 
   complete_below(complete, posts, needs, needs.size)
+}
+
+// A roster that has no fewer people in any role fills no fewer places.
+pub proof fn no_fewer_in_all(
+  more: [Role?],
+  posts: [Role?],
+  needs: [Size],
+  qualified: [List<Role>],
+) {
+  require is_lawful(posts, needs, qualified)
+  require every role in 0..needs.size {
+    more.count(post => post == role) >= posts.count(post => post == role)
+  }
+
+  claim places_filled(more) >= places_filled(posts)
+
+  no_fewer_below(more, posts, needs.size)
+}
+
+proof fn no_fewer_below(more: [Role?], posts: [Role?], end: Int) {
+  require end >= 0,
+    every role in 0..end {
+      more.count(post => post == role) >= posts.count(post => post == role)
+    }
+
+  claim filled_below(more, end) >= filled_below(posts, end)
+
+  if end > 0 {
+    no_fewer_below(more, posts, end - 1)
+    filled_below_next(more, end - 1)
+    filled_below_next(posts, end - 1)  // Both counts grow by the last role's holders.
+  }
 }
