@@ -58,6 +58,26 @@ spec fn does_as_well(
     }
 }
 
+// With this one person more, the workers could have filled more places than they could alone.
+spec fn would_help(
+  person: Int,
+  needs: [Size],
+  qualified: [List<Role>],
+  is_working: [Bool],
+) -> Bool {
+  any helped: List<Role?> {
+    is_lawful(helped, needs, qualified)
+      and (every each, post in helped {
+        post is none or each == person or is_working.get(each) == true
+      })
+      and every alone: List<Role?> {
+        if is_lawful(alone, needs, qualified) and only_uses(alone, is_working) {
+          places_filled(alone) < places_filled(helped)
+        }
+      }
+  }
+}
+
 // Roles that no person links get gaps of their own.
 pub fn find_gaps(needs: [Size], qualified: [List<Role>], is_working: [Bool]) -> List<Gap> {
   require is_working.size == qualified.size
@@ -105,6 +125,13 @@ pub fn find_gaps(needs: [Size], qualified: [List<Role>], is_working: [Bool]) -> 
     }
   }
 
+  // Nobody's rest is put in doubt unless their work would have made a difference.
+  claim every person: Person {
+    if is_named(result, person) or is_in_group(result, person) {
+      would_help(person, needs, qualified, is_working)
+    }
+  }
+
   workers = List<List<Role>>.filled_by(qualified.size, person => if is_working[person] {
     qualified[person]
   } else {
@@ -143,7 +170,7 @@ pub fn find_gaps(needs: [Size], qualified: [List<Role>], is_working: [Bool]) -> 
     roster.complete_fills_most(posts, best.posts, needs, qualified)
   }
 
-  is_short = short_roles(is_vacant, workers, recorded.posts)
+  is_short = short_roles(is_vacant, workers, recorded.posts, proof_only(needs))
   sets = linked_roles(is_short, qualified)
   gaps = sets.map(roles => describe(roles, needs, qualified, is_working, best))
   prove every person, held in qualified {
@@ -177,12 +204,34 @@ pub fn find_gaps(needs: [Size], qualified: [List<Role>], is_working: [Bool]) -> 
     }
   }
 
+  prove every person: Person {
+    if is_named(gaps, person) or is_in_group(gaps, person) {
+      would_help(person, needs, qualified, is_working)
+    }
+  } by {
+    prove person < qualified.size
+      and not is_working[person]
+      and can_take_short(qualified[person], is_short)
+    opening_is_filled(person, is_short, recorded.posts, needs, workers, qualified, is_working)
+  }
+
   gaps
 }
 
 // Marks each role in which one more person would help. It has an empty place, or one of its holders
 // could move to such a role.
-fn short_roles(is_vacant: [Bool], workers: [List<Role>], posts: [Role?]) -> List<Bool> {
+fn short_roles(
+  is_vacant: [Bool],
+  workers: [List<Role>],
+  posts: [Role?],
+  needs: ProofOnly<List<Size>>,
+) -> List<Bool> {
+  proved require is_lawful(posts, needs, workers), is_vacant.size == needs.size
+  proved require every role, need in needs {
+    is_vacant[role] == (posts.count(post => post == role) < need)
+  }
+
+  claim can_all_be_opened(result, posts, needs, workers)
   claim result.size == is_vacant.size
   claim every role, is_included in is_vacant {
     if is_included { result[role] }
@@ -191,12 +240,17 @@ fn short_roles(is_vacant: [Bool], workers: [List<Role>], posts: [Role?]) -> List
   claim every person in 0..posts.size { stays_put(person, posts, workers, result) }
 
   var is_short = copy is_vacant
+  proof vacancies_are_open(is_short, posts, needs, workers)
   loop {
+    invariant can_all_be_opened(is_short, posts, needs, workers)
+
     var has_grown = false
     for person, post in posts {
+      invariant can_all_be_opened(is_short, posts, needs, workers)
       invariant has_grown or every done in 0..person { stays_put(done, posts, workers, is_short) }
 
       if post is some(role) and not is_short[role] and workers[person].any(to => is_short[to]) {
+        proof one_more_can_be_opened(is_short, posts, needs, workers, person, role)
         is_short[role] = true
         has_grown = true
       }
@@ -208,6 +262,10 @@ fn short_roles(is_vacant: [Bool], workers: [List<Role>], posts: [Role?]) -> List
 
 // Splits the short roles into sets, so that nobody is qualified for roles in two of them.
 fn linked_roles(is_short: [Bool], qualified: [List<Role>]) -> List<List<Role>> {
+  claim every roles in result {
+    every role in roles { is_short.get(role) == true }
+  }
+
   claim every role, is_included in is_short {
     if is_included {
       any roles in result { roles.has(role) }
@@ -222,6 +280,10 @@ fn linked_roles(is_short: [Bool], qualified: [List<Role>]) -> List<List<Role>> {
 
   var sets = Map<Size, List<Role>>()
   for role, is_included in is_short {
+    invariant every _, roles in sets {
+      every each in roles { is_short.get(each) == true }
+    }
+
     invariant every done in 0..role {
       if is_short[done] {
         any _, roles in sets { roles.has(done) }

@@ -108,3 +108,149 @@ proof fn nobody_else_is_needed(
   prove is_lawful(merged, needs, qualified)
   prove does_as_well(merged, posts, needs, is_working, gaps)
 }
+
+// ## Why everyone who's listed would have helped
+// The workers can be moved about until any one short role has an empty place, without filling fewer
+// places. Anyone else who's qualified for that role could then take it.
+
+spec fn opens(
+  moved: [Role?],
+  role: Int,
+  is_short: [Bool],
+  posts: [Role?],
+  needs: [Size],
+  workers: [List<Role>],
+) -> Bool {
+  is_lawful(moved, needs, workers)
+    and moved.size == posts.size
+    and places_filled(moved) == places_filled(posts)
+    and 0 <= role < needs.size
+    and moved.count(post => post == role) < needs[role]
+    and every person, post in posts { moved[person] == post or is_short_post(post, is_short) }
+}
+
+spec fn can_be_opened(
+  role: Int,
+  is_short: [Bool],
+  posts: [Role?],
+  needs: [Size],
+  workers: [List<Role>],
+) -> Bool {
+  any moved: List<Role?> { opens(moved, role, is_short, posts, needs, workers) }
+}
+
+spec fn can_all_be_opened(
+  is_short: [Bool],
+  posts: [Role?],
+  needs: [Size],
+  workers: [List<Role>],
+) -> Bool {
+  every role in 0..is_short.size {
+    if is_short[role] { can_be_opened(role, is_short, posts, needs, workers) }
+  }
+}
+
+proof fn vacancies_are_open(
+  is_vacant: [Bool],
+  posts: [Role?],
+  needs: [Size],
+  workers: [List<Role>],
+) {
+  require is_lawful(posts, needs, workers), is_vacant.size == needs.size, posts.size <= 1 << 48
+  require every role, need in needs {
+    is_vacant[role] == (posts.count(post => post == role) < need)
+  }
+
+  claim can_all_be_opened(is_vacant, posts, needs, workers)
+
+  prove every role in 0..is_vacant.size {
+    if is_vacant[role] { opens(posts, role, is_vacant, posts, needs, workers) }
+  }
+}
+
+proof fn one_more_can_be_opened(
+  is_short: [Bool],
+  posts: [Role?],
+  needs: [Size],
+  workers: [List<Role>],
+  person: Person,
+  role: Role,
+) {
+  require can_all_be_opened(is_short, posts, needs, workers), is_lawful(posts, needs, workers)
+  require person < posts.size, posts[person] == role, role < is_short.size, not is_short[role]
+  require can_take_short(workers[person], is_short)
+  claim can_all_be_opened(is_short.with_item_at(role, true), posts, needs, workers)
+
+  grown = is_short.with_item_at(role, true)
+  if workers[person].first_where(each => is_short.get(each) == true) is some(to) {
+    prove can_be_opened(to, is_short, posts, needs, workers)
+    prove every moved: List<Role?> {
+      if opens(moved, to, is_short, posts, needs, workers) {
+        can_be_opened(role, grown, posts, needs, workers)
+      }
+    } by {
+      prove moved[person] == role
+      prove opens(moved.with_item_at(person, to), role, grown, posts, needs, workers)
+    }
+  }
+
+  prove can_be_opened(role, grown, posts, needs, workers)
+  prove every each in 0..is_short.size {
+    if is_short[each] { can_be_opened(each, grown, posts, needs, workers) }
+  } by {
+    prove can_be_opened(each, is_short, posts, needs, workers)
+    prove every moved: List<Role?> {
+      if opens(moved, each, is_short, posts, needs, workers) {
+        opens(moved, each, grown, posts, needs, workers)
+      }
+    }
+  }
+}
+
+proof fn opening_is_filled(
+  person: Person,
+  is_short: [Bool],
+  posts: [Role?],
+  needs: [Size],
+  workers: [List<Role>],
+  qualified: [List<Role>],
+  is_working: [Bool],
+) {
+  require can_all_be_opened(is_short, posts, needs, workers)
+  require workers.size == qualified.size, is_working.size == qualified.size
+  require every each, roles in workers {
+    if is_working[each] { roles == qualified[each] } else { roles.is_empty() }
+  }
+
+  require every alone: List<Role?> {
+    if is_lawful(alone, needs, workers) { places_filled(alone) <= places_filled(posts) }
+  }
+
+  require person < qualified.size,
+    not is_working[person],
+    can_take_short(qualified[person], is_short)
+  claim would_help(person, needs, qualified, is_working)
+
+  prove every alone: List<Role?> {
+    if is_lawful(alone, needs, qualified) and only_uses(alone, is_working) {
+      is_lawful(alone, needs, workers)
+    }
+  }
+
+  if qualified[person].first_where(each => is_short.get(each) == true) is some(role) {
+    prove can_be_opened(role, is_short, posts, needs, workers)
+    prove every moved: List<Role?> {
+      if opens(moved, role, is_short, posts, needs, workers) {
+        would_help(person, needs, qualified, is_working)
+      }
+    } by {
+      helped = moved.with_item_at(person, role)
+      prove moved[person] is none
+      prove is_lawful(helped, needs, qualified)
+      prove places_filled(helped) == places_filled(posts) + 1
+      prove every each, post in helped {
+        post is none or each == person or is_working.get(each) == true
+      }
+    }
+  }
+}
