@@ -95,8 +95,20 @@ pub fn Seafarer.aboard(self) -> Spans {
   Spans.of(@tours.map(tour => tour.span))
 }
 
-// Nobody can take a role while they aren't aboard.
+// These are the roles of a tour that the person is on, and there are none if they aren't aboard.
+pub spec fn Seafarer.has_roles(self, roles: [Role], minute: Int) -> Bool {
+  if @is_aboard(minute) {
+    any tour in @tours {
+      tour.span.start <= minute < tour.span.end and tour.roles == roles
+    }
+  } else {
+    roles.is_empty()
+  }
+}
+
 pub fn Seafarer.roles_at(self, minute: Int) -> List<Role> {
+  claim @has_roles(result, minute)
+
   tour = @tours.first_where(each => each.span.has(minute)) else return []
   tour.roles
 }

@@ -23,7 +23,15 @@ pub data Logbook {
   operations: List<Operation> = [],  // These are in order of their starts.
 }
 
+pub spec fn Logbook.is_in_order(self) -> Bool {
+  every j in 0..@operations.size {
+    every i in 0..j { @operations[i].span.start <= @operations[j].span.start }
+  }
+}
+
 pub fn read(needs_csv: Str, log_csv: Str) -> Logbook {
+  claim if succeeds { result.is_in_order() }
+
   var log = Logbook {}, needs = Map<Text, List<Need>>()
   each_row("needs.csv", needs_csv, ["operation", "role", "count"], row => {
     log.add_need(row, edit needs)
