@@ -60,3 +60,38 @@ test "it agrees with trying every roster" (counts: [Need; 3], crew: [(Ticket, Bo
     expect gaps.count(gap => gap.group.has(person)) == Int(with_person > by_workers and not must)
   }
 }
+
+// Tries each way of sending some of the group back to rest, while everyone else works.
+fn fewest_from(group: [Person], needs: [Size], qualified: [List<Role>]) -> Int {
+  first = group.first() else return 0
+  with_first = 1 + fewest_from(group[1..], needs, qualified)
+  others = only(qualified, person => person != first)
+  if most_places(needs, others) < most_places(needs, qualified) { return with_first }
+  min(with_first, fewest_from(group[1..], needs, others))
+}
+
+test "each gap's own counts are right" (counts: [Need; 3], crew: [(Ticket, Bool); 6]) {
+  needs: List<Size> = counts.map(count => count)
+  qualified = crew.map(member => member.0.list())
+  is_working = crew.map(member => member.1)
+  gaps = find_gaps(needs, qualified, is_working)
+  for gap in gaps {
+    own_needs = List<Size>.filled_by(3, role => if gap.roles.has(role) { needs[role] } else { 0 })
+    expect gap.needed == own_needs.sum()
+    expect gap.working == most_places(own_needs, only(qualified, person => is_working[person]))
+    expect gap.unfilled == gap.needed - most_places(own_needs, qualified)
+    expect gap.from_group == fewest_from(gap.group, needs, qualified)
+  }
+
+  // Roles that one person links are in one gap, and a gap can't be split between its roles.
+  for roles in qualified {
+    expect gaps.count(gap => gap.roles.any(role => roles.has(role))) <= 1
+  }
+
+  for gap in gaps {
+    if gap.roles.size == 1 { continue }
+    for role in gap.roles {
+      expect qualified.any(held => held.has(role) and held.count(each => gap.roles.has(each)) > 1)
+    }
+  }
+}
