@@ -1,5 +1,5 @@
 #!/bin/sh
-# Runs the built program, $PROGRAM, on the example and on a folder that isn't there.
+# Runs the built program, $PROGRAM, on the example, and checks its exit codes when it goes wrong.
 set -e
 here=$(dirname "$0")
 
@@ -13,3 +13,16 @@ code=0
 test "$code" = 2
 test ! -s out
 grep -q 'no such file or folder' err
+
+# A report that was lost mustn't be taken for one with findings, or for an all clear.
+if test -w /dev/full; then
+  code=0
+  "$PROGRAM" "$here/../example" > /dev/full 2> err || code=$?
+  test "$code" = 3
+  grep -q 'the report is incomplete' err
+fi
+
+code=0
+"$PROGRAM" > out 2> err || code=$?
+test "$code" = 2
+test ! -s out
