@@ -24,6 +24,12 @@ pub type Seafarer {
   pub readonly rest: Spans = Spans.of([]),      // The rest of the recorded time is work.
 }
   claim is_within(@rest.list, @recorded.list)
+  // At most one tour says which roles the person has at any minute.
+  claim every j in 0..@tours.size {
+    every i in 0..j {
+      @tours[i].span.end <= @tours[j].span.start or @tours[j].span.end <= @tours[i].span.start
+    }
+  }
 
 pub data Crew {
   members: List<Seafarer>,
