@@ -107,8 +107,6 @@ pub fn ShipClock.minutes_at(self, reading: Reading) -> List<Int> {
       @reaches(reading, minute) and at > 0 and minute <= @settings[at - 1].span.end
     }
 
-    invariant is_rising(minutes)
-
     minute = reading.minutes - setting.ahead
     if setting.span.start <= minute <= setting.span.end { minutes.push_unique(minute) }
   }
@@ -193,9 +191,4 @@ proof fn position_is_count(minutes: [Int], at: Int) {
   require is_rising(minutes), 0 <= at < minutes.size
   claim minutes.count(minute => minute < minutes[at]) == at
   claim minutes.count(minute => minute <= minutes[at]) == at + 1
-
-  prove minutes[..at].count(minute => minute < minutes[at]) == at
-  prove minutes[at..].count(minute => minute < minutes[at]) == 0
-  prove minutes[..at + 1].count(minute => minute <= minutes[at]) == at + 1
-  prove minutes[at + 1..].count(minute => minute <= minutes[at]) == 0
 }

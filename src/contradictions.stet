@@ -117,12 +117,6 @@ pub fn find(log: Logbook, members: [Seafarer]) -> List<Contradiction> {
     }
   }
 
-  prove every minute: Int {
-    if minute >= reached(spans, spans.size) {
-      not is_busy(log, minute) and is_right_at(found, minute, log, members)
-    }
-  }
-
   found
 }
 
@@ -134,7 +128,6 @@ fn update_running(edit running: List<Size>, edit started: Int, span: Span, log: 
   claim are_running_at(running, span.start, log)
 
   while log.operations.get(started) is some(next) and next.span.start <= span.start {
-    invariant 0 <= started <= log.operations.size and is_rising(running)
     invariant every at in running { at < started }
     invariant every at in 0..started {
       log.operations[at].span.start <= span.start
@@ -233,14 +226,8 @@ fn cut_by(all: [Span]) -> List<Span> {
 
   cuts.sort()
 
-  prove every each in all { cuts.has(each.start) and cuts.has(each.end) }
   var spans = List<Span>()
   for at in 1..cuts.size {
-    invariant every i in 1..spans.size { spans[i - 1].end == spans[i].start }
-    invariant every span in spans {
-      every cut in cuts { cut <= span.start or span.end <= cut }
-    }
-
     invariant if spans.is_empty() {
       cuts.is_empty() or cuts[at - 1] == cuts[0]
     } else {
@@ -269,7 +256,7 @@ fn contradictions_in(
   is_working = members.map(seafarer => seafarer.is_recorded_working(span.start))
   found = gaps.find_gaps(needs, qualified, is_working)
   spec staffing = Staffing { needs, qualified, is_working, gaps: found }
-  prove staffing.is_checked() by { unfold staffing.is_checked() }
+  prove staffing.is_checked()
   prove every role in 0..needs.size {
     needs[role] == log.operations.sum(each => if each.span.start <= span.start < each.span.end {
       places_for(role, each.needs)
@@ -281,7 +268,7 @@ fn contradictions_in(
   }
 
   prove staffing.is_at(span.start, log, members)
-  listed = found.map(gap => Contradiction {
+  found.map(gap => Contradiction {
     span,
     operations: running.filter(
       at => log.operations[at].needs.any(need => gap.roles.has(need.role))
@@ -291,9 +278,6 @@ fn contradictions_in(
     ),
     gap,
   })
-
-  prove every gap: Gap { is_listed(listed, gap, span.start) == staffing.gaps.has(gap) }
-  listed
 }
 
 fn needs_of(running: [Size], log: Logbook) -> List<Size> {

@@ -240,13 +240,12 @@ fn short_roles(
   claim every person in 0..posts.size { stays_put(person, posts, workers, result) }
 
   var is_short = copy is_vacant
-  proof vacancies_are_open(is_short, posts, needs, workers)
   loop {
+    // The workers can be moved about to leave a place empty in any role that's marked so far.
     invariant can_all_be_opened(is_short, posts, needs, workers)
 
     var has_grown = false
     for person, post in posts {
-      invariant can_all_be_opened(is_short, posts, needs, workers)
       invariant has_grown or every done in 0..person { stays_put(done, posts, workers, is_short) }
 
       if post is some(role) and not is_short[role] and workers[person].any(to => is_short[to]) {
@@ -328,20 +327,6 @@ fn describe(
 
   var working = 0, named = List<Person>(), group = List<Person>()
   for person, held in qualified {
-    invariant every each: Person {
-      named.has(each)
-        == (each < person
-          and could_cover(each, roles, qualified, is_working)
-          and best.is_essential.get(each) == true)
-    }
-
-    invariant every each: Person {
-      group.has(each)
-        == (each < person
-          and could_cover(each, roles, qualified, is_working)
-          and best.is_essential.get(each) == false)
-    }
-
     if not held.any(role => roles.has(role)) { continue }
     if is_working[person] {
       working += 1

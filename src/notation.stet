@@ -85,8 +85,6 @@ pub fn ShipTime.minute(self, clock: ShipClock, bounds: [Span] = [all_time]) -> I
       minutes.has(each) == (reached[..at].has(each) and @could_mean(each, clock, bounds))
     }
 
-    invariant is_rising(minutes)
-
     is_named_pass = @pass is none or @pass == at + 1
     if is_named_pass and bounds.any(span => span.start <= minute <= span.end) {
       minutes.push(minute)

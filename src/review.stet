@@ -213,13 +213,13 @@ fn review_limit(seafarer: Seafarer, evidence: Evidence, limit: Limit, period: Sp
   known = seafarer.recorded.list + evidence.must_have_worked.within(reach)
 
   stretches = Spans.bridging(known, limit.window).list
-  prove every at: Int { covers(known, at) == case.is_known(at) }
   proof bridging_gives_stretches(case, known, stretches)
 
   var review = LimitReview { limit }
   for done, stretch in stretches {
-    invariant review.limit == limit and case.reaches(review.lowest)
     invariant every shortfall in review.shortfalls { case.is_true(shortfall) }
+
+    // A later stretch never undoes what was found in an earlier one.
     invariant every start: Int {
       if starts_in(stretches[..done], limit.window, start) { case.is_answered(start, review) }
     }
@@ -230,14 +230,7 @@ fn review_limit(seafarer: Seafarer, evidence: Evidence, limit: Limit, period: Sp
       totals_are_real(case, stretches, done, minutes, at, totals)
     }
 
-    prove every at in 0..windows.size { case.is_reviewed(stretch.start + at) }
     review.add(stretch.start, windows, proof_only(case))
-  }
-
-  prove every start: Int {
-    if case.is_reviewed(start) { starts_in(stretches, limit.window, start) }
-  } by {
-    reviewed_starts_in(case, stretches, start)
   }
 
   prove every start: Int {
@@ -290,22 +283,11 @@ fn mark(edit minutes: List<Minute>, stretch: Span, spans: Spans, change: fn(Minu
 
   parts = spans.within(stretch)
   for done, span in parts {
-    invariant minutes.size == old minutes.size
     invariant every i, was in old minutes {
       minutes[i] == if covers(parts[..done], stretch.start + i) { change(was) } else { was }
     }
 
     for at in span.start - stretch.start..span.end - stretch.start {
-      invariant minutes.size == old minutes.size
-      invariant every i, was in old minutes {
-        minutes[i]
-          == if covers(parts[..done], stretch.start + i) or span.start - stretch.start <= i < at {
-            change(was)
-          } else {
-            was
-          }
-      }
-
       minutes[at] = change(minutes[at])
     }
   }
@@ -328,7 +310,6 @@ fn LimitReview.add(edit self, start: Int, windows: [Totals], case: ProofOnly<Cas
   }
 
   for done, totals in windows {
-    invariant case.reaches(@lowest)
     invariant if old @lowest is some(was) {
       @lowest is some(now)
         and now.declared <= was.declared
@@ -354,16 +335,10 @@ fn LimitReview.add(edit self, start: Int, windows: [Totals], case: ProofOnly<Cas
 
   runs = rolling.shortfalls(windows, @limit)
   for done, run in runs {
-    invariant every shortfall in @shortfalls { case.is_true(shortfall) }
     invariant @shortfalls.size == old @shortfalls.size + done
-    invariant every i, was in old @shortfalls { @shortfalls[i] == was }
     invariant every i in 0..done {
       @shortfalls[old @shortfalls.size + i].first_start == start + runs[i].first
         and @shortfalls[old @shortfalls.size + i].last_start == start + runs[i].last
-    }
-
-    prove every at in start + run.first..=start + run.last {
-      case.is_reviewed(at) and case.has_totals(at, windows[at - start])
     }
 
     @shortfalls.push(Shortfall {

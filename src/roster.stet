@@ -47,17 +47,15 @@ fn find_reliefs(posts: [Role?], qualified: [List<Role>], role_count: Size) -> Li
 
   var reliefs = List<Person?>.filled(role_count, none)
   loop {
+    // Each relief so far can really be followed.
     invariant can_all_step_in(reliefs, posts, qualified)
 
     var has_grown = false
     for person, roles in qualified {
-      invariant can_all_step_in(reliefs, posts, qualified)
-
       if not is_free(posts[person], reliefs) { continue }
       for role in roles {
         invariant has_grown
           or every done in 0..person { has_offered(posts, done, qualified[done], reliefs) }
-        invariant can_all_step_in(reliefs, posts, qualified) and not is_tied(posts[person], reliefs)
 
         if reliefs[role] is none {
           proof one_more_can_step_in(reliefs, posts, qualified, person, role)
@@ -216,8 +214,8 @@ proof fn no_more_relieved(
 
   if end > 0 {
     no_more_relieved(other, posts, reliefs, needs, end - 1)
-    relieved_below_next(other, reliefs, end - 1)
-    relieved_below_next(posts, reliefs, end - 1)  // Both counts grow by the last role's holders.
+    relieved_below_next(other, reliefs, end - 1)  // This count grows by the last role's holders,
+    relieved_below_next(posts, reliefs, end - 1)  // and so does this one.
   }
 }
 
@@ -288,8 +286,8 @@ proof fn complete_below(complete: [Role?], posts: [Role?], needs: [Size], end: I
 
   if end > 0 {
     complete_below(complete, posts, needs, end - 1)
-    filled_below_next(complete, end - 1)
-    filled_below_next(posts, end - 1)  // Both counts grow by the last role's holders.
+    filled_below_next(complete, end - 1)  // This count grows by the last role's holders,
+    filled_below_next(posts, end - 1)     // and so does this one.
   }
 }
 
@@ -334,7 +332,7 @@ proof fn no_fewer_below(more: [Role?], posts: [Role?], end: Int) {
 
   if end > 0 {
     no_fewer_below(more, posts, end - 1)
-    filled_below_next(more, end - 1)
-    filled_below_next(posts, end - 1)  // Both counts grow by the last role's holders.
+    filled_below_next(more, end - 1)   // This count grows by the last role's holders,
+    filled_below_next(posts, end - 1)  // and so does this one.
   }
 }

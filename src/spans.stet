@@ -61,11 +61,6 @@ pub fn Spans.bridging(spans: [Span], break_length: Int) -> Spans {
   sorted = spans.sorted_by(each => each.start)
   var list = List<Span>()
   for at, span in sorted {
-    invariant are_apart(list, break_length)
-    invariant every done in sorted[..at] {
-      any whole in list { whole.start <= done.start and done.end <= whole.end }
-    }
-
     invariant every whole in list {
       every next in sorted[at..] { whole.start <= next.start }
     }

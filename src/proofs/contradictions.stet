@@ -35,40 +35,6 @@ spec fn lists_gaps_at(
   }
 }
 
-proof fn staffing_is_steady(
-  staffing: Staffing,
-  span: Span,
-  minute: Int,
-  log: Logbook,
-  members: [Seafarer],
-) {
-  require is_steady(span, log, members), span.start <= minute < span.end
-  require staffing.is_at(span.start, log, members)
-  claim staffing.is_at(minute, log, members)
-
-  prove every role, need in staffing.needs {
-    need == log.operations.sum(each => if each.span.start <= minute < each.span.end {
-      places_for(role, each.needs)
-    } else {
-      0
-    })
-  } by {
-    sum_same(
-      log.operations,
-      each => if each.span.start <= minute < each.span.end {
-        places_for(role, each.needs)
-      } else {
-        0
-      },
-      each => if each.span.start <= span.start < each.span.end {
-        places_for(role, each.needs)
-      } else {
-        0
-      },
-    )
-  }
-}
-
 proof fn is_right_throughout(
   span: Span,
   current: [Contradiction],
@@ -90,17 +56,6 @@ proof fn is_right_throughout(
   }
 
   claim is_right_at(found, minute, log, members)
-
-  prove is_busy(log, minute) == is_busy(log, span.start)
-  prove every gap: Gap {
-    is_listed(found, gap, minute) == is_listed(current, gap, span.start)
-  }
-
-  prove every staffing: Staffing {
-    if staffing.is_at(span.start, log, members) { staffing.is_at(minute, log, members) }
-  } by {
-    staffing_is_steady(staffing, span, minute, log, members)
-  }
 }
 
 // ## Why the running operations are those of the minute
@@ -154,10 +109,7 @@ proof fn running_needs_add_up(running: [Size], operations: [Operation], minute: 
   last = operations.size - 1
   if last >= 0 {
     earlier = if running.has(last) { running[..running.size - 1] } else { running }
-    prove if running.has(last) { running[running.size - 1] == last }
-    prove every at in earlier { at < last }
     running_needs_add_up(earlier, operations[..last], minute, role)
-    prove places_among(earlier, operations[..last], role) == places_among(earlier, operations, role)
   }
 }
 

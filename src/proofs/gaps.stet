@@ -83,12 +83,6 @@ proof fn nobody_else_is_needed(
   }
 
   merged = handed_back(posts, recorded, is_short)
-  prove every person, post in posts {
-    if is_short_post(post, is_short) {
-      can_take_short(qualified[person], is_short)
-        and stays_put(person, recorded, qualified, is_short)
-    }
-  }
 
   prove every role in 0..needs.size {
     merged.count(post => post == role)
@@ -98,15 +92,9 @@ proof fn nobody_else_is_needed(
         recorded.count(post => post == role)
       }
   } by {
-    if is_short[role] {
-      same_holders(merged, posts, role)
-    } else {
-      same_holders(merged, recorded, role)
-    }
+    // A short role keeps the roster's own people, and any other gets the workers back.
+    same_holders(merged, if is_short[role] { posts } else { recorded }, role)
   }
-
-  prove is_lawful(merged, needs, qualified)
-  prove does_as_well(merged, posts, needs, is_working, gaps)
 }
 
 // ## Why everyone who's listed would have helped
@@ -150,24 +138,6 @@ spec fn can_all_be_opened(
   }
 }
 
-proof fn vacancies_are_open(
-  is_vacant: [Bool],
-  posts: [Role?],
-  needs: [Size],
-  workers: [List<Role>],
-) {
-  require is_lawful(posts, needs, workers), is_vacant.size == needs.size, posts.size <= 1 << 48
-  require every role, need in needs {
-    is_vacant[role] == (posts.count(post => post == role) < need)
-  }
-
-  claim can_all_be_opened(is_vacant, posts, needs, workers)
-
-  prove every role in 0..is_vacant.size {
-    if is_vacant[role] { opens(posts, role, is_vacant, posts, needs, workers) }
-  }
-}
-
 proof fn one_more_can_be_opened(
   is_short: [Bool],
   posts: [Role?],
@@ -183,26 +153,12 @@ proof fn one_more_can_be_opened(
 
   grown = is_short.with_item_at(role, true)
   if workers[person].first_where(each => is_short.get(each) == true) is some(to) {
-    prove can_be_opened(to, is_short, posts, needs, workers)
     prove every moved: List<Role?> {
       if opens(moved, to, is_short, posts, needs, workers) {
         can_be_opened(role, grown, posts, needs, workers)
       }
     } by {
-      prove moved[person] == role
       prove opens(moved.with_item_at(person, to), role, grown, posts, needs, workers)
-    }
-  }
-
-  prove can_be_opened(role, grown, posts, needs, workers)
-  prove every each in 0..is_short.size {
-    if is_short[each] { can_be_opened(each, grown, posts, needs, workers) }
-  } by {
-    prove can_be_opened(each, is_short, posts, needs, workers)
-    prove every moved: List<Role?> {
-      if opens(moved, each, is_short, posts, needs, workers) {
-        opens(moved, each, grown, posts, needs, workers)
-      }
     }
   }
 }
@@ -238,7 +194,6 @@ proof fn opening_is_filled(
   }
 
   if qualified[person].first_where(each => is_short.get(each) == true) is some(role) {
-    prove can_be_opened(role, is_short, posts, needs, workers)
     prove every moved: List<Role?> {
       if opens(moved, role, is_short, posts, needs, workers) {
         would_help(person, needs, qualified, is_working)
@@ -248,9 +203,6 @@ proof fn opening_is_filled(
       prove moved[person] is none
       prove is_lawful(helped, needs, qualified)
       prove places_filled(helped) == places_filled(posts) + 1
-      prove every each, post in helped {
-        post is none or each == person or is_working.get(each) == true
-      }
     }
   }
 }

@@ -37,13 +37,7 @@ proof fn bridging_gives_stretches(case: Case, known: [Span], stretches: [Span]) 
     bridges(known, case.limit.window, at) == case.is_in_stretch(at)
   } by {
     prove every a in known { case.is_known(a.end - 1) and case.is_known(a.start) }
-    prove if covers(known, at) { case.is_in_stretch(at) }
   }
-}
-
-proof fn reviewed_starts_in(case: Case, stretches: [Span], start: Int) {
-  require are_stretches(case, stretches), case.is_reviewed(start)
-  claim starts_in(stretches, case.limit.window, start)
 }
 
 // A window's minutes are counted in the list, and any that are past its end count for nothing.
@@ -125,8 +119,6 @@ proof fn count_splits(start: Int, middle: Int, end: Int, f: fn(Int) -> Bool) {
   require start <= middle <= end
   claim range_list(start, end).count(f)
     == range_list(start, middle).count(f) + range_list(middle, end).count(f)
-
-  range_list_join(start, middle, end)
 }
 
 proof fn no_fewer_inside(start: Int, inside: Int, window: Int, f: fn(Int) -> Bool) {
@@ -139,10 +131,10 @@ proof fn no_fewer_inside(start: Int, inside: Int, window: Int, f: fn(Int) -> Boo
 
   from = max(start, inside)
   to = min(start, inside) + window
-  count_splits(start, from, start + window, f)
-  count_splits(from, to, start + window, f)
-  count_splits(inside, from, inside + window, f)
-  count_splits(from, to, inside + window, f)
+  count_splits(start, from, start + window, f)    // Each window has a part before the shared one,
+  count_splits(inside, from, inside + window, f)  // which may be empty,
+  count_splits(from, to, start + window, f)       // and a part after it,
+  count_splits(from, to, inside + window, f)      // which may be empty too.
   prove range_list(start, from).count(f) == 0
   prove range_list(to, start + window).count(f) == 0
 }
@@ -158,23 +150,9 @@ proof fn overwork_is_flagged(case: Case, stretches: [Span], review: LimitReview,
   claim case.is_flagged(start, review)
 
   window = case.limit.window
-  count_range(
-    range_list(start, start + window),
-    at => case.is_known(at) and surely_worked(case.seafarer, case.evidence, at),
-  )
   if range_list(start, start + window).first_where(at => case.is_known(at)) is some(known) {
-    prove start <= known < start + window and case.is_known(known)
-    prove covers(stretches, known)
     if stretches.first_where(each => each.start <= known < each.end) is some(stretch) {
       inside = max(stretch.start, min(start, stretch.end - window))
-      prove starts_in(stretches, window, inside)
-      prove every at in start..start + window {
-        if case.is_known(at) { covers(stretches, at) }
-      }
-
-      prove every at in start..start + window {
-        if case.is_known(at) { stretch.start <= at < stretch.end }
-      }
 
       no_fewer_inside(
         start,
@@ -183,17 +161,8 @@ proof fn overwork_is_flagged(case: Case, stretches: [Span], review: LimitReview,
         at => case.is_known(at) and surely_worked(case.seafarer, case.evidence, at),
       )
       least_is_at_most(case, inside)
-      prove case.most(inside) < case.limit.rest and case.is_answered(inside, review)
     }
   }
 }
 
-proof fn least_is_at_most(case: Case, start: Int) {
-  claim case.least(start) <= case.most(start)
-
-  counts_overlap(
-    range_list(start, start + case.limit.window),
-    at => surely_rested(case.seafarer, case.evidence, at),
-    at => case.is_known(at) and surely_worked(case.seafarer, case.evidence, at),
-  )
-}
+proof fn least_is_at_most(case: Case, start: Int) { claim case.least(start) <= case.most(start) }

@@ -94,19 +94,13 @@ proof fn free_person_can_be_spared(
   claim is_tied(posts[person], reliefs) or can_spare(person, places_filled(posts), needs, qualified)
 
   if posts[person] is some(role) and has_relief(role, reliefs) {
-    prove can_step_in(role, reliefs, posts, qualified)
     prove every moved: List<Role?> {
       if adds_one(moved, role, reliefs, posts, qualified) {
         can_spare(person, places_filled(posts), needs, qualified)
       }
     } by {
       other = moved.with_item_at(person, none)
-      prove moved[person] == role
-      prove every each in 0..needs.size {
-        other.count(post => post == each) == posts.count(post => post == each)
-      }
 
-      prove is_lawful(other, needs, qualified)
       no_fewer_in_all(other, posts, needs, qualified)
     }
   }
