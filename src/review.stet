@@ -147,6 +147,9 @@ spec fn Case.has_totals(self, start: Int, totals: Totals) -> Bool {
   totals.declared == @declared(start)
     and totals.least == @least(start)
     and totals.most == @most(start)
+    and totals.without_sheet
+      == @limit.window
+        - range_list(start, start + @limit.window).count(at => covers(@seafarer.recorded.list, at))
 }
 
 // The window is in a shortfall if it may be under the limit, and has no total below the lowest.

@@ -93,6 +93,13 @@ proof fn totals_are_real(
     seen,
     start,
     end,
+    minute => minute.has_sheet,
+    at => covers(case.seafarer.recorded.list, at),
+  )
+  same_count(
+    seen,
+    start,
+    end,
     minute => minute.is_declared,
     at => covers(case.seafarer.rest.list, at),
   )
