@@ -80,11 +80,23 @@ spec fn is_right_at(
   }
 }
 
+// In each of its minutes, it lists just the operations that were going on and needed its roles.
+spec fn Contradiction.lists_its_operations(self, log: Logbook) -> Bool {
+  every minute in @span.start..@span.end {
+    every at, each in log.operations {
+      @operations.has(at)
+        == (each.span.start <= minute < each.span.end
+          and any need in each.needs { @gap.roles.has(need.role) })
+    }
+  }
+}
+
 // Returns them in order of their starts. Operations that overlap are staffed together, so that
 // nobody is counted for two of them.
 pub fn find(log: Logbook, members: [Seafarer]) -> List<Contradiction> {
   proved require log.is_in_order()
   claim every minute: Int { is_right_at(result, minute, log, members) }
+  claim every each in result { each.lists_its_operations(log) }
 
   spans = steady_spans(log, members)
   var found = List<Contradiction>(), ongoing = List<Size>(), running = List<Size>(), started = 0
@@ -105,7 +117,7 @@ pub fn find(log: Logbook, members: [Seafarer]) -> List<Contradiction> {
 
     spec before = found
     spec added = current
-    merge(edit found, edit ongoing, span, current)
+    merge(edit found, edit ongoing, span, current, proof_only(log))
     prove every minute: Int {
       if minute < span.end { is_right_at(found, minute, log, members) }
     } by {
@@ -147,9 +159,12 @@ fn merge(
   edit ongoing: List<Size>,
   span: Span,
   take current: List<Contradiction>,
+  log: ProofOnly<Logbook>,
 ) {
   proved require is_done_until(span.start, found, ongoing)
-  proved require every each in current { each.span == span }
+  proved require every each in current { each.span == span and each.lists_its_operations(log) }
+  proved require every each in found { each.lists_its_operations(log) }
+  claim every each in found { each.lists_its_operations(log) }
   claim is_done_until(span.end, found, ongoing)
   claim are_merged(found, old found, old current)
 
@@ -248,7 +263,8 @@ fn contradictions_in(
   members: [Seafarer],
 ) -> List<Contradiction> {
   proved require are_running_at(running, span.start, log)
-  claim every each in result { each.span == span }
+  proved require every each in log.operations { is_uncut(span, each.span) }
+  claim every each in result { each.span == span and each.lists_its_operations(log) }
   claim lists_gaps_at(result, span.start, log, members)
 
   needs = needs_of(running, log)

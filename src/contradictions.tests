@@ -48,3 +48,18 @@ test "a gap that goes on past an unrelated change is one contradiction" {
   ).members
   expect find(log, members).map(each => each.span) == [Span { start: 120, end: 360 }]
 }
+
+test "an operation that takes over the same gap is short too" {
+  log = logbook.read(
+    "operation,role,count\nmooring,deckhand,1\ndrill,deckhand,1",
+    "start,end,event\n{mooring}1970-01-01 06:00,1970-01-01 07:00,drill",
+  )
+  members = crew.read(
+    "name,roles,joined,left\nAna,deckhand,,",
+    "name,date,rest\nAna,1970-01-01,00:00-08:00",
+    log,
+  ).members
+  [first, second] = find(log, members) else panic("there's one for each operation")
+  expect first.span == Span { start: 120, end: 360 } and first.operations == [0]
+  expect second.span == Span { start: 360, end: 420 } and second.operations == [1]
+}
