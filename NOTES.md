@@ -17,6 +17,7 @@
 ## Other rules
 - The period under review runs from the first sheet to the last, over the whole crew. Time aboard in it with no sheet is listed as missing, and is a finding.
 - Someone who's aboard with no sheet isn't recorded as working, but could have covered. They can be named or be in a group. Someone who isn't aboard can't.
+- Declared rest is only put in doubt if that person's work would have let more places be filled. The range doesn't allow for work that the log didn't need.
 - An operation outside the period is still checked, against people who have no sheet for it.
 - Operations that overlap are staffed together, and a gap lists each one that needed its roles.
 - Roles share a gap if one person is qualified for both. "At least 2 of this group" doesn't mean that any two would do.

@@ -38,13 +38,23 @@ It has the timeline, the contradictions, any missing sheets, each person's lowes
 Ana is the only master, so she loses that rest. Either Dev or Eli could have been the second deckhand, so neither is named, and each gets a range. **FALLS SHORT** means that even the top of the range is under the limit, and **may fall short** that only the bottom is. Limits are totals: how the rest is split into periods isn't checked.
 
 ## What's proved
-- **The clock.** A change leaves earlier readings alone, and the clock runs on from its new time. Each real minute is counted once, in the day that the clock showed. Looking up a reading finds every minute that showed it.
-- **Staffing, at one moment.** There's a gap exactly when the people working can't fill every place, with one role each that they're qualified for. Nobody is named if all the places could have been filled without them.
-- **Totals.** Given what's known of each minute in a stretch, there's a correct total for the window that starts at every minute. Its range holds the true rest however the uncertain minutes were spent, and it's never above the declared rest plus the time with no sheet. Each window that may be under the limit is in a shortfall, which is called certain only if the top of the range is under it too.
+The proofs start from the rows once they've been read, and stop at the findings, before they're worded. They cover every run that finishes, and don't show that it will.
+
+- **The clock.** A change leaves earlier readings alone, and the clock runs on from its new time. Each real minute is counted once, in the day that the clock showed. A time is taken as the one real minute that it could mean, and is refused only if there's none or several. A mark such as (2) counts the times that the clock got there, both in the input and in the report.
+- **Staffing, at one moment.** There's a gap exactly when the people working can't fill every place, with one role each that they're qualified for.
+  - Someone who isn't recorded as working is named exactly when fewer places could be filled without them, even if the whole crew is too few.
+  - Everyone who is named or in a group would have let the workers fill more places. Nobody else can have been needed: however the roles were staffed, they could have been staffed as fully without those people.
+- **The timeline.** At every minute, the contradictions are just the gaps of that minute. The needs of operations that overlap are added together, and a person has the roles of the tour that they're on, or none if they're ashore. A contradiction lists just the operations that were going on and needed its roles.
+- **Each minute of a person's time.** It's sure rest if they declared it and no gap lists them. It's sure work if their sheet shows work or a gap names them. Anything else is uncertain. Their missing sheets are just their time aboard, within the period, that has none.
+- **Totals.** A window's range holds the true rest however the uncertain minutes were spent, and it's never above the declared rest plus the time with no sheet. Of the windows that are reviewed, each that may be under the limit is in a shortfall, and no other is. A shortfall is called certain exactly if the top of the range is under the limit too. The lowest totals are the lowest of those windows.
+- **Which windows are reviewed.** They're the ones that start at any minute and stay inside a stretch of known time, as [NOTES.md](NOTES.md) defines it, or the first if the stretch is too short. A window that runs off a stretch isn't listed, even as "may fall short". But if any window holds too much known work, a certain shortfall that overlaps it is reported.
 
 ## What's only tested
-- Reading the files and their dates, turning a sheet's periods into real minutes, and wording the report.
-- That everyone who had to work is named, who is in a group, a gap's counts, and who is named when even the whole crew is too few. These are compared with trying every roster.
-- What joins the proved parts: finding who was needed and working at each moment, marking each person's minutes, choosing the stretches, and picking the lowest totals. Generated voyages with clock changes, date-line crossings and lost sheets are compared with a slow model that works in real hours.
+- Reading the files and their dates, refusing bad rows, and turning a tour, an operation or a sheet's periods into real minutes. It's proved only that a person's tours don't overlap, and that their rest is within their sheets.
+- Which roles share a gap, and its counts, such as "at least 2 of this group". These are compared with trying every roster.
+- Which window is shown as the worst, who is marked "no sheet", and handing each person's sheet, gaps and limits to the proved review.
+- The report's words and results, and the exit code.
+
+Generated voyages are written as files, and their findings are compared with a slow model that works in real minutes. The report is then compared with the findings. The voyages have four people and last two or ten days, with clock changes, date-line crossings, crew changes, promotions, breaks ashore, lost sheets, weekly limits and operations outside the period. Bad rows and exit codes are tested by examples.
 
 A year of 30 people takes under a second. A month of 1,000 people, with two understaffed drills a day, takes about ten.
