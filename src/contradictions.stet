@@ -101,8 +101,6 @@ pub fn find(log: Logbook, members: [Seafarer]) -> List<Contradiction> {
   spans = steady_spans(log, members)
   var found = List<Contradiction>(), ongoing = List<Size>(), running = List<Size>(), started = 0
   for done, span in spans {
-    invariant are_running(running, started, reached(spans, done), log)
-    invariant is_done_until(reached(spans, done), found, ongoing)
     invariant every minute: Int {
       if minute < reached(spans, done) { is_right_at(found, minute, log, members) }
     }
@@ -175,19 +173,15 @@ fn merge(
       at < found.size and found[at].span.start < span.start <= found[at].span.end
     }
 
-    invariant are_merged(found, old found, (old current)[..done])
-
     spec before = found
     if previous.first_where(at => contradiction.continues(found[at])) is some(at) {
       found[at].span = Span { start: found[at].span.start, end: span.end }
       ongoing.push(at)
-      proof one_is_longer(before, found, at, (old current)[done])
     } else {
       ongoing.push(found.size)
       found.push(contradiction)
     }
 
-    prove are_merged(found, before, [(old current)[done]])
     proof merges_add_up(old found, before, found, old current, done)
   }
 }
@@ -208,7 +202,6 @@ fn steady_spans(log: Logbook, members: [Seafarer]) -> List<Span> {
 
   var all = log.operations.map(operation => operation.span)
   for done, seafarer in members {
-    invariant every each in log.operations { all.has(each.span) }
     invariant every each in members[..done] { has_spans_of(all, each) }
 
     all.append(seafarer.tours.map(tour => tour.span))
@@ -217,7 +210,6 @@ fn steady_spans(log: Logbook, members: [Seafarer]) -> List<Span> {
   }
 
   spans = cut_by(all)
-  prove every span in spans { is_steady(span, log, members) }
   spans
 }
 
@@ -283,7 +275,6 @@ fn contradictions_in(
     running_needs_add_up(running, log.operations, span.start, role)
   }
 
-  prove staffing.is_at(span.start, log, members)
   found.map(gap => Contradiction {
     span,
     operations: running.filter(

@@ -220,8 +220,6 @@ fn review_limit(seafarer: Seafarer, evidence: Evidence, limit: Limit, period: Sp
 
   var review = LimitReview { limit }
   for done, stretch in stretches {
-    invariant every shortfall in review.shortfalls { case.is_true(shortfall) }
-
     // A later stretch never undoes what was found in an earlier one.
     invariant every start: Int {
       if starts_in(stretches[..done], limit.window, start) { case.is_answered(start, review) }

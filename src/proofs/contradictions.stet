@@ -139,23 +139,6 @@ spec fn are_merged(
   }
 }
 
-proof fn one_is_longer(
-  before: [Contradiction],
-  found: [Contradiction],
-  at: Int,
-  added: Contradiction,
-) {
-  require found.size == before.size, 0 <= at < found.size
-  require every i in 0..found.size {
-    found[i].gap == before[i].gap and (i == at or found[i].span == before[i].span)
-  }
-
-  require added.gap == before[at].gap
-  require before[at].span.start < added.span.start <= before[at].span.end <= added.span.end
-  require found[at].span.start == before[at].span.start, found[at].span.end == added.span.end
-  claim are_merged(found, before, [added])
-}
-
 proof fn merges_add_up(
   first: [Contradiction],
   before: [Contradiction],

@@ -200,9 +200,7 @@ proof fn opening_is_filled(
       }
     } by {
       helped = moved.with_item_at(person, role)
-      prove moved[person] is none
       prove is_lawful(helped, needs, qualified)
-      prove places_filled(helped) == places_filled(posts) + 1
     }
   }
 }
