@@ -57,4 +57,4 @@ The proofs start from the rows once they've been read, and stop at the findings,
 
 Generated voyages are written as files, and their findings are compared with a slow model that works in real minutes. The report is then compared with the findings. The voyages have four people and last two or ten days, with clock changes, date-line crossings, crew changes, promotions, breaks ashore, lost sheets, weekly limits and operations outside the period. Bad rows and exit codes are tested by examples.
 
-A year of 30 people takes under a second. A month of 1,000 people, with two understaffed drills a day, takes about ten.
+A year of 30 people takes under a second. A month of 1,500 people in 100 roles, with a watch that never stops, takes about three, or up to twenty if the watch needs nearly everyone who's working.

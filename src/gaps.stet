@@ -139,7 +139,8 @@ pub fn find_gaps(needs: [Size], qualified: [List<Role>], is_working: [Bool]) -> 
   })
 
   recorded = roster.fullest(needs, workers)
-  is_vacant = List.filled_by(needs.size, role => roster.holders(recorded.posts, role) < needs[role])
+  staffed = roster.holders(recorded.posts, needs.size)
+  is_vacant = List.filled_by(needs.size, role => staffed[role] < needs[role])
   if not is_vacant.has(true) {
     prove every posts: List<Role?> {
       if is_lawful(posts, needs, qualified) {
@@ -338,7 +339,8 @@ fn describe(
   }
 
   needed = roles.sum(role => needs[role])
-  filled = roles.sum(role => roster.holders(best.posts, role))
+  staffed = roster.holders(best.posts, needs.size)
+  filled = roles.sum(role => staffed[role])
   from_group = filled - working - named.size
   Gap { roles, needed, working, named, group, from_group, unfilled: needed - filled }
 }

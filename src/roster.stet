@@ -30,7 +30,41 @@ pub spec fn is_complete(posts: [Role?], needs: [Size]) -> Bool {
 
 pub spec fn places_filled(posts: [Role?]) -> Int { posts.count(post => post is not none) }
 
-pub fn holders(posts: [Role?], role: Int) -> Int { posts.count(post => post == role) }
+// Returns how many people hold each role.
+pub fn holders(posts: [Role?], role_count: Size) -> List<Int> {
+  claim result.size == role_count
+  claim every role, held in result { held == posts.count(post => post == role) }
+
+  var counts = List.filled(role_count, 0)
+  for done, post in posts {
+    invariant every role, held in counts { held == posts[..done].count(each => each == role) }
+
+    if post is some(role) { counts[role] += 1 }
+  }
+
+  counts
+}
+
+// Fills the places that need nobody to be moved, since each of the others takes a search of the
+// whole crew. People with the fewest roles choose first, which leaves less moving to do.
+fn first_draft(needs: [Size], qualified: [List<Role>]) -> List<Role?> {
+  claim is_lawful(result, needs, qualified)
+
+  var order = List.filled_by(qualified.size, person => person)
+  order.sort_by_int(person => qualified[person].size)
+
+  var posts = List<Role?>.filled(qualified.size, none), vacant = copy needs
+  for person in order {
+    invariant is_lawful(posts, needs, qualified)
+    invariant every role, need in needs { posts.count(post => post == role) + vacant[role] <= need }
+
+    role = qualified[person].first_where(each => vacant[each] > 0) else continue
+    vacant[role] -= 1
+    posts[person] = role
+  }
+
+  posts
+}
 
 // Whether a person with this post could take another role without leaving a place empty.
 fn is_free(post: Role?, reliefs: [Person?]) -> Bool {
@@ -120,7 +154,7 @@ pub fn fullest(needs: [Size], qualified: [List<Role>]) -> Roster {
     is_essential or can_spare(person, places_filled(result.posts), needs, qualified)
   }
 
-  var posts = List<Role?>.filled(qualified.size, none)
+  var posts = first_draft(needs, qualified)
   loop {
     reliefs = find_reliefs(posts, qualified, needs.size)
     vacancy = find_vacancy(posts, needs, reliefs) else {
@@ -152,8 +186,9 @@ fn find_vacancy(posts: [Role?], needs: [Size], reliefs: [Person?]) -> Role? {
 
   claim if result is none { are_full(posts, needs, reliefs) }
 
+  held = holders(posts, needs.size)
   for role, need in needs {
-    if reliefs[role] is not none and holders(posts, role) < need { return role }
+    if reliefs[role] is not none and held[role] < need { return role }
   }
 
   none

@@ -8,6 +8,10 @@ test "people change roles to make room for someone who's only qualified for one"
   expect fullest([1, 1, 1], [[0, 1], [1, 2], [0]]).posts == [1, 2, 0]
 }
 
+test "a chain of people move if the first draft left a place that could be filled" {
+  expect fullest([1, 1, 1, 1], [[1, 2], [2, 3], [0, 1], [0, 1]]).posts == [2, 3, 0, 1]
+}
+
 test "nobody is essential if a chain of swaps could free each of them" {
   expect fullest([1, 1], [[0], [0, 1], [1]]).is_essential == [false, false, false]
 }
