@@ -92,3 +92,16 @@ test "input that can't be used exits with 2, and prints no report" with scenario
     }
   })
 }
+
+test "an operation with no real end, beside a sheet in the wrong century, is refused"
+    with scenarios {
+  with_ship(() => {
+    write_file("ship/log.csv", "start,end,event\n2027-03-01 10:00,9999-12-31 00:00,mooring\n")
+    write_file("ship/sheets.csv", "name,date,rest\nAna,2027-03-01,none\nAna,2927-03-02,none\n")
+    expect run_command("ship") == CommandResult {
+      exit_code: 2,
+      stderr: "rest-check: log.csv: mooring goes on from 2027-03-02 00:00 to 2927-03-02 00:00, "
+        + "when nobody has a sheet. Check the years here and in sheets.csv\n",
+    }
+  })
+}
