@@ -85,3 +85,24 @@ test "two crowded days agree with a slow model" (draw: Draw) {
 }
 
 test "ten days agree with a slow model" (draw: Draw) { expect_agreement(Voyage.of(draw, 10)) }
+
+// This runs out of memory if the work goes by the distance between the dates, and not by the rows.
+test "mistyped years get a report or a refusal, however they're combined" {
+  (sheet_year, window) = (each(1027, 2027, 2927), each("24h", "30d", "9000y"))
+  (start_year, end_year) = (each(1027, 2027), each(2027, 9999))
+  files = Files {
+    crew: "name,roles,joined,left\nAna,master,,\n",
+    sheets: "name,date,rest\nAna,2027-03-01,none\nAna,{sheet_year}-03-02,none\n",
+    log: "start,end,event\n{start_year}-03-01 10:00,{end_year}-03-01 11:00,watch\n",
+    needs: "operation,role,count\nwatch,master,1\n",
+    limits: "window,min_rest\n{window},10h\n",
+  }
+
+  is_between_sheets =
+    (sheet_year, start_year) == (1027, 1027) or (sheet_year, end_year) == (2927, 9999)
+  if is_between_sheets or window == "9000y" {
+    expect Audit.of(files) fails rows.BadInput { .. }
+  } else {
+    expect not Audit.of(files).is_clear()
+  }
+}
