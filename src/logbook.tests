@@ -58,3 +58,12 @@ test "mistakes in the operations" {
     "log.csv:5: needs.csv has no roles for \"moorin\"",
   ]
 }
+
+test "a date-line crossing that's entered again after another change is refused" {
+  log = """
+    2027-03-01 24:00,2027-03-01 00:00,clock change
+    2027-03-01 02:00,2027-03-01 03:00,clock change
+    2027-03-01 24:00,2027-03-01 00:00,clock change
+    """
+  expect mistakes(mooring, log) == ["log.csv:4: this clock change is already in the log"]
+}
