@@ -67,3 +67,29 @@ test "a date-line crossing that's entered again after another change is refused"
     """
   expect mistakes(mooring, log) == ["log.csv:4: this clock change is already in the log"]
 }
+
+// The clock may be changed by an hour at 02:00 on a day. `to` is blank if it wasn't.
+fn nightly_change(day: Int, to: Str) -> List<Text> {
+  if to.is_empty() { [] } else { ["2027-03-0{day} 02:00,2027-03-0{day} {to},clock change\n"] }
+}
+
+test "a true log is accepted, and is refused once any run of its rows is pasted twice" {
+  // After 2 March, the ship repeats the date, goes on to the next or skips one.
+  next_day = each(2, 3, 4)
+  crossing = "2027-03-02 24:00,2027-03-0{next_day} 00:00,clock change\n"
+  var rows = nightly_change(2, each("", "01:00", "03:00"))
+  if next_day != 3 { rows.push(crossing) }
+  rows.append(nightly_change(next_day, each("", "01:00", "03:00")))
+  rows.append(nightly_change(next_day + 1, each("", "01:00", "03:00")))
+  expect mistakes(mooring, rows.join("")).is_empty()
+
+  for end in 1..=rows.size {
+    for start in 0..end {
+      expect not mistakes(mooring, (rows[..end] + rows[start..]).join("")).is_empty()
+    }
+
+    if rows[..end].has(crossing) {
+      expect not mistakes(mooring, (rows[..end] + [crossing] + rows[end..]).join("")).is_empty()
+    }
+  }
+}
