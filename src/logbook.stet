@@ -16,6 +16,9 @@ pub data Operation { name: Text, span: Span, needs: List<Need> }
 
 pub data ClockChange { minute: Int, from: Reading, to: Reading }
 
+// How many minutes the clock was put forward. It's below zero if it was put back.
+pub fn ClockChange.shift(self) -> Int { @to.minutes - @from.minutes }
+
 pub data Logbook {
   roles: List<Text> = [],
   clock: ShipClock = ShipClock.new(),
@@ -92,7 +95,9 @@ fn Logbook.add_change(edit self, row: Row) {
     fail mistake("a clock change starts at the old time and ends at the new one")
   }
 
-  if @changes.last() is some(last) and last.from == from and last.to == to {
+  // The same change can only happen again if a longer time was repeated since, as at the date line.
+  if @changes.find_last_where(each => each.from == from and each.to == to) is some(same)
+      and not @changes[same..].any(since => since.shift() < @changes[same].shift()) {
     fail mistake("this clock change is already in the log")
   }
 

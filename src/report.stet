@@ -75,7 +75,7 @@ fn timeline(audit: Audit) -> List<Text> {
 }
 
 fn change_row(change: ClockChange) -> List<Text> {
-  shift = change.to.minutes - change.from.minutes
+  shift = change.shift()
   event = if shift > 0 { "clock put forward" } else { "clock put back" }
   [reading_text(change.from), event, length_text(shift.abs()), "to {reading_text(change.to)}"]
 }
