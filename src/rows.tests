@@ -15,3 +15,22 @@ expect names_in("name\n\"Ana\n") fails BadInput { messages: ["a.csv:2: a quote i
 expect names_in("") fails BadInput {
   messages: ["a.csv: there's no column \"name\". The first line needs name"],
 }
+
+test "a blank row is ignored, whatever its width, and even above the header" {
+  expect names_in(",\nname,note,rank\nAna,,\n \n,\nBo,,\n") == ["Ana", "Bo"]
+}
+
+test "other columns are ignored, even if they share a name" {
+  expect names_in("note,name,Note,note\nx,Ana,y,z\n") == ["Ana"]
+}
+
+test "a row with a stray comma or quote doesn't hide the other mistakes" {
+  expect names_in("name,note\n,x\nCruz, Ana,x\nBo,8\" line\n,y\n") fails BadInput {
+    messages: [
+      "a.csv:2: the name is blank",
+      "a.csv:3: a row has a different number of cells than the header",
+      "a.csv:4: an unquoted cell contains a quote",
+      "a.csv:5: the name is blank",
+    ],
+  }
+}
