@@ -34,3 +34,49 @@ test "a row with a stray comma or quote doesn't hide the other mistakes" {
     ],
   }
 }
+
+table Line    | cells: Str    | is_mistaken: Bool {
+  good        | "Ana,x"       | false
+  quoted      | "Ana,\"x,y\"" | false
+  empty       | ""            | false
+  space       | " "           | false
+  commas      | ", ,,,,,,"    | false
+  nameless    | ",x"          | true
+  short       | "Ana"         | true
+  long        | "Ana,x,y"     | true
+  stray_quote | "Ana,8\" x"   | true
+  after_quote | "\"Ana\"a,x"  | true
+}
+
+fn Line.is_blank(self) -> Bool { self is :empty | :space | :commas }
+
+table Column | heading: Str {
+  note       | "note"
+  capital    | "Note"
+  unnamed    | ""
+}
+
+test "each row is judged by itself, whatever is around it" (
+  above: List<Line>,
+  lines: List<Line>,
+  others: List<Column>,
+  is_crlf: Bool,
+) {
+  var written = above.filter(line => line.is_blank()).map(line => "{line.cells}")
+  written.push(others.map(column => "{column.heading},").join("") + "name,note")
+
+  var places = List<Text>()
+  for line in lines {
+    filler = if line.is_blank() { "" } else { "z,".repeat(others.size) }
+    written.push(filler + line.cells)
+    if line.is_mistaken { places.push("a.csv:{written.size}") }
+  }
+
+  names = names_in(written.join(if is_crlf { "\r\n" } else { "\n" })) catch BadInput(e) {
+    expect e.messages.map(message => "{message.cut_text(": ").0}") == places
+    return
+  }
+
+  expect places.is_empty()
+  expect names == List<Text>.filled(lines.count(line => not line.is_blank()), "Ana")
+}
