@@ -31,5 +31,5 @@
 - These are refused: a blank rest cell, periods or tours that overlap, a second row for a person's date, a repeated row in the log or the needs, an event with no needs, a name that isn't in the crew list, and a sheets or limits file with no rows.
 - The same clock change may come twice only if the clock was put further back in between, as when a date is repeated.
 - These are refused as typos: a window of more than ten years, and an operation that goes on for more than ten years between one sheet and the next.
-- Refused input gets no report. The mistaken rows of the first file that has any are listed together, with the log's clock changes ahead of its operations.
+- Refused input gets no report. The mistaken rows of the first file that has any are listed together, though the log's operations aren't checked until its clock changes and its commas and quotes are right.
 - A crew role that no operation needs is listed at the end, in case it's misspelled. That isn't a finding.

@@ -34,37 +34,68 @@ pub fn Row.items(self, column: Str) -> List<Text> {
 
 // The header has to have these columns, in any order, and may have others. Blank rows are skipped.
 pub fn each_row(file: Str, text: Str, columns: [Str], handle: fn(Row) fails Mistake) {
-  rows = parse(file, text, columns) catch csv.ParseError(e) {
-    fail bad_file("{file}:{e.line}", "{e.kind.message()}")
+  records = parse(text)
+  headings: List<Text> = if records.first() is some(header) {
+    header.cells() catch e { fail bad_file("{file}:{header.line}", e.message) }
+  } else {
+    []
   }
 
+  positions = find_columns(columns, headings) catch e { fail bad_file(file, e.message) }
   var messages = List<Text>()
-  for row in rows {
-    handle(row) catch e { messages.push("{file}:{row.line}: {e.message}") }
+  for record in records[1..] {
+    handle(record.row(positions, headings.size)) catch e {
+      messages.push("{file}:{record.line}: {e.message}")
+    }
   }
 
   if not messages.is_empty() { fail BadInput { messages } }
 }
 
-fn parse(file: Str, text: Str, columns: [Str]) -> List<Row> {
-  var reader = csv.named_reader(text, ',')
-  reader.rename_columns(name => unicode.name_key(name))
-  for column in columns {
-    if not reader.names.has(column) {
-      fail bad_file(
-        file,
-        "there's no column \"{column}\". The first line needs {columns.join(",")}",
-      )
+// A row as it's written, before it's matched with the header.
+data Record { line: Int, written: List<Text> = [], error: csv.ErrorKind? = none }
+
+fn Record.cells(self) -> List<Text> {
+  if @error is some(kind) { fail mistake("{kind.message()}") }
+  @written
+}
+
+fn Record.row(self, positions: Map<Text, Size>, width: Size) -> Row {
+  written = @cells()
+  if written.size != width { fail mistake("{csv.ErrorKind.wrong_cell_count.message()}") }
+
+  var cells = Map<Text, Text>()
+  for column, at in positions { cells[column] = unicode.trim(written[at]) }
+  Row { line: @line, cells }
+}
+
+// Returns the rows that aren't blank. It goes on past one that's badly formed.
+fn parse(text: Str) -> List<Record> {
+  var reader = csv.line_reader(','), records = List<Record>()
+  reader.max_row_bytes = text.size + 1  // The whole file is in memory already.
+  for line in text.lines() {
+    match reader.add_line(line) {
+      :row if reader.row.all(cell => cell.is_blank()) => {}
+      :row => records.push(Record { line: reader.line, written: reader.row })
+      :invalid(error) => records.push(Record { line: reader.error_line(), error })
+      :need_input => {}
     }
   }
 
-  var rows = List<Row>()
-  while reader.next() {
-    if reader.row.all(cell => cell.is_blank()) { continue }
-    var cells = Map<Text, Text>()
-    for at, name in reader.names { cells[name] = unicode.trim(reader.row[at]) }
-    rows.push(Row { line: reader.line, cells })
+  if reader.end() is :invalid(error) { records.push(Record { line: reader.error_line(), error }) }
+  records
+}
+
+fn find_columns(columns: [Str], headings: [Text]) -> Map<Text, Size> {
+  keys = headings.map(heading => unicode.name_key(heading))
+  var positions = Map<Text, Size>()
+  for column in columns {
+    positions[column] = keys.find_where(key => key == column)
+      else fail mistake("there's no column \"{column}\". The first line needs {columns.join(",")}")
+    if keys.count(key => key == column) > 1 {
+      fail mistake("there's more than one column \"{column}\"")
+    }
   }
 
-  rows
+  positions
 }

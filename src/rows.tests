@@ -24,6 +24,24 @@ test "other columns are ignored, even if they share a name" {
   expect names_in("note,name,Note,note\nx,Ana,y,z\n") == ["Ana"]
 }
 
+test "a column that's needed isn't chosen from two" {
+  expect names_in("name,Name\nAna,Bo\n") fails BadInput {
+    messages: ["a.csv: there's more than one column \"name\""],
+  }
+}
+
+test "a header that's badly formed doesn't give way to the next row" {
+  expect names_in("na\"me\nname\nAna\n") fails BadInput {
+    messages: ["a.csv:1: an unquoted cell contains a quote"],
+  }
+}
+
+test "a cell may have several lines" {
+  expect names_in("name,note\nAna,\"x\r\n\r\ny\"\n,z\n") fails BadInput {
+    messages: ["a.csv:5: the name is blank"],
+  }
+}
+
 test "a row with a stray comma or quote doesn't hide the other mistakes" {
   expect names_in("name,note\n,x\nCruz, Ana,x\nBo,8\" line\n,y\n") fails BadInput {
     messages: [
