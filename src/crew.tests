@@ -81,3 +81,7 @@ test "the end of a day that's repeated isn't guessed" {
       "sheets.csv:2: the ship's clock reached 2027-03-01 24:00 more than once: add (1) to the time for the first, or (2) for the second",
     ]
 }
+
+test "a role that no operation needs is listed once, whatever its case" {
+  expect crew_of("Ana,Cook,,\nBo,cook; COOK,,", "Ana,2027-03-01,none").unused_roles == ["Cook"]
+}
