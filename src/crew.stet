@@ -41,7 +41,7 @@ type Day { recorded: List<Span>, rest: List<Span> }
   claim is_within(@rest, @recorded)
 
 pub fn read(crew_csv: Str, sheets_csv: Str, log: Logbook) -> Crew {
-  var members = Map<Text, Seafarer>(), unused_roles = List<Text>()
+  var members = Map<Text, Seafarer>(), unused_roles = Map<Text, Text>()
   each_row("crew.csv", crew_csv, ["name", "roles", "joined", "left"], row => {
     name = row.filled_cell("name")
     var roles = List<Role>()
@@ -49,7 +49,7 @@ pub fn read(crew_csv: Str, sheets_csv: Str, log: Logbook) -> Crew {
       if log.find_role(role) is some(known) {
         roles.push_unique(known)
       } else {
-        unused_roles.push_unique(role)
+        _ = unused_roles.get_or_insert(name_key(role), role)
       }
     }
 
@@ -75,7 +75,7 @@ pub fn read(crew_csv: Str, sheets_csv: Str, log: Logbook) -> Crew {
     seafarer.set_days(days.values())
   }
 
-  Crew { members: members.values(), unused_roles }
+  Crew { members: members.values(), unused_roles: unused_roles.values() }
 }
 
 fn Seafarer.add_tour(edit self, take tour: Tour) {
