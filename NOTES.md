@@ -4,14 +4,18 @@
 - **Do the agency's limits include more than totals?** The spec speaks of rolling rest totals, so a limit is a least total in any window of a given length. Rules on how rest is split, such as "one period of six hours", aren't checked.
 - **Can people hand over during an operation?** The spec doesn't say, so they can, at any minute. That never blames a person whom a handover would clear.
 - **What if even the whole crew couldn't staff an operation?** It's taken to have been staffed as fully as it could be. Whoever that needs loses the rest, and the places left over are reported as unfilled.
+- **Should a lost sheet widen the range?** If a break is as long as the window, no window is taken across it. So one lost day shows as "10h, 10h, sheets missing" against a 24h limit, even if a gap on that day lists the person in its group. A 23-hour day that's lost shows as "0h to 10h, may fall short". The alternative is to treat every lost sheet like that.
+- **Should the ends of the period get a warning?** No window reaches past the sheets that were supplied. Two months can each be all clear though the night between them falls short, and a last day that the whole crew left out isn't missed. The alternative is for the user to state the period, and supply a window's length of earlier sheets.
+- **Should work outside the period affect the totals?** A mooring on the day after the last sheet can take a master with perfect sheets from "10h, met" to "declared 0h, may fall short", from windows that have little or no sheet. The alternative is to list the contradiction and leave the totals alone, which can miss a certain shortfall.
+- **Can two operations of one kind overlap?** They can, and their needs are added. So a mooring that's logged twice, with times a minute apart, can name someone who really rested. The alternative is to refuse them, which rules out two tenders or two drills at once.
 
 ## Rules that must always hold
 1. Changing the ship's clock never gives me a minute of rest, and never takes one away.
 2. I'm never counted in two roles at once, or in a role that I'm not qualified for.
 3. An operation is reported as short exactly when the people recorded as working couldn't have staffed it.
 4. I'm only named as having worked if the others couldn't have done without me. If several of us could have covered, the gap is the group's.
-5. My corrected rest is a range that holds every way in which the gaps could have been covered, and a correction never adds rest.
-6. No shortfall is missed, whichever minute its window starts on, and a doubtful one is never called certain.
+5. In each window that's reviewed, my corrected rest is a range that holds every way in which the gaps could have been covered, and a correction never adds rest.
+6. No shortfall in my known time is missed, whichever minute its window starts on, and a doubtful one is never called certain.
 7. A record that's unclear is refused or shown as unknown, and never guessed at.
 
 ## Other rules
@@ -26,8 +30,8 @@
 - A stretch that's shorter than the window gets one window, whose remainder is unknown. So a few days of sheets usually "may fall short" of a weekly limit.
 - Exactly the limit is enough. A limit is only called met for a person who has no sheet missing.
 - A bare date in `joined` means the start of that day, and in `left` its end. The part of a sheet's day that's outside a tour is ignored, and a row that's wholly outside is refused.
-- If the clock is put back over midnight, each minute goes by the row for the date that the clock showed.
-- Names, roles, events and headers match whatever their case. Other columns and blank rows are ignored. Files are UTF-8, with commas.
+- If the clock is put back over midnight, each minute goes by the row for the date that the clock showed. The two dates then overlap, so tours that meet on that night need times and not bare dates.
+- Names, roles, events and headers match whatever their case. Other columns and blank rows are ignored. Files are UTF-8, with commas, and can't be links that lead out of the folder.
 - These are refused: a blank rest cell, periods or tours that overlap, a second row for a person's date, a repeated row in the log or the needs, an event with no needs, a name that isn't in the crew list, and a sheets or limits file with no rows.
 - The same clock change may come twice only if the clock was put further back in between, as when a date is repeated.
 - These are refused as typos: a window of more than ten years, and an operation that goes on for more than ten years between one sheet and the next.

@@ -37,6 +37,8 @@ It has the timeline, the contradictions, any missing sheets, each person's lowes
 
 Ana is the only master, so she loses that rest. Either Dev or Eli could have been the second deckhand, so neither is named, and each gets a range. **FALLS SHORT** means that even the top of the range is under the limit, and **may fall short** that only the bottom is. Limits are totals: how the rest is split into periods isn't checked.
 
+The totals only cover the sheets that you supply. If you check a month at a time, include the last week of the month before, or your longest window, so that a shortfall across the two is found. Beside **sheets missing**, the totals may leave out the lost days, so the true lowest may be lower.
+
 ## What's proved
 The proofs start from the rows once they've been read, and stop at the findings, before they're worded. They cover every run that finishes, and don't show that it will.
 
@@ -55,6 +57,6 @@ The proofs start from the rows once they've been read, and stop at the findings,
 - Which window is shown as the worst, who is marked "no sheet", and handing each person's sheet, gaps and limits to the proved review.
 - The report's words and results, and the exit code.
 
-Generated voyages are written as files, and their findings are compared with a slow model that works in real minutes. The report is then compared with the findings. The voyages have four people and last two or ten days, with clock changes, date-line crossings, crew changes, promotions, breaks ashore, lost sheets, weekly limits and operations outside the period. Bad rows and exit codes are tested by examples.
+Generated voyages are written as files, and their findings are compared with a slow model that works in real minutes. The report is then compared with the findings. The voyages have four people and last two or ten days, with clock changes, date-line crossings, crew changes, promotions, breaks ashore, lost sheets, weekly limits and operations outside the period. Badly formed rows, repeated clock changes and mistyped years are tried in many combinations. Other bad rows and the exit codes are tested by examples.
 
 A year of 30 people takes under a second. A month of 1,500 people in 100 roles, with a watch that never stops, takes about three, or up to twenty if the watch needs nearly everyone who's working.
