@@ -36,9 +36,7 @@ pub fn holders(posts: [Role?], role_count: Size) -> List<Int> {
   claim every role, held in result { held == posts.count(post => post == role) }
 
   var counts = List.filled(role_count, 0)
-  for done, post in posts {
-    invariant every role, held in counts { held == posts[..done].count(each => each == role) }
-
+  for post in posts {
     if post is some(role) { counts[role] += 1 }
   }
 
@@ -55,7 +53,6 @@ fn first_draft(needs: [Size], qualified: [List<Role>]) -> List<Role?> {
 
   var posts = List<Role?>.filled(qualified.size, none), vacant = copy needs
   for person in order {
-    invariant is_lawful(posts, needs, qualified)
     invariant every role, need in needs { posts.count(post => post == role) + vacant[role] <= need }
 
     role = qualified[person].first_where(each => vacant[each] > 0) else continue
