@@ -1,11 +1,7 @@
 # Notes
 
 ## Open questions
-- **Do the agency's limits include more than totals?** The spec speaks of rolling rest totals, so a limit is a least total in any window of a given length. Rules on how rest is split, such as "one period of six hours", aren't checked.
-- **Can people hand over during an operation?** The spec doesn't say, so they can, at any minute. That never blames a person whom a handover would clear.
-- **What if even the whole crew couldn't staff an operation?** It's taken to have been staffed as fully as it could be. Whoever that needs loses the rest, and the places left over are reported as unfilled.
 - **Should a lost sheet widen the range?** If a break is as long as the window, no window is taken across it. So one lost day shows as "10h, 10h, sheets missing" against a 24h limit, even if a gap on that day lists the person in its group. A 23-hour day that's lost shows as "0h to 10h, may fall short". The alternative is to treat every lost sheet like that.
-- **Should the ends of the period get a warning?** No window reaches past the sheets that were supplied. Two months can each be all clear though the night between them falls short, and a last day that the whole crew left out isn't missed. The alternative is for the user to state the period, and supply a window's length of earlier sheets.
 - **Should work outside the period affect the totals?** A mooring on the day after the last sheet can take a master with perfect sheets from "10h, met" to "declared 0h, may fall short", from windows that have little or no sheet. The alternative is to list the contradiction and leave the totals alone, which can miss a certain shortfall.
 - **Can two operations of one kind overlap?** They can, and their needs are added. So a mooring that's logged twice, with times a minute apart, can name someone who really rested. The alternative is to refuse them, which rules out two tenders or two drills at once.
 
@@ -20,6 +16,9 @@
 
 ## Other rules
 - The period under review runs from the first sheet to the last, over the whole crew. Time aboard in it with no sheet is listed as missing, and is a finding.
+- Every report begins with the period, and a warning to overlap periods by the longest window. That isn't a finding.
+- People may hand over at any minute of an operation, so nobody is named whom a handover would clear.
+- An operation that even the whole crew couldn't staff is taken to have been staffed as fully as it could be. Whoever that needs loses the rest, and the places left over are reported as unfilled.
 - Someone who's aboard with no sheet isn't recorded as working, but could have covered. They can be named or be in a group. Someone who isn't aboard can't.
 - Declared rest is only put in doubt if that person's work would have let more places be filled. The range doesn't allow for work that the log didn't need.
 - An operation outside the period is still checked, against people who have no sheet for it.
