@@ -22,7 +22,7 @@ The folder holds five CSV files, as [example/](example) does. All times are ship
 When the clock is put back, it reaches some times twice. Write `01:30(1)` for the first and `01:30(2)` for the second. That includes the times at both ends, so a 25-hour day whose clock went back at midnight ends at `24:00(2)`. A date that's repeated at the date line has one row, for all 48 hours. An unmarked time that could mean either is refused, and so is one that the clock skipped.
 
 ## The report
-It has the timeline, the contradictions, any missing sheets, each person's lowest rest, and the shortfalls. These are parts of [the example's](test/example.out):
+It has the period that it covers, the timeline, the contradictions, any missing sheets, each person's lowest rest, and the shortfalls. These are parts of [the example's](test/example.out):
 
     2027-03-06 01:30(1) to 2027-03-06 03:00 (2h30m): mooring
       Needed as master: 1. Qualified and recorded as working: 0.
@@ -37,7 +37,7 @@ It has the timeline, the contradictions, any missing sheets, each person's lowes
 
 Ana is the only master, so she loses that rest. Either Dev or Eli could have been the second deckhand, so neither is named, and each gets a range. **FALLS SHORT** means that even the top of the range is under the limit, and **may fall short** that only the bottom is. Limits are totals: how the rest is split into periods isn't checked.
 
-The totals only cover the sheets that you supply. If you check a month at a time, include the last week of the month before, or your longest window, so that a shortfall across the two is found. Beside **sheets missing**, the totals may leave out the lost days, so the true lowest may be lower.
+The period runs from the first sheet to the last, so check that it's the one that you meant: a last day that everyone left out isn't in it. If you check a month at a time, overlap the months by your longest window, as the report says, so that a shortfall across the two is found. Beside **sheets missing**, the totals may leave out the lost days, so the true lowest may be lower.
 
 ## What's proved
 The proofs start from the rows once they've been read, and stop at the findings, before they're worded. They cover every run that finishes, and don't show that it will.

@@ -6,7 +6,7 @@ import ./notation { minute_text, mistake, read_length }
 import ./review { Review }
 import ./rolling { Limit }
 import ./rows { bad_file, each_row }
-import ./spans { Spans }
+import ./spans { Span, Spans }
 
 // The review goes a minute at a time through a window, and through work that the log proves. Only a
 // typo makes either last longer than this with no sheet, and centuries wouldn't fit in memory.
@@ -18,6 +18,8 @@ pub data Files { crew: Text, sheets: Text, log: Text, needs: Text, limits: Text 
 pub data Audit {
   log: Logbook,
   crew: Crew,
+  limits: List<Limit>,
+  period: Span,  // from the first sheet to the last
   contradictions: List<Contradiction>,
   reviews: List<Review>,  // There's one for each member of the crew.
 }
@@ -29,7 +31,8 @@ pub fn Audit.of(files: Files) -> Audit {
   check_years(log, listed.members)
   found = contradictions.find(log, listed.members)
   reviews = review.review_all(listed.members, found, limits)
-  Audit { log, crew: listed, contradictions: found, reviews }
+  period = review.period_of(listed.members)
+  Audit { log, crew: listed, limits, period, contradictions: found, reviews }
 }
 
 // Whether the sheets are complete, agree with the log and meet every limit.

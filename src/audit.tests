@@ -46,6 +46,7 @@ fn expect_agreement(voyage: Voyage) {
 
   var is_clear = found.all(finding => finding.short_operations.is_empty())
   period = slow_audit.period(voyage)
+  expect (result.period.start - origin, result.period.end - origin) == period
   expect result.reviews.size == voyage.sailors.size
   for person, review in result.reviews {
     sailor = voyage.sailors[person]

@@ -22,6 +22,10 @@ fn expect_finding(text: Str) {
   expect result.stdout.contains(text)
 }
 
+fn expect_report(exit_code: u8, lines: Str) {
+  expect run_command("ship") == CommandResult { exit_code, stdout: "{lines}\n" }
+}
+
 test "the example" with scenarios {
   with_ship(() => {
     for (name, bytes) in example { write_file("ship/{name}", bytes) }
@@ -103,5 +107,51 @@ test "an operation with no real end, beside a sheet in the wrong century, is ref
       stderr: "rest-check: log.csv: mooring goes on from 2027-03-02 00:00 to 2927-03-02 00:00, "
         + "when nobody has a sheet. Check the years here and in sheets.csv\n",
     }
+  })
+}
+
+test "a report begins with its period, which isn't a finding" with scenarios {
+  with_ship(() => {
+    days = List.filled_by(7, day => "Ana,2027-03-0{day + 1},00:00-12:00\n")
+    write_file("ship/sheets.csv", "name,date,rest\n" + days.join(""))
+    write_file("ship/limits.csv", "window,min_rest\n24h,10h\n168h,77h\n")
+    write_file(
+      "ship/log.csv",
+      "start,end,event,note\n"
+        + "2027-03-01 13:00,2027-03-01 14:00,mooring,\"Berth 4,\nport side\"\n"
+        + "2027-03-01 14:00,2027-03-01 15:00,mooring,\"\"\"\"\n"
+        + "2027-03-03 14:00,2027-03-03 13:00,clock change,\n",
+    )
+    expect_report(0, """
+      Period
+        2027-03-01 00:00 to 2027-03-08 00:00 (169h)
+        A shortfall that crosses either end may be missed. Overlap the periods that you check by 7d.
+
+      Timeline
+        2027-03-01 13:00  mooring         1h  covered
+        2027-03-01 14:00  mooring         1h  covered
+        2027-03-03 14:00  clock put back  1h  to 2027-03-03 13:00
+
+      Contradictions
+        None.
+
+      Missing sheets
+        None.
+
+      Lowest rest in any window
+        Seafarer  Limit       Declared  Corrected  Result
+        Ana       10h in 24h  11h       11h        met
+        Ana       77h in 7d   83h       83h        met
+
+      Shortfalls
+        None.
+      """)
+  })
+}
+
+test "the overlap is the longest window, wherever it's listed" with scenarios {
+  with_ship(() => {
+    write_file("ship/limits.csv", "window,min_rest\n24h,10h\n36h30m,1h\n30h,12h\n")
+    expect_finding("Overlap the periods that you check by 36h30m.\n")
   })
 }

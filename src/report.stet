@@ -12,6 +12,7 @@ import ./spans { Span }
 
 pub fn text(audit: Audit) -> Text {
   sections = [
+    section("Period", period_lines(audit)),
     section("Timeline", timeline(audit)),
     section(
       "Contradictions",
@@ -51,10 +52,21 @@ fn range_text(least: Int, most: Int) -> Text {
   if least == most { length_text(least) } else { "{length_text(least)} to {length_text(most)}" }
 }
 
-fn limit_text(limit: Limit) -> Text {
-  is_in_days = limit.window > 24 * 60 and limit.window % (24 * 60) == 0
-  window = if is_in_days { "{limit.window / (24 * 60)}d" } else { length_text(limit.window) }
-  "{length_text(limit.rest)} in {window}"
+fn window_text(window: Int) -> Text {
+  is_in_days = window > 24 * 60 and window % (24 * 60) == 0
+  if is_in_days { "{window / (24 * 60)}d" } else { length_text(window) }
+}
+
+fn limit_text(limit: Limit) -> Text { "{length_text(limit.rest)} in {window_text(limit.window)}" }
+
+fn period_lines(audit: Audit) -> List<Text> {
+  longest =
+    audit.limits.map(limit => limit.window).max() else panic("a file with no limits is refused")
+  [
+    span_text(audit, audit.period),
+    "A shortfall that crosses either end may be missed. "
+      + "Overlap the periods that you check by {window_text(longest)}.",
+  ]
 }
 
 fn timeline(audit: Audit) -> List<Text> {

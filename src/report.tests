@@ -128,6 +128,7 @@ test "a report says what its audit found, in ship's time" (draw: Draw) {
 
   audit = Audit.of(files)
   report = text(audit)
+  expect report.starts_with("Period\n  {voyage.during(audit.period)}\n")
   expect_timeline(lines_under(report, "Timeline"), audit, voyage)
   expect_contradictions(lines_under(report, "Contradictions"), audit, voyage)
   expect_lowest(lines_under(report, "Lowest rest")[1..], audit)

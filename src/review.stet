@@ -52,7 +52,7 @@ spec fn has_any_sheet(members: [Seafarer], minute: Int) -> Bool {
   any seafarer in members { covers(seafarer.recorded.list, minute) }
 }
 
-fn period_of(members: [Seafarer]) -> Span {
+pub fn period_of(members: [Seafarer]) -> Span {
   claim has_any_sheet(members, result.start) and has_any_sheet(members, result.end - 1)
   claim every minute: Int {
     if has_any_sheet(members, minute) { result.has(minute) }

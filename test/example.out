@@ -1,3 +1,7 @@
+Period
+  2027-03-01 00:00 to 2027-03-08 00:00 (168h)
+  A shortfall that crosses either end may be missed. Overlap the periods that you check by 7d.
+
 Timeline
   2027-03-01 09:00     mooring            1h30m  covered
   2027-03-03 02:00     clock put forward  1h     to 2027-03-03 03:00
