@@ -155,3 +155,28 @@ test "the overlap is the longest window, wherever it's listed" with scenarios {
     expect_finding("Overlap the periods that you check by 36h30m.\n")
   })
 }
+
+const two_days = "name,date,rest\nAna,2027-03-01,00:00-10:00\nAna,2027-03-02,00:00-10:00\n"
+
+fn expect_refusal(messages: [Str]) {
+  stderr = messages.map(message => "rest-check: {message}\n").join("")
+  expect run_command("ship") == CommandResult { exit_code: 2, stderr }
+}
+
+test "ditto marks don't swallow an operation" with scenarios {
+  with_ship(() => {
+    write_file("ship/sheets.csv", two_days)
+    write_file(
+      "ship/log.csv",
+      """
+        start,end,event,note
+        2027-03-01 12:00,2027-03-01 13:00,mooring,Berth 4
+        2027-03-01 18:00,2027-03-01 19:00,mooring,"
+        2027-03-02 02:00,2027-03-02 04:00,mooring,"
+
+        """,
+    )
+    advice = "a quote isn't closed on its line. If it's a ditto mark, write out what it stands for"
+    expect_refusal(["log.csv:3: {advice}", "log.csv:4: {advice}"])
+  })
+}
