@@ -98,3 +98,45 @@ test "each row is judged by itself, whatever is around it" (
   expect places.is_empty()
   expect names == List<Text>.filled(lines.count(line => not line.is_blank()), "Ana")
 }
+
+// What someone might write in a column that isn't needed.
+table Note       | written: Str              | is_refused: Bool {
+  blank          | ""                        | false
+  plain          | "Berth 4"                 | false
+  empty_quotes   | "\"\""                    | false
+  quoted_comma   | "\" ,x\""                 | false
+  exported_ditto | "\"\"\"\""                | false
+  two_lines      | "\"Berth 4,\nport side\"" | false
+  indented       | "\"  x\n\""               | false
+  quote_first    | "\"\"\",\nx\""            | false
+  quote_last     | "\"x,\"\"\n\"\",\n,\n\""  | false
+  ditto          | "\""                      | true
+  spaced_ditto   | "\"  "                    | true
+  break_first    | "\"\n\""                  | true
+  comma_first    | "\" ,\"\"x\"\"\ny\""      | true
+}
+
+test "every row is read once, or the first ditto mark's line is given" (
+  notes: List<(Note, Note)>,
+  has_notes_in_header: Bool,
+  is_crlf: Bool,
+) {
+  var text = if has_notes_in_header and notes.size > 0 { "" } else { "a,name,b\n" }
+  var names = List<Text>(), refused_lines = List<Int>()
+  for at, (before, after) in notes {
+    name = if text.is_empty() { "name" } else { "p{at}" }
+    if name != "name" { names.push(name) }
+    for (note, following) in [(before, ",{name},"), (after, "\n")] {
+      if note.is_refused { refused_lines.push(text.count("\n") + 1) }
+      text.add(note.written + following)
+    }
+  }
+
+  read = names_in(if is_crlf { text.replace("\n", "\r\n") } else { text }) catch BadInput(e) {
+    expect refused_lines.first() is some(line) and e.messages[0].starts_with("a.csv:{line}: ")
+    return
+  }
+
+  expect refused_lines.is_empty()
+  expect read == names
+}
