@@ -13,6 +13,7 @@
 5. In each window that's reviewed, my corrected rest is a range that holds every way in which the gaps could have been covered, and a correction never adds rest.
 6. No shortfall in my known time is missed, whichever minute its window starts on, and a doubtful one is never called certain.
 7. A record that's unclear is refused or shown as unknown, and never guessed at.
+8. A row of the log is counted once, or the input is refused. README.md gives the limit for stray quotes.
 
 ## Other rules
 - The period under review runs from the first sheet to the last, over the whole crew. Time aboard in it with no sheet is listed as missing, and is a finding.
@@ -35,4 +36,5 @@
 - The same clock change may come twice only if the clock was put further back in between, as when a date is repeated.
 - These are refused as typos: a window of more than ten years, and an operation that goes on for more than ten years between one sheet and the next.
 - Refused input gets no report. The mistaken rows of the first file that has any are listed together, though the log's operations aren't checked until its clock changes and its commas and quotes are right.
+- A ditto mark is refused at its own line, and the next line is read as a new row. A tab after the quote isn't taken for a space.
 - A crew role that no operation needs is listed at the end, in case it's misspelled. That isn't a finding.

@@ -3,6 +3,9 @@ import csv
 import unicode
 import ./notation { Mistake, mistake }
 
+const ditto_message =
+  "a quote isn't closed on its line. If it's a ditto mark, write out what it stands for"
+
 // Each message begins with the file's name, and its line if it has one.
 pub data BadInput { messages: List<Text> }
 
@@ -53,10 +56,14 @@ pub fn each_row(file: Str, text: Str, columns: [Str], handle: fn(Row) fails Mist
 }
 
 // A row as it's written, before it's matched with the header.
-data Record { line: Int, written: List<Text> = [], error: csv.ErrorKind? = none }
+data Record { line: Int, written: List<Text> = [], error: Text? = none }
+
+fn Record.invalid(line: Int, kind: csv.ErrorKind) -> Record {
+  Record { line, error: "{kind.message()}" }
+}
 
 fn Record.cells(self) -> List<Text> {
-  if @error is some(kind) { fail mistake("{kind.message()}") }
+  if @error is some(message) { fail mistake(message) }
   @written
 }
 
@@ -73,17 +80,36 @@ fn Record.row(self, positions: Map<Text, Size>, width: Size) -> Row {
 fn parse(text: Str) -> List<Record> {
   var reader = csv.line_reader(','), records = List<Record>()
   reader.max_row_bytes = text.size + 1  // The whole file is in memory already.
-  for line in text.lines() {
+  for at, line in text.lines() {
     match reader.add_line(line) {
       :row if reader.row.all(cell => cell.is_blank()) => {}
       :row => records.push(Record { line: reader.line, written: reader.row })
-      :invalid(error) => records.push(Record { line: reader.error_line(), error })
+      :invalid(kind) => records.push(Record.invalid(reader.error_line(), kind))
       :need_input => {}
+    }
+
+    // The open cell would take in every row as far as the next ditto mark.
+    if reader.is_mid_row() and is_left_open_by_ditto(line) {
+      records.push(Record { line: at + 1, error: ditto_message })
+      _ = reader.end()
     }
   }
 
-  if reader.end() is :invalid(error) { records.push(Record { line: reader.error_line(), error }) }
+  if reader.end() is :invalid(kind) { records.push(Record.invalid(reader.error_line(), kind)) }
   records
+}
+
+// The line ends inside a quoted cell. Says whether that cell's opening quote is on this line, with
+// only spaces between it and a comma or the line's end.
+fn is_left_open_by_ditto(line: Str) -> Bool {
+  var rest = line
+  while rest.cut_last('"') is (before, some(_)) {
+    // The quotes that come after the opening one are all doubled.
+    rest = before.strip_suffix("\"")
+      else return line[before.size + 1..].cut(',').0.bytes.all(byte => byte == ' ')
+  }
+
+  false
 }
 
 fn find_columns(columns: [Str], headings: [Text]) -> Map<Text, Size> {

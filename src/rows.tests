@@ -133,7 +133,14 @@ test "every row is read once, or the first ditto mark's line is given" (
   }
 
   read = names_in(if is_crlf { text.replace("\n", "\r\n") } else { text }) catch BadInput(e) {
-    expect refused_lines.first() is some(line) and e.messages[0].starts_with("a.csv:{line}: ")
+    line = refused_lines.first() else panic("a file with no ditto mark was refused")
+
+    // A quote that's closed on its own line makes one cell of what lies between.
+    is_heading_lost = has_notes_in_header
+      and notes[0].0 is :ditto | :spaced_ditto
+      and notes[0].1 is :ditto | :break_first | :quote_first
+    place = if is_heading_lost { "a.csv: there's no column" } else { "a.csv:{line}: " }
+    expect e.messages[0].starts_with(place)
     return
   }
 
