@@ -180,3 +180,25 @@ test "ditto marks don't swallow an operation" with scenarios {
     expect_refusal(["log.csv:3: {advice}", "log.csv:4: {advice}"])
   })
 }
+
+test "a mooring that's logged twice, a minute apart, accuses nobody" with scenarios {
+  with_ship(() => {
+    write_file("ship/crew.csv", "name,roles,joined,left\nAna,master,,\nBo,master,,\n")
+    write_file(
+      "ship/sheets.csv",
+      two_days + "Bo,2027-03-01,12:00-22:00\nBo,2027-03-02,12:00-22:00\n",
+    )
+    write_file(
+      "ship/log.csv",
+      """
+        start,end,event
+        2027-03-01 12:00,2027-03-01 13:00,mooring
+        2027-03-01 12:01,2027-03-01 13:00,Mooring
+        """,
+    )
+    expect_refusal([
+      "log.csv:3: this operation is already in the log for some of this time. "
+        + "If there were really two at once, give them different names",
+    ])
+  })
+}
