@@ -93,3 +93,46 @@ test "a true log is accepted, and is refused once any run of its rows is pasted 
     }
   }
 }
+
+table Event | written: Str | kind: Int {
+  mooring   | "mooring"    | 0
+  shouted   | "MOORING"    | 0
+  drill     | "drill"      | 1
+}
+
+type Start = Int where 0 <= it <= 12
+type Length = Int where 1 <= it <= 6
+
+// The clock is put back from 00:10 to 00:05, so it reaches the times between them twice.
+fn time_at(minute: Int) -> Text {
+  (face, pass) = if minute < 10 {
+    (minute, 1)
+  } else {
+    (minute - 5, if minute <= 15 { 2 } else { 1 })
+  }
+
+  "1970-01-01 00:{face.zero_pad(2)}({pass})"
+}
+
+test "a row is refused just if an earlier one of its kind shares a real minute" (
+  entries: List<(Event, Start, Length)>,
+) {
+  var log = "start,end,event\n", places = List<Text>()
+  var logged = Set<(Int, Int)>()  // each kind and minute so far
+  for at, (event, start, length) in entries {
+    log.add("{time_at(start)},{time_at(start + length)},{event.written}\n")
+    minutes = List.filled_by(length, passed => (event.kind, start + passed))
+    if minutes.any(each => logged.has(each)) { places.push("log.csv:{at + 2}") }
+    logged.extend(minutes)
+  }
+
+  log.add("1970-01-01 00:10,1970-01-01 00:05,clock change\n")
+  result = read(mooring + "drill,master,1\n", log) catch BadInput(e) {
+    expect e.messages.map(message => "{message.cut_text(": ").0}") == places
+    return
+  }
+
+  expect places.is_empty()
+  expect result.operations.size == entries.size
+  expect result.operations.sum(operation => operation.span.length()) == logged.size
+}
