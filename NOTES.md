@@ -3,7 +3,6 @@
 ## Open questions
 - **Should a lost sheet widen the range?** If a break is as long as the window, no window is taken across it. So one lost day shows as "10h, 10h, sheets missing" against a 24h limit, even if a gap on that day lists the person in its group. A 23-hour day that's lost shows as "0h to 10h, may fall short". The alternative is to treat every lost sheet like that.
 - **Should work outside the period affect the totals?** A mooring on the day after the last sheet can take a master with perfect sheets from "10h, met" to "declared 0h, may fall short", from windows that have little or no sheet. The alternative is to list the contradiction and leave the totals alone, which can miss a certain shortfall.
-- **Can two operations of one kind overlap?** They can, and their needs are added. So a mooring that's logged twice, with times a minute apart, can name someone who really rested. The alternative is to refuse them, which rules out two tenders or two drills at once.
 
 ## Rules that must always hold
 1. Changing the ship's clock never gives me a minute of rest, and never takes one away.
@@ -23,7 +22,8 @@
 - Someone who's aboard with no sheet isn't recorded as working, but could have covered. They can be named or be in a group. Someone who isn't aboard can't.
 - Declared rest is only put in doubt if that person's work would have let more places be filled. The range doesn't allow for work that the log didn't need.
 - An operation outside the period is still checked, against people who have no sheet for it.
-- Operations that overlap are staffed together, and a gap lists each one that needed its roles.
+- Two operations of one kind that share a real minute are refused at the later row, even if the earlier one was refused too.
+- Operations of different kinds that overlap are staffed together, and a gap lists each one that needed its roles.
 - Roles share a gap if one person is qualified for both. "At least 2 of this group" doesn't mean that any two would do.
 - A person's known time is their sheets, and any work that the log proves within one window's length of the period. Windows start at every minute and stay inside a stretch of known time.
 - A break in known time that's shorter than the window, whether aboard or ashore, is part of the stretch. It may have been all rest or none. A longer break ends the stretch.
@@ -32,7 +32,7 @@
 - A bare date in `joined` means the start of that day, and in `left` its end. The part of a sheet's day that's outside a tour is ignored, and a row that's wholly outside is refused.
 - If the clock is put back over midnight, each minute goes by the row for the date that the clock showed. The two dates then overlap, so tours that meet on that night need times and not bare dates.
 - Names, roles, events and headers match whatever their case. Other columns and blank rows are ignored. Files are UTF-8, with commas, and can't be links that lead out of the folder.
-- These are refused: a blank rest cell, periods or tours that overlap, a second row for a person's date, a repeated row in the log or the needs, an event with no needs, a name that isn't in the crew list, and a sheets or limits file with no rows.
+- These are refused: a blank rest cell, periods or tours that overlap, a second row for a person's date, a repeated clock change, a repeated row in the needs, an event with no needs, a name that isn't in the crew list, and a sheets or limits file with no rows.
 - The same clock change may come twice only if the clock was put further back in between, as when a date is repeated.
 - These are refused as typos: a window of more than ten years, and an operation that goes on for more than ten years between one sheet and the next.
 - Refused input gets no report. The mistaken rows of the first file that has any are listed together, though the log's operations aren't checked until its clock changes and its commas and quotes are right.

@@ -21,6 +21,8 @@ The folder holds five CSV files, as [example/](example) does. All times are ship
 
 When the clock is put back, it reaches some times twice. Write `01:30(1)` for the first and `01:30(2)` for the second. That includes the times at both ends, so a 25-hour day whose clock went back at midnight ends at `24:00(2)`. A date that's repeated at the date line has one row, for all 48 hours. An unmarked time that could mean either is refused, and so is one that the clock skipped.
 
+Two operations of one kind can't share a real minute, since that's usually one that was logged twice. One may start as another ends, and different kinds may overlap. If two really took place at once, give them different names, such as `port tender` and `starboard tender`, each with its rows in needs.csv.
+
 Don't use `"` as a ditto mark. In CSV it opens a quoted cell, which takes in every row as far as the next quote. So in any file, a quoted cell of several lines is refused if only spaces lie between its opening quote and a comma or the end of that line. Other cells of several lines are read as one cell, so two stray quotes that begin and end some text, as in `"same` and `8"`, can still hide the rows between them.
 
 ## The report

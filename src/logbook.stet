@@ -4,7 +4,7 @@ import ./clock { OutOfOrder, Reading, ShipClock }
 import ./notation { mistake, read_date_and_time }
 import ./roster { Role }
 import ./rows { Row, each_row }
-import ./spans { Span }
+import ./spans { Span, Spans }
 
 const clock_change = "clock change"
 
@@ -44,13 +44,19 @@ pub fn read(needs_csv: Str, log_csv: Str) -> Logbook {
   columns = ["start", "end", "event"]
   each_row("log.csv", log_csv, columns, row => if is_clock_change(row) { log.add_change(row) })
 
-  var seen = Set<(Text, Span)>()
+  var logged = Map<Text, Spans>()  // the time of each kind of operation, refused rows included
   each_row("log.csv", log_csv, columns, row => if not is_clock_change(row) {
     operation = read_operation(row, log.clock, needs)
+    edit earlier = logged.get_or_insert(name_key(operation.name), Spans.of([]))
+    is_repeated = not earlier.within(operation.span).is_empty()
+    earlier.add(operation.span)
 
-    // A repeated row would double what was needed, and accuse people who really rested.
-    if not seen.add((name_key(operation.name), operation.span)) {
-      fail mistake("this operation is already in the log")
+    // A second row would double what was needed, and accuse people who really rested.
+    if is_repeated {
+      fail mistake(
+        "this operation is already in the log for some of this time. "
+          + "If there were really two at once, give them different names"
+      )
     }
 
     log.operations.push(operation)

@@ -53,7 +53,7 @@ test "mistakes in the operations" {
     2027-03-01 02:00,2027-03-01 03:00,moorin
     """
   expect mistakes(mooring, log) == [
-    "log.csv:3: this operation is already in the log",
+    "log.csv:3: this operation is already in the log for some of this time. If there were really two at once, give them different names",
     "log.csv:4: an operation has to end after it starts",
     "log.csv:5: needs.csv has no roles for \"moorin\"",
   ]

@@ -83,6 +83,24 @@ pub fn Spans.bridging(spans: [Span], break_length: Int) -> Spans {
   Spans { list }
 }
 
+pub fn Spans.add(edit self, span: Span) {
+  claim every minute: Int {
+    covers(@list, minute) == (span.start <= minute < span.end or covers(old @list, minute))
+  }
+
+  // It takes the place of the spans that it touches.
+  first = @list.partition_point(each => each.end < span.start)
+  end = @list.partition_point(each => each.start <= span.end)
+  whole = if first < end {
+    Span { start: min(span.start, @list[first].start), end: max(span.end, @list[end - 1].end) }
+  } else {
+    span
+  }
+
+  @list.remove_range(first, end)
+  @list.insert(first, whole)
+}
+
 // Returns the spans that end after this minute.
 fn Spans.after(self, minute: Int) -> [Span] {
   claim are_apart(result, 1)

@@ -5,6 +5,10 @@ fn span_of(pair: (Small, Small)) -> Span { Span { start: pair.0, end: pair.0 + p
 test "a set holds each minute of its spans once" (pairs: [(Small, Small)], ends: (Small, Small)) {
   given = pairs.map(span_of)
   spans = Spans.of(given)
+  var added = Spans.of([])
+  for span in given { added.add(span) }
+  expect added == spans
+
   bounds = span_of(ends)
   for minute in -1..27 {
     is_in = given.any(span => span.start <= minute and minute < span.end)
