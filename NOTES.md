@@ -34,7 +34,7 @@
 - Names, roles, events and headers match whatever their case. Other columns and blank rows are ignored. Files are UTF-8, with commas, and can't be links that lead out of the folder.
 - These are refused: a blank rest cell, periods or tours that overlap, a second row for a person's date, a repeated clock change, a repeated row in the needs, an event with no needs, a name that isn't in the crew list, and a sheets or limits file with no rows.
 - The same clock change may come twice only if the clock was put further back in between, as when a date is repeated.
-- These are refused as typos: a window of more than ten years, and an operation that goes on for more than ten years between one sheet and the next.
+- These are refused as typos: a window of more than ten years, and sheets where nobody has one for more than 90 × 24 real hours running inside the period, even if nobody was aboard. Each such time is listed with its start and end.
 - Refused input gets no report. The mistaken rows of the first file that has any are listed together, though the log's operations aren't checked until its clock changes and its commas and quotes are right.
 - A ditto mark is refused at its own line, and the next line is read as a new row. A tab after the quote isn't taken for a space.
 - A crew role that no operation needs is listed at the end, in case it's misspelled. That isn't a finding.

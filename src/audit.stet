@@ -1,15 +1,15 @@
 // Reads the five files, and works out all that the report shows.
 import ./contradictions { Contradiction }
-import ./crew { Crew, Seafarer }
+import ./crew { Crew }
 import ./logbook { Logbook }
-import ./notation { minute_text, mistake, read_length }
+import ./notation { mistake, read_length }
 import ./review { Review }
 import ./rolling { Limit }
 import ./rows { bad_file, each_row }
-import ./spans { Span, Spans }
+import ./spans { Span }
 
-// The review goes a minute at a time through a window, and through work that the log proves. Only a
-// typo makes either last longer than this with no sheet, and centuries wouldn't fit in memory.
+// The review goes a minute at a time through a window. Only a typo makes one longer than this, and
+// centuries wouldn't fit in memory.
 const ten_years = 10 * 366 * 24 * 60
 
 // The text of each CSV file.
@@ -28,7 +28,6 @@ pub fn Audit.of(files: Files) -> Audit {
   limits = read_limits(files.limits)
   log = logbook.read(files.needs, files.log)
   listed = crew.read(files.crew, files.sheets, log)
-  check_years(log, listed.members)
   found = contradictions.find(log, listed.members)
   reviews = review.review_all(listed.members, found, limits)
   period = review.period_of(listed.members)
@@ -53,21 +52,4 @@ fn read_limits(text: Str) -> List<Limit> {
 
   if limits.is_empty() { fail bad_file("limits.csv", "there are no rows") }
   limits
-}
-
-fn check_years(log: Logbook, members: [Seafarer]) {
-  recorded = Spans.of(members.flat_map(seafarer => seafarer.recorded.list))
-  period = recorded.extent() else panic("crew.read refuses a file with no sheets")
-  for hole in recorded.holes(period) {
-    for operation in log.operations {
-      if operation.span.overlap(hole) is some(span) and span.length() > ten_years {
-        (from, to) = (minute_text(log.clock, span.start), minute_text(log.clock, span.end))
-        fail bad_file(
-          "log.csv",
-          "{operation.name} goes on from {from} to {to}, when nobody has a sheet. "
-            + "Check the years here and in sheets.csv",
-        )
-      }
-    }
-  }
 }

@@ -99,9 +99,7 @@ test "mistyped years get a report or a refusal, however they're combined" {
     limits: "window,min_rest\n{window},10h\n",
   }
 
-  is_between_sheets =
-    (sheet_year, start_year) == (1027, 1027) or (sheet_year, end_year) == (2927, 9999)
-  if is_between_sheets or window == "9000y" {
+  if sheet_year != 2027 or window == "9000y" {
     expect Audit.of(files) fails rows.BadInput { .. }
   } else {
     expect not Audit.of(files).is_clear()

@@ -3,10 +3,15 @@ import time
 import unicode { name_key }
 import ./clock { ShipClock, all_time }
 import ./logbook { Logbook }
-import ./notation { mistake, read_date, read_date_and_time, read_time_on, spans_of_day }
+import ./notation {
+  minute_text, mistake, read_date, read_date_and_time, read_time_on, spans_of_day,
+}
 import ./roster { Role }
-import ./rows { Row, bad_file, each_row }
+import ./rows { BadInput, Row, bad_file, each_row }
 import ./spans { Span, Spans, covers }
+
+// A longer time in which nobody has a sheet is taken for a mistyped date, and not for lost days.
+const longest_hole_days = 90
 
 // A time aboard, and the roles that the person was qualified for during it.
 pub data Tour { span: Span, roles: List<Role> }
@@ -75,7 +80,22 @@ pub fn read(crew_csv: Str, sheets_csv: Str, log: Logbook) -> Crew {
     seafarer.set_days(days.values())
   }
 
-  Crew { members: members.values(), unused_roles: unused_roles.values() }
+  listed = Crew { members: members.values(), unused_roles: unused_roles.values() }
+  check_holes(listed.members, log.clock)
+  listed
+}
+
+fn check_holes(members: [Seafarer], clock: ShipClock) {
+  recorded = Spans.of(members.flat_map(seafarer => seafarer.recorded.list))
+  period = recorded.extent() else panic("a file with no sheets is refused")
+  holes = recorded.holes(period).filter(hole => hole.length() > longest_hole_days * 24 * 60)
+  messages = holes.map(hole => {
+    (from, to) = (minute_text(clock, hole.start), minute_text(clock, hole.end))
+    "sheets.csv: nobody has a sheet from {from} to {to}, "
+      + "which is more than {longest_hole_days} days. Check the dates"
+  })
+
+  if not messages.is_empty() { fail BadInput { messages } }
 }
 
 fn Seafarer.add_tour(edit self, take tour: Tour) {

@@ -85,3 +85,23 @@ test "the end of a day that's repeated isn't guessed" {
 test "a role that no operation needs is listed once, whatever its case" {
   expect crew_of("Ana,Cook,,\nBo,cook; COOK,,", "Ana,2027-03-01,none").unused_roles == ["Cook"]
 }
+
+test "the whole crew may be without sheets for 90 days of real time, and no longer" {
+  ninety_days = "Ana,2027-01-01,none\nAna,2027-04-02,none"
+  expect mistakes("Ana,,,", ninety_days).is_empty()
+  expect mistakes("Ana,,,", ninety_days, "2027-02-01 02:00,2027-02-01 01:59").size == 1
+
+  a_day_more = "Ana,2027-01-01,none\nAna,2027-04-03,none"
+  expect mistakes("Ana,,,", a_day_more).size == 1
+  expect mistakes("Ana,,,", a_day_more, "2027-02-01 24:00,2027-02-03 00:00").is_empty()
+  expect mistakes("Ana,,,\nBo,,,", a_day_more + "\nBo,2027-02-01,none").is_empty()
+}
+
+test "each time with no sheets is listed, even if nobody was aboard" {
+  sheets = "Ana,2028-01-01,none\nAna,2027-01-01,none\nAna,2029-01-01,none"
+  advice = "which is more than 90 days. Check the dates"
+  expect mistakes("Ana,,,2027-01-01 12:00\nAna,,2028-01-01,", sheets) == [
+    "sheets.csv: nobody has a sheet from 2027-01-01 12:00 to 2028-01-01 00:00, {advice}",
+    "sheets.csv: nobody has a sheet from 2028-01-02 00:00 to 2029-01-01 00:00, {advice}",
+  ]
+}

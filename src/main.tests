@@ -104,8 +104,8 @@ test "an operation with no real end, beside a sheet in the wrong century, is ref
     write_file("ship/sheets.csv", "name,date,rest\nAna,2027-03-01,none\nAna,2927-03-02,none\n")
     expect run_command("ship") == CommandResult {
       exit_code: 2,
-      stderr: "rest-check: log.csv: mooring goes on from 2027-03-02 00:00 to 2927-03-02 00:00, "
-        + "when nobody has a sheet. Check the years here and in sheets.csv\n",
+      stderr: "rest-check: sheets.csv: nobody has a sheet from 2027-03-02 00:00 to 2927-03-02 00:00, "
+        + "which is more than 90 days. Check the dates\n",
     }
   })
 }
@@ -199,6 +199,17 @@ test "a mooring that's logged twice, a minute apart, accuses nobody" with scenar
     expect_refusal([
       "log.csv:3: this operation is already in the log for some of this time. "
         + "If there were really two at once, give them different names",
+    ])
+  })
+}
+
+test "a mistyped year isn't reviewed as lost days" with scenarios {
+  with_ship(() => {
+    write_file("ship/sheets.csv", two_days.replace("2027-03-02", "2026-03-02"))
+    write_file("ship/log.csv", "start,end,event\n")
+    expect_refusal([
+      "sheets.csv: nobody has a sheet from 2026-03-03 00:00 to 2027-03-01 00:00, "
+        + "which is more than 90 days. Check the dates",
     ])
   })
 }

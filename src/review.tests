@@ -1,6 +1,7 @@
 import ./contradictions
 import ./crew
 import ./logbook
+import ./rows
 
 // Ana is the only master, and Bo and Cy are deckhands. The limit is 10 hours in any `window_hours`.
 fn reviews_of(log_rows: Str, sheets: Str, window_hours: Size = 24) -> List<Review> {
@@ -67,5 +68,5 @@ test "a date that's thousands of years out costs no more than another" {
   log = "1970-01-01 23:00,9970-01-01 00:00,pilotage"
   ana = reviews_of(log, ten_hours_each)[0]
   expect ana.limits[0].lowest == Lowest { declared: 0, least: 0, most: 0 }
-  expect reviews_of("", ten_hours_each + "Bo,9970-01-01,00:00-10:00")[1].verdicts().is_empty()
+  expect reviews_of("", ten_hours_each + "Bo,9970-01-01,00:00-10:00") fails rows.BadInput { .. }
 }
