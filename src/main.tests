@@ -213,3 +213,103 @@ test "a mistyped year isn't reviewed as lost days" with scenarios {
     ])
   })
 }
+
+test "a lost sheet widens the range" with scenarios {
+  with_ship(() => {
+    write_file("ship/crew.csv", "name,roles,joined,left\nAna,master,,\nBo,master,,\n")
+    write_file("ship/log.csv", "start,end,event\n2027-03-02 02:00,2027-03-02 04:00,mooring\n")
+    write_file(
+      "ship/sheets.csv",
+      """
+        name,date,rest
+        Ana,2027-03-01,00:00-10:00
+        Ana,2027-03-03,00:00-10:00
+        Bo,2027-03-01,00:00-12:00
+        Bo,2027-03-02,00:00-12:00
+        Bo,2027-03-03,00:00-12:00
+        """,
+    )
+    expect_report(1, """
+      Period
+        2027-03-01 00:00 to 2027-03-04 00:00 (72h)
+        A shortfall that crosses either end may be missed. Overlap the periods that you check by 24h.
+
+      Timeline
+        2027-03-02 02:00  mooring  2h  too few recorded as working
+
+      Contradictions
+        2027-03-02 02:00 to 2027-03-02 04:00 (2h): mooring
+          Needed as master: 1. Qualified and recorded as working: 0.
+          At least 1 of this group must have worked: Ana (no sheet), Bo (declared rest)
+
+      Missing sheets
+        Ana  2027-03-02 00:00 to 2027-03-03 00:00 (24h)
+
+      Lowest rest in any window
+        Seafarer  Limit       Declared  Corrected   Result
+        Ana       10h in 24h  0h        0h to 10h   may fall short
+        Bo        10h in 24h  12h       10h to 12h  met
+
+      Shortfalls
+        Ana, against 10h in 24h
+          May fall short in the windows that start from 2027-03-01 00:01 to 2027-03-02 09:59
+            Worst, from 2027-03-01 10:00: declared 0h, corrected 0h to 10h, with no sheet for 10h
+      """)
+  })
+}
+
+test "time aboard is reviewed after a person's last sheet, and if they have none" with scenarios {
+  with_ship(() => {
+    write_file("ship/log.csv", "start,end,event\n")
+    write_file(
+      "ship/crew.csv",
+      """
+        name,roles,joined,left
+        Ana,master,,
+        Bo,master,,
+        Cy,master,,
+        Dev,master,,2027-03-03 00:00
+        """,
+    )
+    write_file(
+      "ship/sheets.csv",
+      two_days + """
+        Ana,2027-03-03,00:00-10:00
+        Bo,2027-03-01,00:00-10:00
+        Bo,2027-03-02,00:00-10:00
+        Dev,2027-03-01,00:00-10:00
+        Dev,2027-03-02,00:00-10:00
+        """,
+    )
+    expect_report(1, """
+      Period
+        2027-03-01 00:00 to 2027-03-04 00:00 (72h)
+        A shortfall that crosses either end may be missed. Overlap the periods that you check by 24h.
+
+      Timeline
+        None.
+
+      Contradictions
+        None.
+
+      Missing sheets
+        Bo  2027-03-03 00:00 to 2027-03-04 00:00 (24h)
+        Cy  2027-03-01 00:00 to 2027-03-04 00:00 (72h)
+
+      Lowest rest in any window
+        Seafarer  Limit       Declared  Corrected  Result
+        Ana       10h in 24h  10h       10h        met
+        Bo        10h in 24h  0h        0h to 10h  may fall short
+        Cy        10h in 24h  0h        0h to 24h  may fall short
+        Dev       10h in 24h  10h       10h        met
+
+      Shortfalls
+        Bo, against 10h in 24h
+          May fall short in the windows that start from 2027-03-02 00:01 to 2027-03-03 00:00
+            Worst, from 2027-03-02 10:00: declared 0h, corrected 0h to 10h, with no sheet for 10h
+        Cy, against 10h in 24h
+          May fall short in the windows that start from 2027-03-01 00:00 to 2027-03-03 00:00
+            Worst, from 2027-03-01 00:00: declared 0h, corrected 0h to 24h, with no sheet for 24h
+      """)
+  })
+}
