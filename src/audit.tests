@@ -1,8 +1,8 @@
 // Compares the audits of generated voyages with a slow model. The model works on the real minutes,
 // so it only agrees if the clock changes made no difference.
-import ./review { Shortfall }
+import ./review { LimitReview, Shortfall }
 import ./slow_audit { Finding, Record }
-import ./voyages { Draw, Voyage, is_refused, origin }
+import ./voyages { Draw, Sailor, Voyage, is_refused, origin }
 
 fn Audit.findings(self, horizon: Int) -> List<Finding> {
   var all = List.filled(horizon, Finding {})
@@ -30,6 +30,22 @@ fn on_voyage(shortfall: Shortfall) -> Shortfall {
     first_start: shortfall.first_start - origin,
     last_start: shortfall.last_start - origin,
     worst_start: shortfall.worst_start - origin,
+  }
+}
+
+// Whichever sheets were lost, no window of the time aboard in the period hides a doubt.
+fn expect_answers(review: LimitReview, sailor: Sailor, record: Record, voyage: Voyage) {
+  (period, window) = (slow_audit.period(voyage), review.limit.window)
+  var joined = period.0
+  for last in period.0..period.1 {
+    if not sailor.is_aboard(last) { joined = last + 1 }
+    start = last + 1 - window
+    if start < joined { continue }
+
+    totals = record.totals(start, window, voyage.horizon)
+    expect review.lowest is some(low) and low.least <= totals.least and low.most <= totals.most
+    expect (totals.least < review.limit.rest)
+      == review.shortfalls.any(each => each.first_start <= start + origin <= each.last_start)
   }
 }
 
@@ -62,6 +78,7 @@ fn expect_agreement(voyage: Voyage) {
     record = Record.of(person, sailor.sheet, found)
     expect review.limits.size == voyage.limits.size
     for at, limit in voyage.limits {
+      expect_answers(review.limits[at], sailor, record, voyage)
       (lowest, shortfalls) = record.review(limit, period)
       expect review.limits[at].lowest == lowest
       expect review.limits[at].shortfalls.map(on_voyage) == shortfalls

@@ -106,6 +106,14 @@ fn evidence_on(person: Person, found: [Contradiction]) -> Evidence {
 // One person and one limit, in real minutes. A window goes by the minute at which it starts.
 spec data Case { seafarer: Seafarer, evidence: Evidence, limit: Limit, period: Span }
 
+spec fn Case.is_aboard(self, at: Int) -> Bool {
+  @period.start <= at < @period.end and @seafarer.is_aboard(at)
+}
+
+spec fn Case.is_aboard_throughout(self, start: Int) -> Bool {
+  every at in start..start + @limit.window { @is_aboard(at) }
+}
+
 spec fn Case.is_known(self, at: Int) -> Bool {
   covers(@seafarer.recorded.list, at)
     or (covers(@evidence.must_have_worked.list, at)
@@ -205,6 +213,18 @@ fn review_limit(seafarer: Seafarer, evidence: Evidence, limit: Limit, period: Sp
 
   claim every shortfall in result.shortfalls { case.is_true(shortfall) }
   claim case.reaches(result.lowest)
+
+  // Whichever sheets are lost, each window of the time aboard in the period is answered for, and
+  // each minute of a shorter tour is in a window that is.
+  claim every start: Int {
+    if case.is_aboard_throughout(start) { case.is_answered(start, result) }
+  }
+
+  claim every at: Int {
+    if case.is_aboard(at) {
+      any start: Int { start <= at < start + limit.window and case.is_answered(start, result) }
+    }
+  }
 
   // Whichever windows are reviewed, nobody who is known to have worked too long is let off.
   claim every start: Int {
