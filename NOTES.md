@@ -1,7 +1,6 @@
 # Notes
 
 ## Open questions
-- **Should a lost sheet widen the range?** If a break is as long as the window, no window is taken across it. So one lost day shows as "10h, 10h, sheets missing" against a 24h limit, even if a gap on that day lists the person in its group. A 23-hour day that's lost shows as "0h to 10h, may fall short". The alternative is to treat every lost sheet like that.
 - **Should work outside the period affect the totals?** A mooring on the day after the last sheet can take a master with perfect sheets from "10h, met" to "declared 0h, may fall short", from windows that have little or no sheet. The alternative is to list the contradiction and leave the totals alone, which can miss a certain shortfall.
 
 ## Rules that must always hold
@@ -9,8 +8,8 @@
 2. I'm never counted in two roles at once, or in a role that I'm not qualified for.
 3. An operation is reported as short exactly when the people recorded as working couldn't have staffed it.
 4. I'm only named as having worked if the others couldn't have done without me. If several of us could have covered, the gap is the group's.
-5. In each window that's reviewed, my corrected rest is a range that holds every way in which the gaps could have been covered, and a correction never adds rest.
-6. No shortfall in my known time is missed, whichever minute its window starts on, and a doubtful one is never called certain.
+5. In every window of my time aboard in the period, whichever sheets are lost, my corrected rest is a range that holds every way in which the gaps could have been covered, and a correction never adds rest.
+6. No shortfall in my time aboard in the period is missed, whichever minute its window starts on and whichever sheets are lost, and a doubtful one is never called certain.
 7. A record that's unclear is refused or shown as unknown, and never guessed at.
 8. A row of the log is counted once, or the input is refused. README.md gives the limit for stray quotes.
 
@@ -25,10 +24,10 @@
 - Two operations of one kind that share a real minute are refused at the later row, even if the earlier one was refused too.
 - Operations of different kinds that overlap are staffed together, and a gap lists each one that needed its roles.
 - Roles share a gap if one person is qualified for both. "At least 2 of this group" doesn't mean that any two would do.
-- A person's known time is their sheets, and any work that the log proves within one window's length of the period. Windows start at every minute and stay inside a stretch of known time.
-- A break in known time that's shorter than the window, whether aboard or ashore, is part of the stretch. It may have been all rest or none. A longer break ends the stretch.
+- A person's known time is all of their time aboard in the period, with or without a sheet, and any work that the log proves within one window's length of the period. Windows start at every minute and stay inside a stretch of known time.
+- A break in known time that's shorter than the window is part of the stretch. It may have been all rest or none. A longer break ends the stretch.
 - A stretch that's shorter than the window gets one window, whose remainder is unknown. So a few days of sheets usually "may fall short" of a weekly limit.
-- Exactly the limit is enough. A limit is only called met for a person who has no sheet missing.
+- Exactly the limit is enough. A limit is only called met for a person who has no sheet missing. Otherwise, if every window is met anyway, the result is "sheets missing".
 - A bare date in `joined` means the start of that day, and in `left` its end. The part of a sheet's day that's outside a tour is ignored, and a row that's wholly outside is refused.
 - If the clock is put back over midnight, each minute goes by the row for the date that the clock showed. The two dates then overlap, so tours that meet on that night need times and not bare dates.
 - Names, roles, events and headers match whatever their case. Other columns and blank rows are ignored. Files are UTF-8, with commas, and can't be links that lead out of the folder.

@@ -41,7 +41,9 @@ It has the period that it covers, the timeline, the contradictions, any missing 
 
 Ana is the only master, so she loses that rest. Either Dev or Eli could have been the second deckhand, so neither is named, and each gets a range. **FALLS SHORT** means that even the top of the range is under the limit, and **may fall short** that only the bottom is. Limits are totals: how the rest is split into periods isn't checked.
 
-The period runs from the first sheet to the last, so check that it's the one that you meant: a last day that everyone left out isn't in it. If you check a month at a time, overlap the months by your longest window, as the report says, so that a shortfall across the two is found. Beside **sheets missing**, the totals may leave out the lost days, so the true lowest may be lower.
+The period runs from the first sheet to the last, so check that it's the one that you meant: a last day that everyone left out isn't in it. If you check a month at a time, overlap the months by your longest window, as the report says, so that a shortfall across the two is found.
+
+Time aboard with no sheet may have been all rest or none, so it widens the range. **Sheets missing** means that every window is met even so.
 
 ## What's proved
 The proofs start from the rows once they've been read, and stop at the findings, before they're worded. They cover every run that finishes, and don't show that it will.

@@ -75,7 +75,7 @@ fn expect_agreement(voyage: Voyage) {
       List.filled_by(span.length(), at => span.start - origin + at)
     })
 
-    record = Record.of(person, sailor.sheet, found)
+    record = Record.of(person, sailor, found)
     expect review.limits.size == voyage.limits.size
     for at, limit in voyage.limits {
       expect_answers(review.limits[at], sailor, record, voyage)

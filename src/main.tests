@@ -52,8 +52,16 @@ test "a missing sheet is a finding, and isn't called met" with scenarios {
   with_ship(() => {
     write_file("ship/crew.csv", "name,roles,joined,left\nAna,master,,\nBo,,,\nCy,,2027-04-01,\n")
     expect_finding("Missing sheets\n  Bo  2027-03-01 00:00 to 2027-03-02 00:00 (24h)\n\n")
-    expect_finding("Bo        10h in 24h  -         -          sheets missing\n")
+    expect_finding("Bo        10h in 24h  0h        0h to 24h  may fall short\n")
     expect_finding("Cy        10h in 24h  -         -          not aboard\n")
+  })
+}
+
+test "sheets are said to be missing where every window is met anyway" with scenarios {
+  with_ship(() => {
+    write_file("ship/sheets.csv", two_days.replace("03-02", "03-03"))
+    write_file("ship/limits.csv", "window,min_rest\n72h,20h\n")
+    expect_finding("Ana       20h in 3d  20h       20h to 44h  sheets missing\n")
   })
 }
 

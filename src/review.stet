@@ -21,7 +21,7 @@ pub data Lowest { declared: Int, least: Int, most: Int }
 
 pub data LimitReview {
   limit: Limit,
-  lowest: Lowest? = none,  // This is none if nothing is known of the person's time.
+  lowest: Lowest? = none,  // This is none if the person has no window to review.
   shortfalls: List<Shortfall> = [],
 }
 
@@ -116,6 +116,7 @@ spec fn Case.is_aboard_throughout(self, start: Int) -> Bool {
 
 spec fn Case.is_known(self, at: Int) -> Bool {
   covers(@seafarer.recorded.list, at)
+    or @is_aboard(at)
     or (covers(@evidence.must_have_worked.list, at)
       and @period.start - @limit.window <= at < @period.end + @limit.window)
 }
@@ -222,7 +223,9 @@ fn review_limit(seafarer: Seafarer, evidence: Evidence, limit: Limit, period: Sp
 
   claim every at: Int {
     if case.is_aboard(at) {
-      any start: Int { start <= at < start + limit.window and case.is_answered(start, result) }
+      any start: Int {
+        start <= at < start + limit.window and case.is_answered(start, result)
+      }
     }
   }
 
@@ -233,7 +236,8 @@ fn review_limit(seafarer: Seafarer, evidence: Evidence, limit: Limit, period: Sp
 
   // Work that's known only from the log counts too, as far as a window can reach from the period.
   reach = Span { start: period.start - limit.window, end: period.end + limit.window }
-  known = seafarer.recorded.list + evidence.must_have_worked.within(reach)
+  aboard = seafarer.recorded.list + seafarer.aboard().within(period)
+  known = aboard + evidence.must_have_worked.within(reach)
 
   stretches = Spans.bridging(known, limit.window).list
   proof bridging_gives_stretches(case, known, stretches)
@@ -258,6 +262,14 @@ fn review_limit(seafarer: Seafarer, evidence: Evidence, limit: Limit, period: Sp
     if case.most(start) < limit.rest { case.is_flagged(start, review) }
   } by {
     overwork_is_flagged(case, stretches, review, start)
+  }
+
+  prove every at: Int {
+    if case.is_aboard(at) {
+      any start: Int { start <= at < start + limit.window and case.is_answered(start, review) }
+    }
+  } by {
+    is_in_a_window(stretches, limit.window, at)
   }
 
   review

@@ -56,7 +56,7 @@ test "a missing day is listed, and is unknown in a window that spans it" {
   expect ana.missing == [Span { start: 24 * 60, end: 48 * 60 }]
   expect ana.limits[0].lowest == Lowest { declared: 480, least: 480, most: 480 + 24 * 60 }
   expect bo.missing == [Span { start: 0, end: 72 * 60 }]
-  expect bo.limits[0].lowest is none
+  expect bo.limits[0].lowest == Lowest { declared: 0, least: 0, most: 72 * 60 }
 }
 
 test "work that's known only from the log can make a shortfall certain" {

@@ -3,7 +3,7 @@
 import ./brute_force { most_places, only }
 import ./review { Lowest, Shortfall }
 import ./rolling { Totals, Verdict }
-import ./voyages { Entry, Limit, Operation, Voyage }
+import ./voyages { Entry, Limit, Operation, Sailor, Voyage }
 
 // What the log shows of one minute.
 pub data Finding {
@@ -91,10 +91,18 @@ fn Tally.between(self, start: Int, end: Int) -> Int {
 }
 
 // One person's time.
-pub type Record { declared: Tally, sure_rest: Tally, sure_work: Tally, with_sheet: Tally }
+pub type Record {
+  aboard: Tally,
+  declared: Tally,
+  sure_rest: Tally,
+  sure_work: Tally,
+  with_sheet: Tally,
+}
 
-pub fn Record.of(person: Size, sheet: [Entry], found: [Finding]) -> Record {
+pub fn Record.of(person: Size, sailor: Sailor, found: [Finding]) -> Record {
+  sheet = sailor.sheet
   Record {
+    aboard: Tally.of(sheet.size, at => sailor.is_aboard(at)),
     declared: Tally.of(sheet.size, at => sheet[at] == :rest),
     sure_rest: Tally.of(sheet.size, at => {
       sheet[at] == :rest and not found[at].named.has(person) and not found[at].group.has(person)
@@ -119,7 +127,8 @@ pub fn Record.totals(self, start: Int, window: Int, known_until: Int) -> Totals 
 fn Record.stretches(self, window: Int, period: (Int, Int)) -> List<(Int, Int)> {
   var stretches = List<(Int, Int)>()
   for at in period.0 - window..period.1 + window {
-    if @with_sheet.between(at, at + 1) + @sure_work.between(at, at + 1) == 0 { continue }
+    is_aboard = period.0 <= at < period.1 and @aboard.between(at, at + 1) == 1
+    if not is_aboard and @sure_work.between(at, at + 1) == 0 { continue }
     if stretches.last() is some((start, end)) and at - end < window {
       stretches[stretches.size - 1] = (start, at + 1)
     } else {

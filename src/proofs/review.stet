@@ -20,6 +20,15 @@ spec fn starts_in(stretches: [Span], window: Int, start: Int) -> Bool {
   }
 }
 
+proof fn is_in_a_window(stretches: [Span], window: Int, at: Int) {
+  require window >= 1, covers(stretches, at)
+  claim any start: Int { start <= at < start + window and starts_in(stretches, window, start) }
+
+  if stretches.first_where(each => each.start <= at < each.end) is some(stretch) {
+    prove starts_in(stretches, window, max(stretch.start, at - window + 1))
+  }
+}
+
 proof fn bridging_gives_stretches(case: Case, known: [Span], stretches: [Span]) {
   require every at: Int { covers(known, at) == case.is_known(at) }
   require every at: Int {
