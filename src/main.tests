@@ -321,3 +321,65 @@ test "time aboard is reviewed after a person's last sheet, and if they have none
       """)
   })
 }
+
+test "work outside the period is a finding, but adds no doubt" with scenarios {
+  with_ship(() => {
+    write_file("ship/sheets.csv", two_days)
+    write_file("ship/log.csv", "start,end,event\n2027-03-03 20:00,2027-03-03 22:00,mooring\n")
+    expect_report(1, """
+      Period
+        2027-03-01 00:00 to 2027-03-03 00:00 (48h)
+        A shortfall that crosses either end may be missed. Overlap the periods that you check by 24h.
+
+      Timeline
+        2027-03-03 20:00  mooring  2h  too few recorded as working
+
+      Contradictions
+        2027-03-03 20:00 to 2027-03-03 22:00 (2h): mooring
+          Needed as master: 1. Qualified and recorded as working: 0.
+          Must have worked: Ana (no sheet)
+
+      Missing sheets
+        None.
+
+      Lowest rest in any window
+        Seafarer  Limit       Declared  Corrected  Result
+        Ana       10h in 24h  10h       10h        met
+
+      Shortfalls
+        None.
+      """)
+  })
+}
+
+test "work outside the period can still make a shortfall certain" with scenarios {
+  with_ship(() => {
+    write_file("ship/sheets.csv", two_days)
+    write_file("ship/log.csv", "start,end,event\n2027-03-03 01:00,2027-03-03 03:00,mooring\n")
+    expect_report(1, """
+      Period
+        2027-03-01 00:00 to 2027-03-03 00:00 (48h)
+        A shortfall that crosses either end may be missed. Overlap the periods that you check by 24h.
+
+      Timeline
+        2027-03-03 01:00  mooring  2h  too few recorded as working
+
+      Contradictions
+        2027-03-03 01:00 to 2027-03-03 03:00 (2h): mooring
+          Needed as master: 1. Qualified and recorded as working: 0.
+          Must have worked: Ana (no sheet)
+
+      Missing sheets
+        None.
+
+      Lowest rest in any window
+        Seafarer  Limit       Declared  Corrected  Result
+        Ana       10h in 24h  7h        7h to 8h   FALLS SHORT
+
+      Shortfalls
+        Ana, against 10h in 24h
+          FALLS SHORT in the windows that start from 2027-03-02 01:01 to 2027-03-02 03:00
+            Worst, from 2027-03-02 03:00: declared 7h, corrected 7h to 8h, with no sheet for 3h
+      """)
+  })
+}

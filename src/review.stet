@@ -266,7 +266,9 @@ fn review_limit(seafarer: Seafarer, evidence: Evidence, limit: Limit, period: Sp
 
   prove every at: Int {
     if case.is_aboard(at) {
-      any start: Int { start <= at < start + limit.window and case.is_answered(start, review) }
+      any start: Int {
+        start <= at < start + limit.window and case.is_answered(start, review)
+      }
     }
   } by {
     is_in_a_window(stretches, limit.window, at)

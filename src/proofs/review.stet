@@ -22,7 +22,9 @@ spec fn starts_in(stretches: [Span], window: Int, start: Int) -> Bool {
 
 proof fn is_in_a_window(stretches: [Span], window: Int, at: Int) {
   require window >= 1, covers(stretches, at)
-  claim any start: Int { start <= at < start + window and starts_in(stretches, window, start) }
+  claim any start: Int {
+    start <= at < start + window and starts_in(stretches, window, start)
+  }
 
   if stretches.first_where(each => each.start <= at < each.end) is some(stretch) {
     prove starts_in(stretches, window, max(stretch.start, at - window + 1))
