@@ -2,7 +2,7 @@
 // so it only agrees if the clock changes made no difference.
 import ./review { LimitReview, Shortfall }
 import ./slow_audit { Finding, Record }
-import ./voyages { Draw, Sailor, Voyage, is_refused, origin }
+import ./voyages { Draw, Operation, Sailor, Voyage, is_refused, origin }
 
 fn Audit.findings(self, horizon: Int) -> List<Finding> {
   var all = List.filled(horizon, Finding {})
@@ -103,6 +103,37 @@ test "two crowded days agree with a slow model" (draw: Draw) {
 }
 
 test "ten days agree with a slow model" (draw: Draw) { expect_agreement(Voyage.of(draw, 10)) }
+
+fn is_within(part: Shortfall, review: LimitReview) -> Bool {
+  review.shortfalls.any(whole => {
+    whole.verdict == part.verdict
+      and whole.first_start <= part.first_start
+      and part.last_start <= whole.last_start
+  })
+}
+
+test "work outside the period adds no doubt, and takes no certainty away" (draw: Draw) {
+  voyage = Voyage.of(draw, 2)
+  if is_refused(voyage.files()) { return }
+
+  (start, end) = slow_audit.period(voyage)
+  operations = voyage.operations
+    .map(each => Operation { ..each, start: max(each.start, start), end: min(each.end, end) })
+    .filter(each => each.start < each.end)
+  without = Audit.of(Voyage { ..voyage, operations }.files())
+  for person, review in Audit.of(voyage.files()).reviews {
+    for at, after in review.limits {
+      before = without.reviews[person].limits[at]
+      expect after.shortfalls.all(each => each.verdict == :falls_short or is_within(each, before))
+      expect before.shortfalls.all(each => each.verdict != :falls_short or is_within(each, after))
+      if after.shortfalls.any(each => each.verdict == :falls_short) { continue }
+
+      expect before.shortfalls.all(each => is_within(each, after))
+      expect after.lowest?.declared == before.lowest?.declared
+      expect after.lowest?.least == before.lowest?.least
+    }
+  }
+}
 
 // This runs out of memory if the work goes by the distance between the dates, and not by the rows.
 test "mistyped years get a report or a refusal, however they're combined" {

@@ -114,30 +114,35 @@ spec fn Case.is_aboard_throughout(self, start: Int) -> Bool {
   every at in start..start + @limit.window { @is_aboard(at) }
 }
 
-spec fn Case.is_known(self, at: Int) -> Bool {
+// Work that's known only from the log may be taken in, as far as a window reaches from the period.
+spec fn Case.is_known(self, at: Int, with_log: Bool) -> Bool {
   covers(@seafarer.recorded.list, at)
     or @is_aboard(at)
-    or (covers(@evidence.must_have_worked.list, at)
+    or (with_log
+      and covers(@evidence.must_have_worked.list, at)
       and @period.start - @limit.window <= at < @period.end + @limit.window)
 }
 
 // The minute is known, or is in a break that's shorter than the window.
-spec fn Case.is_in_stretch(self, at: Int) -> Bool {
+spec fn Case.is_in_stretch(self, at: Int, with_log: Bool) -> Bool {
   any before: Int {
     any after: Int {
       before <= at <= after
         and after - before <= @limit.window
-        and @is_known(before)
-        and @is_known(after)
+        and @is_known(before, with_log)
+        and @is_known(after, with_log)
     }
   }
 }
 
 // The window lies inside a stretch, or is the first of one.
-spec fn Case.is_reviewed(self, start: Int) -> Bool {
-  @is_in_stretch(start)
-    and (@is_in_stretch(start + @limit.window - 1) or not @is_in_stretch(start - 1))
+spec fn Case.fits_stretch(self, start: Int, with_log: Bool) -> Bool {
+  @is_in_stretch(start, with_log)
+    and (@is_in_stretch(start + @limit.window - 1, with_log)
+      or not @is_in_stretch(start - 1, with_log))
 }
+
+spec fn Case.is_reviewed(self, start: Int) -> Bool { @fits_stretch(start, with_log: true) }
 
 spec fn Case.declared(self, start: Int) -> Int {
   range_list(start, start + @limit.window).count(at => covers(@seafarer.rest.list, at))
@@ -149,7 +154,7 @@ spec fn Case.least(self, start: Int) -> Int {
 
 spec fn Case.most(self, start: Int) -> Int {
   @limit.window - range_list(start, start + @limit.window)
-    .count(at => @is_known(at) and surely_worked(@seafarer, @evidence, at))
+    .count(at => @is_known(at, with_log: true) and surely_worked(@seafarer, @evidence, at))
 }
 
 spec fn Case.has_totals(self, start: Int, totals: Totals) -> Bool {
@@ -227,6 +232,14 @@ fn review_limit(seafarer: Seafarer, evidence: Evidence, limit: Limit, period: Sp
         start <= at < start + limit.window and case.is_answered(start, result)
       }
     }
+  }
+
+  // A window is only put in doubt if it would be reviewed with an empty log.
+  claim every shortfall in result.shortfalls {
+    shortfall.verdict == :falls_short
+      or every start in shortfall.first_start..=shortfall.last_start {
+        case.fits_stretch(start, with_log: false)
+      }
   }
 
   // Whichever windows are reviewed, nobody who is known to have worked too long is let off.

@@ -8,9 +8,11 @@ spec fn are_stretches(case: Case, stretches: [Span]) -> Bool {
         case.period.start - case.limit.window <= at < case.period.end + case.limit.window
       }
     })
-    and (every at: Int { covers(stretches, at) == case.is_in_stretch(at) })
+    and (every at: Int {
+      covers(stretches, at) == case.is_in_stretch(at, with_log: true)
+    })
     and every at: Int {
-      if case.is_known(at) { covers(stretches, at) }
+      if case.is_known(at, with_log: true) { covers(stretches, at) }
     }
 }
 
@@ -32,7 +34,7 @@ proof fn is_in_a_window(stretches: [Span], window: Int, at: Int) {
 }
 
 proof fn bridging_gives_stretches(case: Case, known: [Span], stretches: [Span]) {
-  require every at: Int { covers(known, at) == case.is_known(at) }
+  require every at: Int { covers(known, at) == case.is_known(at, with_log: true) }
   require every at: Int {
     covers(stretches, at) == bridges(known, case.limit.window, at)
   }
@@ -45,9 +47,11 @@ proof fn bridging_gives_stretches(case: Case, known: [Span], stretches: [Span]) 
   claim are_stretches(case, stretches)
 
   prove every at: Int {
-    bridges(known, case.limit.window, at) == case.is_in_stretch(at)
+    bridges(known, case.limit.window, at) == case.is_in_stretch(at, with_log: true)
   } by {
-    prove every a in known { case.is_known(a.end - 1) and case.is_known(a.start) }
+    prove every a in known {
+      case.is_known(a.end - 1, with_log: true) and case.is_known(a.start, with_log: true)
+    }
   }
 }
 
@@ -99,7 +103,7 @@ proof fn totals_are_real(
       and case.period.start - case.limit.window <= at < case.period.end + case.limit.window
   }
 
-  prove every at in start + seen.size..end { not case.is_known(at) }
+  prove every at in start + seen.size..end { not case.is_known(at, with_log: true) }
   same_count(
     seen,
     start,
@@ -126,7 +130,7 @@ proof fn totals_are_real(
     start,
     end,
     minute => minute.is_work,
-    at => case.is_known(at) and surely_worked(case.seafarer, case.evidence, at),
+    at => case.is_known(at, with_log: true) and surely_worked(case.seafarer, case.evidence, at),
   )
 }
 
@@ -168,7 +172,8 @@ proof fn overwork_is_flagged(case: Case, stretches: [Span], review: LimitReview,
   claim case.is_flagged(start, review)
 
   window = case.limit.window
-  if range_list(start, start + window).first_where(at => case.is_known(at)) is some(known) {
+  if range_list(start, start + window).first_where(at => case.is_known(at, with_log: true))
+      is some(known) {
     if stretches.first_where(each => each.start <= known < each.end) is some(stretch) {
       inside = max(stretch.start, min(start, stretch.end - window))
 
@@ -176,7 +181,7 @@ proof fn overwork_is_flagged(case: Case, stretches: [Span], review: LimitReview,
         start,
         inside,
         window,
-        at => case.is_known(at) and surely_worked(case.seafarer, case.evidence, at),
+        at => case.is_known(at, with_log: true) and surely_worked(case.seafarer, case.evidence, at),
       )
       least_is_at_most(case, inside)
     }
