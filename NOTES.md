@@ -1,7 +1,7 @@
 # Notes
 
 ## Open questions
-- **Should work outside the period affect the totals?** A mooring on the day after the last sheet can take a master with perfect sheets from "10h, met" to "declared 0h, may fall short", from windows that have little or no sheet. The alternative is to list the contradiction and leave the totals alone, which can miss a certain shortfall.
+None.
 
 ## Rules that must always hold
 1. Changing the ship's clock never gives me a minute of rest, and never takes one away.
@@ -12,6 +12,7 @@
 6. No shortfall in my time aboard in the period is missed, whichever minute its window starts on and whichever sheets are lost, and a doubtful one is never called certain.
 7. A record that's unclear is refused or shown as unknown, and never guessed at.
 8. A row of the log is counted once, or the input is refused. README.md gives the limit for stray quotes.
+9. Work outside the period never adds a "may fall short" window, and no certain shortfall is lost.
 
 ## Other rules
 - The period under review runs from the first sheet to the last, over the whole crew. Time aboard in it with no sheet is listed as missing, and is a finding.
@@ -20,13 +21,14 @@
 - An operation that even the whole crew couldn't staff is taken to have been staffed as fully as it could be. Whoever that needs loses the rest, and the places left over are reported as unfilled.
 - Someone who's aboard with no sheet isn't recorded as working, but could have covered. They can be named or be in a group. Someone who isn't aboard can't.
 - Declared rest is only put in doubt if that person's work would have let more places be filled. The range doesn't allow for work that the log didn't need.
-- An operation outside the period is still checked, against people who have no sheet for it.
+- An operation outside the period is still checked, against people who have no sheet for it, and a contradiction there is a finding.
 - Two operations of one kind that share a real minute are refused at the later row, even if the earlier one was refused too.
 - Operations of different kinds that overlap are staffed together, and a gap lists each one that needed its roles.
 - Roles share a gap if one person is qualified for both. "At least 2 of this group" doesn't mean that any two would do.
-- A person's known time is all of their time aboard in the period, with or without a sheet, and any work that the log proves within one window's length of the period. Windows start at every minute and stay inside a stretch of known time.
-- A break in known time that's shorter than the window is part of the stretch. It may have been all rest or none. A longer break ends the stretch.
+- A person's stretches are all of their time aboard in the period, with or without a sheet. Windows start at every minute and stay inside a stretch. These are always reviewed.
+- A break ashore that's shorter than the window is part of the stretch. It may have been all rest or none. A longer break ends the stretch.
 - A stretch that's shorter than the window gets one window, whose remainder is unknown. So a few days of sheets usually "may fall short" of a weekly limit.
+- Work that the log proves outside the period, up to one window's length from it, is work in every window that counts. It also lengthens the stretches, or makes new ones, by the same rules. The further windows that this brings in count only if they FALL SHORT. Otherwise they affect neither the lowest totals nor the shortfalls.
 - Exactly the limit is enough. A limit is only called met for a person who has no sheet missing. Otherwise, if every window is met anyway, the result is "sheets missing".
 - A bare date in `joined` means the start of that day, and in `left` its end. The part of a sheet's day that's outside a tour is ignored, and a row that's wholly outside is refused.
 - If the clock is put back over midnight, each minute goes by the row for the date that the clock showed. The two dates then overlap, so tours that meet on that night need times and not bare dates.

@@ -25,6 +25,8 @@ Two operations of one kind can't share a real minute, since that's usually one t
 
 Don't use `"` as a ditto mark. In CSV it opens a quoted cell, which takes in every row as far as the next quote. So in any file, a quoted cell of several lines is refused if only spaces lie between its opening quote and a comma or the end of that line. Other cells of several lines are read as one cell, so two stray quotes that begin and end some text, as in `"same` and `8"`, can still hide the rows between them.
 
+If nobody has a sheet for more than 90 days between the first sheet and the last, that's taken for a mistyped date, and refused.
+
 ## The report
 It has the period that it covers, the timeline, the contradictions, any missing sheets, each person's lowest rest, and the shortfalls. These are parts of [the example's](test/example.out):
 
@@ -43,7 +45,7 @@ Ana is the only master, so she loses that rest. Either Dev or Eli could have bee
 
 The period runs from the first sheet to the last, so check that it's the one that you meant: a last day that everyone left out isn't in it. If you check a month at a time, overlap the months by your longest window, as the report says, so that a shortfall across the two is found.
 
-Time aboard with no sheet may have been all rest or none, so it widens the range. **Sheets missing** means that every window is met even so.
+Time aboard with no sheet may have been all rest or none, so it widens the range. **Sheets missing** means that every window is met even so. Work that the log shows outside the period is listed as a contradiction, and can make a shortfall certain, but never adds a "may fall short".
 
 ## What's proved
 The proofs start from the rows once they've been read, and stop at the findings, before they're worded. They cover every run that finishes, and don't show that it will.
@@ -55,14 +57,15 @@ The proofs start from the rows once they've been read, and stop at the findings,
 - **The timeline.** At every minute, the contradictions are just the gaps of that minute. The needs of operations that overlap are added together, and a person has the roles of the tour that they're on, or none if they're ashore. A contradiction lists just the operations that were going on and needed its roles.
 - **Each minute of a person's time.** It's sure rest if they declared it and no gap lists them. It's sure work if their sheet shows work or a gap names them. Anything else is uncertain. Their missing sheets are just their time aboard, within the period, that has none.
 - **Totals.** A window's range holds the true rest however the uncertain minutes were spent, and it's never above the declared rest plus the time with no sheet. Of the windows that are reviewed, each that may be under the limit is in a shortfall, and no other is. A shortfall is called certain exactly if the top of the range is under the limit too. The lowest totals are the lowest of those windows.
-- **Which windows are reviewed.** They're the ones that start at any minute and stay inside a stretch of known time, as [NOTES.md](NOTES.md) defines it, or the first if the stretch is too short. A window that runs off a stretch isn't listed, even as "may fall short". But if any window holds too much known work, a certain shortfall that overlaps it is reported.
+- **Which windows are reviewed.** Every window of a person's time aboard in the period is reviewed, whichever minute it starts on and whichever sheets are lost. Each minute of a shorter tour is in a window that's reviewed too. [NOTES.md](NOTES.md) defines the stretches that the windows are taken from. A window that runs off a stretch isn't listed, unless it's the first of a short one.
+- **Work outside the period.** A window that it brings in counts exactly if it falls short for certain, so it never brings in one that only may. Such work counts as far as one window's length from the period. If any window holds too much known work, a certain shortfall that overlaps it is reported.
 
 ## What's only tested
-- Reading the files and their dates, refusing bad rows, and turning a tour, an operation or a sheet's periods into real minutes. It's proved only that a person's tours don't overlap, and that their rest is within their sheets.
+- Reading the files and their dates, counting each row of the log once, refusing bad rows and long times with no sheets, and turning a tour, an operation or a sheet's periods into real minutes. It's proved only that a person's tours don't overlap, and that their rest is within their sheets.
 - Which roles share a gap, and its counts, such as "at least 2 of this group". These are compared with trying every roster.
 - Which window is shown as the worst, who is marked "no sheet", and handing each person's sheet, gaps and limits to the proved review.
 - The report's words and results, and the exit code.
 
-Generated voyages are written as files, and their findings are compared with a slow model that works in real minutes. The report is then compared with the findings. The voyages have four people and last two or ten days, with clock changes, date-line crossings, crew changes, promotions, breaks ashore, lost sheets, weekly limits and operations outside the period. Badly formed rows, repeated clock changes and mistyped years are tried in many combinations. Other bad rows and the exit codes are tested by examples.
+Generated voyages are written as files, and their findings are compared with a slow model that works in real minutes. The report is then compared with the findings. The voyages have four people and last two or ten days, with clock changes, date-line crossings, crew changes, promotions, breaks ashore, lost sheets, weekly limits and operations outside the period. Voyages are also compared with and without their work outside the period. Badly formed rows, ditto marks, repeated clock changes, operations that overlap and mistyped years are tried in many combinations. Other bad rows and the exit codes are tested by examples.
 
 A year of 30 people takes under a second. A month of 1,500 people in 100 roles, with a watch that never stops, takes about three, or up to twenty if the watch needs nearly everyone who's working.

@@ -41,7 +41,7 @@ pub fn review_all(members: [Seafarer], found: [Contradiction], limits: [Limit]) 
     evidence = evidence_on(person, found)
     reviews.push(Review {
       missing: missing_sheets(seafarer, period),
-      limits: limits.map(limit => review_limit(seafarer, evidence, limit, period)),
+      limits: limits.map(limit => review_limit(Case { seafarer, evidence, limit, period })),
     })
   }
 
@@ -104,7 +104,7 @@ fn evidence_on(person: Person, found: [Contradiction]) -> Evidence {
 }
 
 // One person and one limit, in real minutes. A window goes by the minute at which it starts.
-spec data Case { seafarer: Seafarer, evidence: Evidence, limit: Limit, period: Span }
+data Case { seafarer: read Seafarer, evidence: read Evidence, limit: Limit, period: Span }
 
 spec fn Case.is_aboard(self, at: Int) -> Bool {
   @period.start <= at < @period.end and @seafarer.is_aboard(at)
@@ -142,7 +142,11 @@ spec fn Case.fits_stretch(self, start: Int, with_log: Bool) -> Bool {
       or not @is_in_stretch(start - 1, with_log))
 }
 
-spec fn Case.is_reviewed(self, start: Int) -> Bool { @fits_stretch(start, with_log: true) }
+// A window that only the log brings in counts just if it falls short.
+spec fn Case.is_reviewed(self, start: Int) -> Bool {
+  @fits_stretch(start, with_log: false)
+    or (@fits_stretch(start, with_log: true) and @most(start) < @limit.rest)
+}
 
 spec fn Case.declared(self, start: Int) -> Int {
   range_list(start, start + @limit.window).count(at => covers(@seafarer.rest.list, at))
@@ -206,13 +210,15 @@ spec fn Case.reaches(self, lowest: Lowest?) -> Bool {
   }
 }
 
-fn review_limit(seafarer: Seafarer, evidence: Evidence, limit: Limit, period: Span) -> LimitReview {
-  proved require every at: Int {
-    if covers(seafarer.recorded.list, at) { period.has(at) }
+spec fn Case.has_sheets_in_period(self) -> Bool {
+  every at: Int {
+    if covers(@seafarer.recorded.list, at) { @period.has(at) }
   }
+}
 
-  spec case = Case { seafarer, evidence, limit, period }
-  claim result.limit == limit
+fn review_limit(case: Case) -> LimitReview {
+  proved require case.has_sheets_in_period()
+  claim result.limit == case.limit
   claim every start: Int {
     if case.is_reviewed(start) { case.is_answered(start, result) }
   }
@@ -229,7 +235,7 @@ fn review_limit(seafarer: Seafarer, evidence: Evidence, limit: Limit, period: Sp
   claim every at: Int {
     if case.is_aboard(at) {
       any start: Int {
-        start <= at < start + limit.window and case.is_answered(start, result)
+        start <= at < start + case.limit.window and case.is_answered(start, result)
       }
     }
   }
@@ -244,50 +250,126 @@ fn review_limit(seafarer: Seafarer, evidence: Evidence, limit: Limit, period: Sp
 
   // Whichever windows are reviewed, nobody who is known to have worked too long is let off.
   claim every start: Int {
-    if case.most(start) < limit.rest { case.is_flagged(start, result) }
+    if case.most(start) < case.limit.rest { case.is_flagged(start, result) }
   }
 
-  // Work that's known only from the log counts too, as far as a window can reach from the period.
-  reach = Span { start: period.start - limit.window, end: period.end + limit.window }
-  aboard = seafarer.recorded.list + seafarer.aboard().within(period)
-  known = aboard + evidence.must_have_worked.within(reach)
-
-  stretches = Spans.bridging(known, limit.window).list
-  proof bridging_gives_stretches(case, known, stretches)
-
-  var review = LimitReview { limit }
-  for done, stretch in stretches {
-    // A later stretch never undoes what was found in an earlier one.
+  (aboard, known) = (case.stretches(with_log: false), case.stretches(with_log: true))
+  reviewed = case.reviewed_starts(aboard, known).list
+  var review = LimitReview { limit: case.limit }
+  for done, starts in reviewed {
+    // Later windows never undo what was found in earlier ones.
     invariant every start: Int {
-      if starts_in(stretches[..done], limit.window, start) { case.is_answered(start, review) }
+      if covers(reviewed[..done], start) { case.is_answered(start, review) }
     }
 
-    minutes = minutes_in(stretch, seafarer, evidence)
-    windows = rolling.rolling_totals(minutes, limit.window)
-    prove every at, totals in windows { case.has_totals(stretch.start + at, totals) } by {
-      totals_are_real(case, stretches, done, minutes, at, totals)
-    }
-
-    review.add(stretch.start, windows, proof_only(case))
+    prove case.is_reviewed(starts.start)
+    review.add(starts.start, case.totals_from(starts), proof_only(case))
   }
 
   prove every start: Int {
-    if case.most(start) < limit.rest { case.is_flagged(start, review) }
+    if case.most(start) < case.limit.rest { case.is_flagged(start, review) }
   } by {
-    overwork_is_flagged(case, stretches, review, start)
+    overwork_is_flagged(case, known, review, start)
   }
 
   prove every at: Int {
     if case.is_aboard(at) {
       any start: Int {
-        start <= at < start + limit.window and case.is_answered(start, review)
+        start <= at < start + case.limit.window and case.is_answered(start, review)
       }
     }
   } by {
-    is_in_a_window(stretches, limit.window, at)
+    is_in_a_window(case, aboard, review, at)
   }
 
   review
+}
+
+fn Case.stretches(self, with_log: Bool) -> List<Span> {
+  proved require @has_sheets_in_period()
+  claim are_stretches(self, result, with_log)
+
+  var known = @seafarer.recorded.list + @seafarer.aboard().within(@period)
+  if with_log {
+    reach = Span { start: @period.start - @limit.window, end: @period.end + @limit.window }
+    known.append(@evidence.must_have_worked.within(reach))
+  }
+
+  stretches = Spans.bridging(known, @limit.window).list
+  proof bridging_gives_stretches(self, known, stretches, with_log)
+  stretches
+}
+
+// Takes the stretches without the log's work, and those with it.
+fn Case.reviewed_starts(self, aboard: [Span], known: [Span]) -> Spans {
+  proved require @has_sheets_in_period()
+  proved require are_stretches(self, aboard, with_log: false)
+  proved require are_stretches(self, known, with_log: true)
+  claim every start: Int { covers(result.list, start) == @is_reviewed(start) }
+
+  usual = window_starts(aboard, @limit.window)
+  further = window_starts(known, @limit.window).list.flat_map(starts => usual.holes(starts))
+  prove every start: Int {
+    covers(further, start)
+      == (@fits_stretch(start, with_log: true) and not @fits_stretch(start, with_log: false))
+  }
+
+  var short = List<Span>()
+  for done, starts in further {
+    invariant every start: Int {
+      covers(short, start) == (covers(further[..done], start) and @most(start) < @limit.rest)
+    }
+
+    prove covers(further, starts.start)
+    prove covers(known, starts.start)
+    short.append(@falling_short(starts))
+  }
+
+  Spans.of(usual.list + short)
+}
+
+fn window_starts(stretches: [Span], window: Size) -> Spans {
+  claim every start: Int {
+    covers(result.list, start) == starts_in(stretches, window, start)
+  }
+
+  Spans.of(stretches.map(each => Span { ..each, end: max(each.end - window, each.start) + 1 }))
+}
+
+// Returns those of these starts whose windows surely have too little rest.
+fn Case.falling_short(self, starts: Span) -> List<Span> {
+  proved require @has_sheets_in_period() and starts.start >= @period.start - @limit.window
+  claim every start: Int {
+    covers(result, start) == (starts.start <= start < starts.end and @most(start) < @limit.rest)
+  }
+
+  rolling.shortfalls(@totals_from(starts), @limit)
+    .filter(run => run.verdict == :falls_short)
+    .map(run => Span { start: starts.start + run.first, end: starts.start + run.last + 1 })
+}
+
+// Returns the totals of the window at each of these starts.
+fn Case.totals_from(self, starts: Span) -> List<Totals> {
+  proved require @has_sheets_in_period() and starts.start >= @period.start - @limit.window
+  claim result.size == starts.end - starts.start
+  claim every at, totals in result { @has_totals(starts.start + at, totals) }
+
+  // A long window may run far past the last minute that's known.
+  later =
+    @evidence.must_have_worked.within(Span { start: @period.end, end: @period.end + @limit.window })
+  known_until = later.last()?.end else @period.end
+  seen = Span { start: starts.start, end: min(starts.end - 1 + @limit.window, known_until) }
+  minutes = minutes_in(seen, @seafarer, @evidence)
+  windows = rolling.rolling_totals(minutes, @limit.window, starts.length())
+  prove every at in known_until..@period.end + @limit.window {
+    not covers(@evidence.must_have_worked.list, at)
+  }
+
+  prove every at, totals in windows { @has_totals(starts.start + at, totals) } by {
+    totals_are_real(self, starts.start, minutes, at, totals)
+  }
+
+  windows
 }
 
 // Declared rest stands unless a gap names the person, or has them in its group.
@@ -341,7 +423,7 @@ fn mark(edit minutes: List<Minute>, stretch: Span, spans: Spans, change: fn(Minu
   }
 }
 
-// Takes in the windows of a stretch that begins at `start`.
+// Takes in the windows that start at each minute from `start` on.
 fn LimitReview.add(edit self, start: Int, windows: [Totals], case: ProofOnly<Case>) {
   proved require @limit == case.limit and case.reaches(@lowest)
   proved require every at, totals in windows {

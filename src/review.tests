@@ -70,3 +70,18 @@ test "a date that's thousands of years out costs no more than another" {
   expect ana.limits[0].lowest == Lowest { declared: 0, least: 0, most: 0 }
   expect reviews_of("", ten_hours_each + "Bo,9970-01-01,00:00-10:00") fails rows.BadInput { .. }
 }
+
+test "a short stretch keeps its window when work outside the period joins on to it" {
+  log = "1969-12-31 10:00,1969-12-31 11:00,pilotage\n1970-01-02 10:00,1970-01-02 12:00,pilotage"
+  ana = reviews_of(log, "Ana,1970-01-01,00:00-04:00", 72)[0]
+  totals = Totals { declared: 240, least: 240, most: 50 * 60, without_sheet: 48 * 60 }
+  expect ana.limits[0].shortfalls == [
+    Shortfall {
+      verdict: :may_fall_short,
+      first_start: 0,
+      last_start: 0,
+      worst_start: 0,
+      worst: totals,
+    },
+  ]
+}

@@ -86,10 +86,11 @@ pub proof fn range_holds_the_truth(totals: Totals, minutes: [Minute], rested: [B
   claim totals.least <= totals.declared and totals.most <= totals.declared + totals.without_sheet
 }
 
-// Returns the totals of the window that starts at each minute, as far as whole windows go. If there
-// are too few minutes for one, there's a single window, whose remainder is unrecorded.
-pub fn rolling_totals(minutes: [Minute], window: Size) -> List<Totals> {
-  claim result.size == max(minutes.size - window + 1, 1)
+// Returns the totals of the windows that start at the first `count` minutes. The part of a window
+// that's past the last minute is unrecorded.
+pub fn rolling_totals(minutes: [Minute], window: Size, count: Int) -> List<Totals> {
+  require 1 <= count <= minutes.size + 1, window >= 1
+  claim result.size == count
   claim every start, totals in result {
     are_totals_of(totals, window_at(minutes, start, window), window)
   }
@@ -102,15 +103,15 @@ pub fn rolling_totals(minutes: [Minute], window: Size) -> List<Totals> {
   }
 
   var all: List<Totals> = [totals]
-  for end in window..minutes.size {
-    invariant all.size == end - window + 1
-    invariant are_totals_of(totals, window_at(minutes, end - window, window), window)
+  for passed in 0..count - 1 {
+    invariant all.size == passed + 1
+    invariant are_totals_of(totals, window_at(minutes, passed, window), window)
     invariant every start, each in all {
       are_totals_of(each, window_at(minutes, start, window), window)
     }
 
-    totals.count(minutes[end - window], -1)
-    totals.count(minutes[end], 1)
+    totals.count(minutes[passed], -1)
+    if passed + window < minutes.size { totals.count(minutes[passed + window], 1) }
     prove are_totals_of(totals, window_at(minutes, all.size, window), window)
     all.push(totals)
   }

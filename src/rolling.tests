@@ -1,8 +1,9 @@
 type Length = Size where 1 <= it <= 6
 
 test "each window's totals are those of its own minutes" (minutes: [Minute], window: Length) {
-  all = rolling_totals(minutes, window)
-  expect all.size == max(minutes.size - window + 1, 1)
+  count = each(max(minutes.size - window + 1, 1), minutes.size + 1)
+  all = rolling_totals(minutes, window, count)
+  expect all.size == count
   for start, totals in all {
     seen = List.filled_by(window, at => minutes.get(start + at) else :unrecorded)
     expect totals == Totals {
@@ -15,7 +16,7 @@ test "each window's totals are those of its own minutes" (minutes: [Minute], win
 }
 
 fn runs_in(minutes: [Minute]) -> List<Run> {
-  shortfalls(rolling_totals(minutes, 3), Limit { window: 3, rest: 2 })
+  shortfalls(rolling_totals(minutes, 3, max(minutes.size - 2, 1)), Limit { window: 3, rest: 2 })
 }
 
 test "exactly the limit is enough" {

@@ -123,10 +123,11 @@ pub fn Record.totals(self, start: Int, window: Int, known_until: Int) -> Totals 
   }
 }
 
-// Returns each stretch of known time, as its first minute and the one past its end.
-fn Record.stretches(self, window: Int, period: (Int, Int)) -> List<(Int, Int)> {
+// Returns the start of each window in the stretches of known time, which may take in the work
+// that's up to `reach` minutes outside the period.
+fn Record.starts(self, window: Int, period: (Int, Int), reach: Int) -> Set<Int> {
   var stretches = List<(Int, Int)>()
-  for at in period.0 - window..period.1 + window {
+  for at in period.0 - reach..period.1 + reach {
     is_aboard = period.0 <= at < period.1 and @aboard.between(at, at + 1) == 1
     if not is_aboard and @sure_work.between(at, at + 1) == 0 { continue }
     if stretches.last() is some((start, end)) and at - end < window {
@@ -136,7 +137,9 @@ fn Record.stretches(self, window: Int, period: (Int, Int)) -> List<(Int, Int)> {
     }
   }
 
-  stretches
+  Set.of(stretches.flat_map(((first, end)) => {
+    List.filled_by(max(end - first - window, 0) + 1, at => first + at)
+  }))
 }
 
 data Window { start: Int, totals: Totals, verdict: Verdict }
@@ -163,21 +166,24 @@ fn shortfall_of(run: [Window]) -> Shortfall {
 }
 
 pub fn Record.review(self, limit: Limit, period: (Int, Int)) -> (Lowest?, List<Shortfall>) {
-  var all = List<Window>(), shortfalls = List<Shortfall>()
-  for (first, end) in @stretches(limit.window, period) {
-    windows = List.filled_by(max(end - first - limit.window, 0) + 1, at => {
-      totals = @totals(first + at, limit.window, end)
-      Window { start: first + at, totals, verdict: verdict_on(totals, limit) }
-    })
-
-    for run in windows.chunks_by(window => window.verdict) {
-      if run[0].verdict != :met { shortfalls.push(shortfall_of(run)) }
+  always = @starts(limit.window, period, reach: 0)
+  further = @starts(limit.window, period, reach: limit.window)
+  var all = List<Window>(), runs = List<List<Window>>()
+  for start in period.0 - limit.window..period.1 + limit.window {
+    totals = @totals(start, limit.window, period.1 + limit.window)
+    window = Window { start, totals, verdict: verdict_on(totals, limit) }
+    if not (always.has(start) or (further.has(start) and window.verdict == :falls_short)) {
+      continue
     }
 
-    all.append(windows)
+    is_same_run =
+      all.last() is some(last) and last.start == start - 1 and last.verdict == window.verdict
+    if not is_same_run { runs.push([]) }
+    runs[runs.size - 1].push(window)
+    all.push(window)
   }
 
-  (lowest_of(all), shortfalls)
+  (lowest_of(all), runs.filter(run => run[0].verdict != :met).map(run => shortfall_of(run)))
 }
 
 fn lowest_of(windows: [Window]) -> Lowest? {

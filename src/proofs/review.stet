@@ -1,18 +1,17 @@
 // Why the windows that are cut from the stretches have the totals of real time.
 part of review
 
-spec fn are_stretches(case: Case, stretches: [Span]) -> Bool {
+spec fn are_stretches(case: Case, stretches: [Span], with_log: Bool) -> Bool {
   are_apart(stretches, case.limit.window)
     and (every at: Int {
-      if covers(stretches, at) {
-        case.period.start - case.limit.window <= at < case.period.end + case.limit.window
-      }
+      if covers(stretches, at) { case.period.start - case.limit.window <= at }
     })
+    and (every at: Int { covers(stretches, at) == case.is_in_stretch(at, with_log) })
     and (every at: Int {
-      covers(stretches, at) == case.is_in_stretch(at, with_log: true)
+      starts_in(stretches, case.limit.window, at) == case.fits_stretch(at, with_log)
     })
     and every at: Int {
-      if case.is_known(at, with_log: true) { covers(stretches, at) }
+      if case.is_known(at, with_log) { covers(stretches, at) }
     }
 }
 
@@ -22,35 +21,37 @@ spec fn starts_in(stretches: [Span], window: Int, start: Int) -> Bool {
   }
 }
 
-proof fn is_in_a_window(stretches: [Span], window: Int, at: Int) {
-  require window >= 1, covers(stretches, at)
+proof fn is_in_a_window(case: Case, stretches: [Span], review: LimitReview, at: Int) {
+  require are_stretches(case, stretches, with_log: false), case.is_aboard(at)
+  require every start: Int {
+    if case.is_reviewed(start) { case.is_answered(start, review) }
+  }
+
   claim any start: Int {
-    start <= at < start + window and starts_in(stretches, window, start)
+    start <= at < start + case.limit.window and case.is_answered(start, review)
   }
 
   if stretches.first_where(each => each.start <= at < each.end) is some(stretch) {
-    prove starts_in(stretches, window, max(stretch.start, at - window + 1))
+    start = max(stretch.start, at - case.limit.window + 1)
+    prove starts_in(stretches, case.limit.window, start)
+    prove case.is_reviewed(start)
   }
 }
 
-proof fn bridging_gives_stretches(case: Case, known: [Span], stretches: [Span]) {
-  require every at: Int { covers(known, at) == case.is_known(at, with_log: true) }
+proof fn bridging_gives_stretches(case: Case, known: [Span], stretches: [Span], with_log: Bool) {
+  require every at: Int { covers(known, at) == case.is_known(at, with_log) }
   require every at: Int {
     covers(stretches, at) == bridges(known, case.limit.window, at)
   }
 
-  require are_apart(stretches, case.limit.window)
-  require every at: Int {
-    if covers(case.seafarer.recorded.list, at) { case.period.has(at) }
-  }
-
-  claim are_stretches(case, stretches)
+  require are_apart(stretches, case.limit.window), case.has_sheets_in_period()
+  claim are_stretches(case, stretches, with_log)
 
   prove every at: Int {
-    bridges(known, case.limit.window, at) == case.is_in_stretch(at, with_log: true)
+    bridges(known, case.limit.window, at) == case.is_in_stretch(at, with_log)
   } by {
     prove every a in known {
-      case.is_known(a.end - 1, with_log: true) and case.is_known(a.start, with_log: true)
+      case.is_known(a.end - 1, with_log) and case.is_known(a.start, with_log)
     }
   }
 }
@@ -76,33 +77,25 @@ proof fn same_count(
   }
 }
 
-proof fn totals_are_real(
-  case: Case,
-  stretches: [Span],
-  index: Int,
-  minutes: [Minute],
-  offset: Int,
-  totals: Totals,
-) {
-  require are_stretches(case, stretches), 0 <= index < stretches.size
-  require minutes.size == stretches[index].end - stretches[index].start
+proof fn totals_are_real(case: Case, first: Int, minutes: [Minute], offset: Int, totals: Totals) {
+  require case.period.start - case.limit.window <= first
+  require first + minutes.size <= case.period.end + case.limit.window
   require every at, minute in minutes {
-    describes(minute, case.seafarer, case.evidence, stretches[index].start + at)
+    describes(minute, case.seafarer, case.evidence, first + at)
   }
 
-  require 0 <= offset <= max(minutes.size - case.limit.window, 0)
+  require every at in first + minutes.size..first + offset + case.limit.window {
+    not case.is_known(at, with_log: true)
+  }
+
+  require 0 <= offset <= minutes.size
   require are_totals_of(totals, window_at(minutes, offset, case.limit.window), case.limit.window)
-  claim case.has_totals(stretches[index].start + offset, totals)
+  claim case.has_totals(first + offset, totals)
 
   seen = window_at(minutes, offset, case.limit.window)
-  start = stretches[index].start + offset
+  start = first + offset
   end = start + case.limit.window
   prove every at, minute in seen { describes(minute, case.seafarer, case.evidence, start + at) }
-  prove every at in start..start + seen.size {
-    covers(stretches, at)
-      and case.period.start - case.limit.window <= at < case.period.end + case.limit.window
-  }
-
   prove every at in start + seen.size..end { not case.is_known(at, with_log: true) }
   same_count(
     seen,
@@ -162,9 +155,9 @@ proof fn no_fewer_inside(start: Int, inside: Int, window: Int, f: fn(Int) -> Boo
 }
 
 proof fn overwork_is_flagged(case: Case, stretches: [Span], review: LimitReview, start: Int) {
-  require are_stretches(case, stretches), case.most(start) < case.limit.rest
+  require are_stretches(case, stretches, with_log: true), case.most(start) < case.limit.rest
   require every at: Int {
-    if starts_in(stretches, case.limit.window, at) { case.is_answered(at, review) }
+    if case.is_reviewed(at) { case.is_answered(at, review) }
   }
 
   require every shortfall in review.shortfalls { case.is_true(shortfall) }
