@@ -68,4 +68,4 @@ The proofs start from the rows once they've been read, and stop at the findings,
 
 Generated voyages are written as files, and their findings are compared with a slow model that works in real minutes. The report is then compared with the findings. The voyages have four people and last two or ten days, with clock changes, date-line crossings, crew changes, promotions, breaks ashore, lost sheets, weekly limits and operations outside the period. Voyages are also compared with and without their work outside the period. Badly formed rows, ditto marks, repeated clock changes, operations that overlap and mistyped years are tried in many combinations. Other bad rows and the exit codes are tested by examples.
 
-A year of 30 people takes under a second. A month of 1,500 people in 100 roles, with a watch that never stops, takes about three, or up to twenty if the watch needs nearly everyone who's working.
+A year of 30 people takes under a second. A month of 1,500 people in 100 roles, with a watch that never stops, takes about three, or up to twenty if the watch needs nearly everyone who's working. Days aboard with no sheet take as long as those with one, and memory goes by the length of the period, at about 17 MB a year.
