@@ -361,9 +361,6 @@ fn Case.totals_from(self, starts: Span) -> List<Totals> {
   seen = Span { start: starts.start, end: min(starts.end - 1 + @limit.window, known_until) }
   minutes = minutes_in(seen, @seafarer, @evidence)
   windows = rolling.rolling_totals(minutes, @limit.window, starts.length())
-  prove every at in known_until..@period.end + @limit.window {
-    not covers(@evidence.must_have_worked.list, at)
-  }
 
   prove every at, totals in windows { @has_totals(starts.start + at, totals) } by {
     totals_are_real(self, starts.start, minutes, at, totals)

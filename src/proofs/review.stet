@@ -34,7 +34,6 @@ proof fn is_in_a_window(case: Case, stretches: [Span], review: LimitReview, at: 
   if stretches.first_where(each => each.start <= at < each.end) is some(stretch) {
     start = max(stretch.start, at - case.limit.window + 1)
     prove starts_in(stretches, case.limit.window, start)
-    prove case.is_reviewed(start)
   }
 }
 
@@ -95,8 +94,6 @@ proof fn totals_are_real(case: Case, first: Int, minutes: [Minute], offset: Int,
   seen = window_at(minutes, offset, case.limit.window)
   start = first + offset
   end = start + case.limit.window
-  prove every at, minute in seen { describes(minute, case.seafarer, case.evidence, start + at) }
-  prove every at in start + seen.size..end { not case.is_known(at, with_log: true) }
   same_count(
     seen,
     start,
