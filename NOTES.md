@@ -8,11 +8,13 @@ None.
 2. I'm never counted in two roles at once, or in a role that I'm not qualified for.
 3. An operation is reported as short exactly when the people recorded as working couldn't have staffed it.
 4. I'm only named as having worked if the others couldn't have done without me. If several of us could have covered, the gap is the group's.
-5. In every window of my time aboard in the period, whichever sheets are lost, my corrected rest is a range that holds every way in which the gaps could have been covered, and a correction never adds rest.
+5. In every window of my time aboard in the period, whichever sheets are lost, my corrected rest is a range that holds my rest as the limit counts it, however the gaps were covered and my uncertain minutes were spent, and a correction never adds rest.
 6. No shortfall in my time aboard in the period is missed, whichever minute its window starts on and whichever sheets are lost, and a doubtful one is never called certain.
 7. A record that's unclear is refused or shown as unknown, and never guessed at.
 8. A row of the log is counted once, or the input is refused. README.md gives the limit for stray quotes.
 9. Work outside the period never adds a "may fall short" window, and no certain shortfall is lost.
+10. More rest never lowers a window's figure, and no figure is above that window's plain total.
+11. My rest periods go by real minutes alone, however the clock changed and however my sheet divides them.
 
 ## Other rules
 - The period under review runs from the first sheet to the last, over the whole crew. Time aboard in it with no sheet is listed as missing, and is a finding.
@@ -29,6 +31,10 @@ None.
 - A break ashore that's shorter than the window is part of the stretch. It may have been all rest or none. A longer break ends the stretch.
 - A stretch that's shorter than the window gets one window, whose remainder is unknown. So a few days of sheets usually "may fall short" of a weekly limit.
 - Work that the log proves outside the period, up to one window's length from it, is work in every window that counts. It also lengthens the stretches, or makes new ones, by the same rules. The further windows that this brings in count only if they FALL SHORT. Otherwise they affect neither the lowest totals nor the shortfalls.
+- Work that's further from the period than that doesn't end a rest either, so it can't make one too short to count.
+- A limit's `max_periods` and `shortest` change how a window's rest is counted, as README.md gives it. The declared, bottom and top figures then take the place of the totals in every other rule. "With no sheet for" is still the window's plain time with no sheet.
+- Limits that agree in all four values are one, however the lengths are written. A blank isn't the same as any value, so `shortest` of `1m` makes a limit of its own.
+- `max_periods` is read as a count in needs.csv is, so `+2` and `02` mean 2. A number that doesn't fit in 64 bits is refused.
 - Exactly the limit is enough. A limit is only called met for a person who has no sheet missing. Otherwise, if every window is met anyway, the result is "sheets missing".
 - A bare date in `joined` means the start of that day, and in `left` its end. The part of a sheet's day that's outside a tour is ignored, and a row that's wholly outside is refused.
 - If the clock is put back over midnight, each minute goes by the row for the date that the clock showed. The two dates then overlap, so tours that meet on that night need times and not bare dates.
