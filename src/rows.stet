@@ -35,8 +35,15 @@ pub fn Row.items(self, column: Str) -> List<Text> {
   items
 }
 
-// The header has to have these columns, in any order, and may have others. Blank rows are skipped.
-pub fn each_row(file: Str, text: Str, columns: [Str], handle: fn(Row) fails Mistake) {
+// The header has to have these columns, in any order, and may have others. An optional column
+// that's absent is blank in every row. Blank rows are skipped.
+pub fn each_row(
+  file: Str,
+  text: Str,
+  columns: [Str],
+  optional: [Str] = [],
+  handle: fn(Row) fails Mistake,
+) {
   records = parse(text)
   headings: List<Text> = if records.first() is some(header) {
     header.cells() catch e { fail bad_file("{file}:{header.line}", e.message) }
@@ -44,7 +51,7 @@ pub fn each_row(file: Str, text: Str, columns: [Str], handle: fn(Row) fails Mist
     []
   }
 
-  positions = find_columns(columns, headings) catch e { fail bad_file(file, e.message) }
+  positions = find_columns(columns, optional, headings) catch e { fail bad_file(file, e.message) }
   var messages = List<Text>()
   for record in records[1..] {
     handle(record.row(positions, headings.size)) catch e {
@@ -67,12 +74,15 @@ fn Record.cells(self) -> List<Text> {
   @written
 }
 
-fn Record.row(self, positions: Map<Text, Size>, width: Size) -> Row {
+fn Record.row(self, positions: Map<Text, Size?>, width: Size) -> Row {
   written = @cells()
   if written.size != width { fail mistake("{csv.ErrorKind.wrong_cell_count.message()}") }
 
   var cells = Map<Text, Text>()
-  for column, at in positions { cells[column] = unicode.trim(written[at]) }
+  for column, position in positions {
+    cells[column] = if position is some(at) { unicode.trim(written[at]) } else { "" }
+  }
+
   Row { line: @line, cells }
 }
 
@@ -112,15 +122,17 @@ fn is_left_open_by_ditto(line: Str) -> Bool {
   false
 }
 
-fn find_columns(columns: [Str], headings: [Text]) -> Map<Text, Size> {
+fn find_columns(columns: [Str], optional: [Str], headings: [Text]) -> Map<Text, Size?> {
   keys = headings.map(heading => unicode.name_key(heading))
-  var positions = Map<Text, Size>()
-  for column in columns {
-    positions[column] = keys.find_where(key => key == column)
-      else fail mistake("there's no column \"{column}\". The first line needs {columns.join(",")}")
-    if keys.count(key => key == column) > 1 {
-      fail mistake("there's more than one column \"{column}\"")
+  var positions = Map<Text, Size?>()
+  for column in columns + optional {
+    found = keys.count(key => key == column)
+    if found == 0 and columns.has(column) {
+      fail mistake("there's no column \"{column}\". The first line needs {columns.join(",")}")
     }
+
+    if found > 1 { fail mistake("there's more than one column \"{column}\"") }
+    positions[column] = keys.find_where(key => key == column)
   }
 
   positions

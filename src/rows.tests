@@ -30,6 +30,24 @@ test "a column that's needed isn't chosen from two" {
   }
 }
 
+fn ranks_in(text: Str) -> List<Text> {
+  var ranks = List<Text>()
+  each_row("a.csv", text, ["name"], optional: ["rank"], row => ranks.push(row.cell("rank")))
+  ranks
+}
+
+test "an optional column may be absent, but isn't chosen from two" {
+  expect ranks_in("Rank,name\n mate ,Ana\n,Bo\n") == ["mate", ""]
+  expect ranks_in("name\nAna\n") == [""]
+  expect ranks_in("name,rank,Rank\nAna,mate,cook\n") fails BadInput {
+    messages: ["a.csv: there's more than one column \"rank\""],
+  }
+
+  expect ranks_in("rank\nmate\n") fails BadInput {
+    messages: ["a.csv: there's no column \"name\". The first line needs name"],
+  }
+}
+
 test "a header that's badly formed doesn't give way to the next row" {
   expect names_in("na\"me\nname\nAna\n") fails BadInput {
     messages: ["a.csv:1: an unquoted cell contains a quote"],
