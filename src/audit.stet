@@ -3,6 +3,7 @@ import ./contradictions { Contradiction }
 import ./crew { Crew }
 import ./logbook { Logbook }
 import ./notation { mistake, read_length }
+import ./periods { PeriodCount }
 import ./review { Review }
 import ./rolling { Limit }
 import ./rows { bad_file, each_row }
@@ -43,13 +44,20 @@ pub fn Audit.is_clear(self) -> Bool {
 
 fn read_limits(text: Str) -> List<Limit> {
   var limits = List<Limit>()
-  each_row("limits.csv", text, ["window", "min_rest"], row => {
+  each_row("limits.csv", text, ["window", "min_rest"], optional: ["max_periods"], row => {
     (window, rest) = (read_length(row.cell("window")), read_length(row.cell("min_rest")))
     if rest > window { fail mistake("the rest is longer than its window") }
     if window > ten_years { fail mistake("the window is longer than ten years") }
-    limits.push_unique(Limit { window, rest })
+    max_periods = read_max_periods(row.cell("max_periods"))
+    limits.push_unique(Limit { window, rest, max_periods })
   })
 
   if limits.is_empty() { fail bad_file("limits.csv", "there are no rows") }
   limits
+}
+
+fn read_max_periods(text: Str) -> PeriodCount? {
+  if text.is_empty() { return none }
+  if text.to_int() is some(count) and count >= 1 { return count }
+  fail mistake("\"{text}\" isn't a number of periods such as 1 or 2")
 }

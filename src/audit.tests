@@ -42,7 +42,7 @@ fn expect_answers(review: LimitReview, sailor: Sailor, record: Record, voyage: V
     start = last + 1 - window
     if start < joined { continue }
 
-    totals = record.totals(start, window, voyage.horizon)
+    totals = record.totals(start)
     expect review.lowest is some(low) and low.least <= totals.least and low.most <= totals.most
     expect (totals.least < review.limit.rest)
       == review.shortfalls.any(each => each.first_start <= start + origin <= each.last_start)
@@ -75,18 +75,18 @@ fn expect_agreement(voyage: Voyage) {
       List.filled_by(span.length(), at => span.start - origin + at)
     })
 
-    record = Record.of(person, sailor, found)
     expect review.limits.size == voyage.limits.size
     for at, limit in voyage.limits {
+      record = Record.of(person, sailor, found, limit, period)
       expect_answers(review.limits[at], sailor, record, voyage)
-      (lowest, shortfalls) = record.review(limit, period)
+      (lowest, shortfalls) = record.review()
       expect review.limits[at].lowest == lowest
       expect review.limits[at].shortfalls.map(on_voyage) == shortfalls
       is_clear = is_clear and missing.is_empty() and shortfalls.is_empty()
 
       // Whichever windows were looked at, a certain shortfall that touches the period isn't lost.
       for start in period.0 - limit.window + 1..period.1 {
-        if record.totals(start, limit.window, voyage.horizon).most >= limit.rest { continue }
+        if record.totals(start).most >= limit.rest { continue }
         expect shortfalls.any(each => {
           each.verdict == :falls_short
             and each.first_start - limit.window < start < each.last_start + limit.window

@@ -383,3 +383,19 @@ test "work outside the period can still make a shortfall certain" with scenarios
       """)
   })
 }
+
+test "max_periods is blank, or a whole number from 1 on" with scenarios {
+  with_ship(() => {
+    write_file(
+      "ship/limits.csv",
+      "window,min_rest,max_periods\n24h,10h,\n24h,10h,1000\n24h,11h,1\n",
+    )
+    expect_finding("10h in 24h                   10h       10h        met\n")
+    expect_finding("10h in 24h, in 1000 periods  10h       10h        met\n")
+    expect_finding("11h in 24h, in 1 period      10h       10h        FALLS SHORT\n")
+
+    bad = each("0", "-1", "1.5", "2h", "two", "1 2", "99999999999999999999")
+    write_file("ship/limits.csv", "window,min_rest,max_periods\n24h,10h,2\n24h,6h,{bad}\n")
+    expect_refusal(["limits.csv:3: \"{bad}\" isn't a number of periods such as 1 or 2"])
+  })
+}

@@ -57,7 +57,14 @@ fn window_text(window: Int) -> Text {
   if is_in_days { "{window / (24 * 60)}d" } else { length_text(window) }
 }
 
-fn limit_text(limit: Limit) -> Text { "{length_text(limit.rest)} in {window_text(limit.window)}" }
+fn limit_text(limit: Limit) -> Text {
+  var name = "{length_text(limit.rest)} in {window_text(limit.window)}"
+  if limit.max_periods is some(count) {
+    name.add(if count == 1 { ", in 1 period" } else { ", in {count} periods" })
+  }
+
+  name
+}
 
 fn period_lines(audit: Audit) -> List<Text> {
   longest =

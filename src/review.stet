@@ -3,6 +3,7 @@ part proofs/review
 
 import ./contradictions { Contradiction }
 import ./crew { Seafarer }
+import ./periods
 import ./rolling { Limit, Minute, Totals, Verdict, are_totals_of, window_at }
 import ./roster { Person }
 import ./spans { Span, Spans, are_apart, bridges, covers }
@@ -102,6 +103,9 @@ fn evidence_on(person: Person, found: [Contradiction]) -> Evidence {
 
   Evidence { must_have_worked: Spans.of(must), may_have_worked: Spans.of(may) }
 }
+
+// A window is counted three times: for the declared rest, and for the bottom and top of its range.
+type Basis = declared | sure | possible
 
 // One person and one limit, in real minutes. A window goes by the minute at which it starts.
 data Case { seafarer: read Seafarer, evidence: read Evidence, limit: Limit, period: Span }
@@ -285,15 +289,17 @@ fn review_limit(case: Case) -> LimitReview {
   review
 }
 
+// The time in which the log's work counts.
+fn Case.reach(self) -> Span {
+  Span { start: @period.start - @limit.window, end: @period.end + @limit.window }
+}
+
 fn Case.stretches(self, with_log: Bool) -> List<Span> {
   proved require @has_sheets_in_period()
   claim are_stretches(self, result, with_log)
 
   var known = @seafarer.recorded.list + @seafarer.aboard().within(@period)
-  if with_log {
-    reach = Span { start: @period.start - @limit.window, end: @period.end + @limit.window }
-    known.append(@evidence.must_have_worked.within(reach))
-  }
+  if with_log { known.append(@evidence.must_have_worked.within(@reach())) }
 
   stretches = Spans.bridging(known, @limit.window).list
   proof bridging_gives_stretches(self, known, stretches, with_log)
@@ -348,8 +354,50 @@ fn Case.falling_short(self, starts: Span) -> List<Span> {
     .map(run => Span { start: starts.start + run.first, end: starts.start + run.last + 1 })
 }
 
-// Returns the totals of the window at each of these starts.
+// Returns the totals of the window at each of these starts, as the limit counts them.
 fn Case.totals_from(self, starts: Span) -> List<Totals> {
+  proved require @has_sheets_in_period() and starts.start >= @period.start - @limit.window
+  claim result.size == starts.end - starts.start
+  claim every at, totals in result { @has_totals(starts.start + at, totals) }
+
+  var windows = @plain_totals_from(starts)
+  if @limit.is_plain() { return windows }
+
+  declared = @figures_from(starts, :declared)
+  least = @figures_from(starts, :sure)
+  most = @figures_from(starts, :possible)
+  for at, edit totals in windows {
+    totals = Totals { ..totals, declared: declared[at], least: least[at], most: most[at] }
+  }
+
+  windows
+}
+
+fn Case.figures_from(self, starts: Span, basis: Basis) -> List<Int> {
+  seen = Span { start: starts.start, end: starts.end - 1 + @limit.window }
+  var counted = List.filled(seen.length(), true)
+  mark(edit counted, seen, Spans.of(@unrested(seen, basis)), _ => false)
+
+  // A window can't have more periods than minutes.
+  periods.rolling_figures(counted, @limit.window, @limit.max_periods else @limit.window)
+}
+
+// Returns the parts of `bounds` that aren't rest on this basis, in any order.
+fn Case.unrested(self, bounds: Span, basis: Basis) -> List<Span> {
+  rest = @seafarer.rest
+  named = @evidence.must_have_worked
+  match basis {
+    :declared => rest.holes(bounds)
+    :sure => rest.holes(bounds) + named.within(bounds) + @evidence.may_have_worked.within(bounds)
+    :possible => {
+      near = bounds.overlap(@reach()) else return []
+      @seafarer.recorded.within(near).flat_map(span => rest.holes(span)) + named.within(near)
+    }
+  }
+}
+
+// Returns the totals of all the rest in the window at each of these starts, however it's split.
+fn Case.plain_totals_from(self, starts: Span) -> List<Totals> {
   proved require @has_sheets_in_period() and starts.start >= @period.start - @limit.window
   claim result.size == starts.end - starts.start
   claim every at, totals in result { @has_totals(starts.start + at, totals) }
@@ -401,7 +449,7 @@ fn minutes_in(stretch: Span, seafarer: Seafarer, evidence: Evidence) -> List<Min
   minutes
 }
 
-fn mark(edit minutes: List<Minute>, stretch: Span, spans: Spans, change: fn(Minute) -> Minute) {
+fn mark<T: Plain + Equal>(edit minutes: List<T>, stretch: Span, spans: Spans, change: fn(T) -> T) {
   require minutes.size == stretch.length()
   claim minutes.size == old minutes.size
   claim every at, was in old minutes {

@@ -3,8 +3,13 @@ import ./crew
 import ./logbook
 import ./rows
 
-// Ana is the only master, and Bo and Cy are deckhands. The limit is 10 hours in any `window_hours`.
+// The limit is 10 hours in any `window_hours`.
 fn reviews_of(log_rows: Str, sheets: Str, window_hours: Size = 24) -> List<Review> {
+  reviews_against(Limit { window: window_hours * 60, rest: 600 }, log_rows, sheets)
+}
+
+// Ana is the only master, and Bo and Cy are deckhands.
+fn reviews_against(limit: Limit, log_rows: Str, sheets: Str) -> List<Review> {
   log = logbook.read(
     "operation,role,count\npilotage,master,1\nmooring,deckhand,1\n",
     "start,end,event\n{log_rows}",
@@ -14,7 +19,6 @@ fn reviews_of(log_rows: Str, sheets: Str, window_hours: Size = 24) -> List<Revie
     "name,date,rest\n{sheets}",
     log,
   ).members
-  limit = Limit { window: window_hours * 60, rest: 600 }
   review_all(members, contradictions.find(log, members), [limit])
 }
 
@@ -84,4 +88,24 @@ test "a short stretch keeps its window when work outside the period joins on to 
       worst: totals,
     },
   ]
+}
+
+const one_period = Limit { window: 24 * 60, rest: 360, max_periods: 1 }
+
+test "one minute of work breaks a rest period, and one of doubt may have" {
+  log = "1970-01-01 05:00,1970-01-01 05:01,pilotage\n1970-01-01 05:00,1970-01-01 05:01,mooring"
+  [ana, bo, _] = reviews_against(one_period, log, ten_hours_each) else panic("there are three")
+  expect ana.limits[0].lowest == Lowest { declared: 600, least: 300, most: 300 }
+  expect ana.verdicts() == [:falls_short]
+  expect bo.limits[0].lowest == Lowest { declared: 600, least: 300, most: 600 }
+  expect bo.verdicts() == [:may_fall_short]
+}
+
+test "a rest period goes on through midnight, a clock change and entries that touch" {
+  sheets = "Ana,1970-01-01,00:00-04:00;22:00-23:00;23:00-24:00\nAna,1970-01-02,00:00-03:00"
+  ana = reviews_against(one_period, "1970-01-02 02:00,1970-01-02 01:00,clock change", sheets)[0]
+
+  // It lasts just six real hours, so it's only too short in the windows that start inside it.
+  expect ana.limits[0].shortfalls.map(each => (each.first_start, each.last_start))
+    == [(22 * 60 + 1, 25 * 60)]
 }

@@ -1,4 +1,5 @@
 // Adds up one person's rest in every window of a given length, and compares it with a limit.
+import ./periods { PeriodCount }
 
 // What's known of one minute of a person's time. The columns say whether the sheet shows rest,
 // whether it's sure that they rested, whether it's sure that they worked, and whether there's a
@@ -34,7 +35,14 @@ pub fn Minute.disproved(self) -> Minute {
 }
 
 // At least `rest` minutes of rest in any `window` minutes.
-pub data Limit { window: Size, rest: Size } where 0 < rest <= window
+pub data Limit {
+  window: Size,
+  rest: Size,
+  max_periods: PeriodCount? = none,  // Only this many of a window's rest periods count.
+} where 0 < rest <= window
+
+// Whether all rest counts, however it's split.
+pub fn Limit.is_plain(self) -> Bool { @max_periods is none }
 
 // The minutes of rest in one window. The corrected total is from `least` to `most`.
 pub data Totals { declared: Int, least: Int, most: Int, without_sheet: Int }

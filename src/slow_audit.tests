@@ -90,31 +90,100 @@ fn Tally.between(self, start: Int, end: Int) -> Int {
   @before[end.clamp(0, @before.size - 1)] - @before[start.clamp(0, @before.size - 1)]
 }
 
-// One person's time.
+fn Tally.has(self, minute: Int) -> Bool { @between(minute, minute + 1) == 1 }
+
+// The rest periods in some real minutes. Each has its first minute and the one after its last.
+type Rests { list: List<(Int, Int)> }
+
+fn Rests.of(start: Int, end: Int, is_rest: fn(Int) -> Bool) -> Rests {
+  var list = List<(Int, Int)>(), first = start
+  for minute in start..=end {
+    if minute < end and is_rest(minute) { continue }
+    if minute > first { list.push((first, minute)) }
+    first = minute + 1
+  }
+
+  Rests { list }
+}
+
+// Cuts them off at a window's ends, and joins the pieces that hold its first and last minutes.
+fn Rests.lengths(self, start: Int, end: Int) -> List<Int> {
+  var lengths = List<Int>(), holds_first = false
+  for (from, to) in @list {
+    if to <= start or from >= end { continue }
+    length = min(to, end) - max(from, start)
+    if holds_first and to >= end { lengths[0] += length } else { lengths.push(length) }
+    if from <= start { holds_first = true }
+  }
+
+  lengths.sort_by(length => -length)
+  lengths
+}
+
+fn Rests.figure(self, start: Int, limit: Limit) -> Int {
+  lengths = @lengths(start, start + limit.window)
+  lengths.first_items(limit.max_periods else lengths.size).sum()
+}
+
+// One person's time, as one limit sees it.
 pub type Record {
+  limit: Limit,
+  period: (Int, Int),
   aboard: Tally,
   declared: Tally,
   sure_rest: Tally,
   sure_work: Tally,
   with_sheet: Tally,
+  declared_rests: Rests,
+  sure_rests: Rests,
+  possible_rests: Rests,
 }
 
-pub fn Record.of(person: Size, sailor: Sailor, found: [Finding]) -> Record {
-  sheet = sailor.sheet
+pub fn Record.of(
+  person: Size,
+  sailor: Sailor,
+  found: [Finding],
+  limit: Limit,
+  period: (Int, Int),
+) -> Record {
+  (sheet, window) = (sailor.sheet, limit.window)
+  declared = Tally.of(sheet.size, at => sheet[at] == :rest)
+  sure_rest = Tally.of(sheet.size, at => {
+    sheet[at] == :rest and not found[at].named.has(person) and not found[at].group.has(person)
+  })
+
+  sure_work = Tally.of(sheet.size, at => sheet[at] == :work or found[at].named.has(person))
   Record {
+    limit,
+    period,
     aboard: Tally.of(sheet.size, at => sailor.is_aboard(at)),
-    declared: Tally.of(sheet.size, at => sheet[at] == :rest),
-    sure_rest: Tally.of(sheet.size, at => {
-      sheet[at] == :rest and not found[at].named.has(person) and not found[at].group.has(person)
-    }),
-    sure_work: Tally.of(sheet.size, at => sheet[at] == :work or found[at].named.has(person)),
+    declared,
+    sure_rest,
+    sure_work,
     with_sheet: Tally.of(sheet.size, at => sheet[at] != :no_sheet),
+    declared_rests: Rests.of(0, sheet.size, at => declared.has(at)),
+    sure_rests: Rests.of(0, sheet.size, at => sure_rest.has(at)),
+    possible_rests: Rests.of(period.0 - 3 * window, period.1 + 3 * window, at => {
+      not (sure_work.has(at) and period.0 - window <= at < period.1 + window)
+    }),
   }
 }
 
-// Nothing counts as known from `known_until` on.
-pub fn Record.totals(self, start: Int, window: Int, known_until: Int) -> Totals {
-  end = min(start + window, known_until)
+pub fn Record.totals(self, start: Int) -> Totals {
+  plain = @plain_totals(start)
+  if @limit.max_periods is none { return plain }
+  Totals {
+    ..plain,
+    declared: @declared_rests.figure(start, @limit),
+    least: @sure_rests.figure(start, @limit),
+    most: @possible_rests.figure(start, @limit),
+  }
+}
+
+// Nothing counts as known that's more than a window's length after the period.
+fn Record.plain_totals(self, start: Int) -> Totals {
+  window = @limit.window
+  end = min(start, @period.1) + window
   Totals {
     declared: @declared.between(start, end),
     least: @sure_rest.between(start, end),
@@ -165,12 +234,13 @@ fn shortfall_of(run: [Window]) -> Shortfall {
   }
 }
 
-pub fn Record.review(self, limit: Limit, period: (Int, Int)) -> (Lowest?, List<Shortfall>) {
+pub fn Record.review(self) -> (Lowest?, List<Shortfall>) {
+  (limit, period) = (@limit, @period)
   always = @starts(limit.window, period, reach: 0)
   further = @starts(limit.window, period, reach: limit.window)
   var all = List<Window>(), runs = List<List<Window>>()
   for start in period.0 - limit.window..period.1 + limit.window {
-    totals = @totals(start, limit.window, period.1 + limit.window)
+    totals = @totals(start)
     window = Window { start, totals, verdict: verdict_on(totals, limit) }
     if not (always.has(start) or (further.has(start) and window.verdict == :falls_short)) {
       continue

@@ -14,6 +14,7 @@ const departure = 4 * day
 type Hour = Int where 0 <= it < 240
 type Hours = Int where 0 <= it <= 12
 type Minutes = Int where 0 <= it < 60
+type Periods = Int where 1 <= it <= 4
 
 // A time after the departure, or a length. It wraps round if the voyage is shorter.
 data Time { hour: Hour, minute: Minutes }
@@ -54,12 +55,16 @@ table Drift | minutes: Int {
 
 data Job { stint: Stint, drift: Drift?, needs: [Need; 3] }
 
+// One more limit is like the first or the last, but looks at how the rest is split.
+data Split { is_like_last: Bool, max_periods: Periods? }
+
 pub type Draw {
   changes: [(Time, Shift); 2],
   hands: [Hand; 4],
   jobs: [Job; 3],
   limit: (Time, Time),
   weekly_rest: Time?,
+  split: Split,
   marks_every_time: Bool,  // A time that the clock only reached once may still have a (1).
 }
 
@@ -75,7 +80,7 @@ pub type Sailor {
 
 pub data Operation { name: Text, start: Int, end: Int, needs: List<Size> }
 
-pub data Limit { window: Int, rest: Int }
+pub data Limit { window: Int, rest: Int, max_periods: Int? = none }
 
 pub data Voyage {
   length: Int,
@@ -136,6 +141,8 @@ pub fn Voyage.of(draw: Draw, days: Int) -> Voyage {
 
   voyage.limits.push(Limit.of(max(draw.limit.0.minutes() % (2 * day), 1), draw.limit.1))
   if draw.weekly_rest is some(rest) { voyage.limits.push(Limit.of(7 * day, rest)) }
+  like = voyage.limits[if draw.split.is_like_last { voyage.limits.size - 1 } else { 0 }]
+  voyage.limits.push_unique(Limit { ..like, max_periods: draw.split.max_periods })
   voyage
 }
 
@@ -263,13 +270,17 @@ fn Voyage.sheet_rows(self, person: Int) -> Text {
     .join("")
 }
 
+fn Limit.row(self) -> Text {
+  "{@window}m,{@rest}m,{@max_periods.map(count => "{count}") else ""}\n"
+}
+
 pub fn Voyage.files(self) -> Files {
   var files = Files {
     crew: "name,roles,joined,left\n",
     sheets: "name,date,rest\n",
     log: "start,end,event\n",
     needs: "operation,role,count\n",
-    limits: "window,min_rest\n" + @limits.map(limit => "{limit.window}m,{limit.rest}m\n").join(""),
+    limits: "window,min_rest,max_periods\n" + @limits.map(limit => limit.row()).join(""),
   }
 
   for person, sailor in @sailors {
