@@ -44,12 +44,14 @@ pub fn Audit.is_clear(self) -> Bool {
 
 fn read_limits(text: Str) -> List<Limit> {
   var limits = List<Limit>()
-  each_row("limits.csv", text, ["window", "min_rest"], optional: ["max_periods"], row => {
+  optional = ["max_periods", "shortest"]
+  each_row("limits.csv", text, ["window", "min_rest"], optional, row => {
     (window, rest) = (read_length(row.cell("window")), read_length(row.cell("min_rest")))
     if rest > window { fail mistake("the rest is longer than its window") }
     if window > ten_years { fail mistake("the window is longer than ten years") }
     max_periods = read_max_periods(row.cell("max_periods"))
-    limits.push_unique(Limit { window, rest, max_periods })
+    shortest = read_shortest(row.cell("shortest"), window)
+    limits.push_unique(Limit { window, rest, max_periods, shortest })
   })
 
   if limits.is_empty() { fail bad_file("limits.csv", "there are no rows") }
@@ -60,4 +62,11 @@ fn read_max_periods(text: Str) -> PeriodCount? {
   if text.is_empty() { return none }
   if text.to_int() is some(count) and count >= 1 { return count }
   fail mistake("\"{text}\" isn't a number of periods such as 1 or 2")
+}
+
+fn read_shortest(text: Str, window: Int) -> Size? {
+  if text.is_empty() { return none }
+  shortest = read_length(text)
+  if shortest > window { fail mistake("the shortest rest is longer than its window") }
+  shortest
 }

@@ -399,3 +399,29 @@ test "max_periods is blank, or a whole number from 1 on" with scenarios {
     expect_refusal(["limits.csv:3: \"{bad}\" isn't a number of periods such as 1 or 2"])
   })
 }
+
+test "shortest is blank, or a length that fits in the window" with scenarios {
+  with_ship(() => {
+    write_file("ship/limits.csv", "window,min_rest,shortest\n24h,1h,\n24h,1h,90m\n24h,1h,1d\n")
+    expect_finding("1h in 24h                              10h       10h        met\n")
+    expect_finding("1h in 24h, ignoring rests under 1h30m  10h       10h        met\n")
+    expect_finding("1h in 24h, ignoring rests under 24h    0h        0h to 10h  may fall short\n")
+
+    write_file("ship/limits.csv", "window,min_rest,shortest\n24h,1h,24h1m\n24h,1h,0m\n24h,1h,1\n")
+    expect_refusal([
+      "limits.csv:2: the shortest rest is longer than its window",
+      "limits.csv:3: \"0m\" isn't a length in whole minutes such as 10h, 10h30m or 7d",
+      "limits.csv:4: \"1\" isn't a length in whole minutes such as 10h, 10h30m or 7d",
+    ])
+  })
+}
+
+test "limits are one only if all four of their values agree" with scenarios {
+  with_ship(() => {
+    rows = "24h,10h,2,1h\n1d,600m,2,60m\n24h,10h,2,\n24h,10h,,1h\n24h,10h,3,1h\n24h,10h,2,2h\n"
+    write_file("ship/limits.csv", "window,min_rest,max_periods,shortest\n{rows}")
+    report = run_command("ship").stdout
+    expect report.count("10h in 24h") == 5
+    expect report.count("10h in 24h, in 2 periods, ignoring rests under 1h") == 1
+  })
+}

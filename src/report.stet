@@ -63,6 +63,7 @@ fn limit_text(limit: Limit) -> Text {
     name.add(if count == 1 { ", in 1 period" } else { ", in {count} periods" })
   }
 
+  if limit.shortest is some(length) { name.add(", ignoring rests under {length_text(length)}") }
   name
 }
 

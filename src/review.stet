@@ -376,10 +376,19 @@ fn Case.totals_from(self, starts: Span) -> List<Totals> {
 fn Case.figures_from(self, starts: Span, basis: Basis) -> List<Int> {
   seen = Span { start: starts.start, end: starts.end - 1 + @limit.window }
   var counted = List.filled(seen.length(), true)
-  mark(edit counted, seen, Spans.of(@unrested(seen, basis)), _ => false)
+  mark(edit counted, seen, @uncounted(seen, basis), _ => false)
 
   // A window can't have more periods than minutes.
   periods.rolling_figures(counted, @limit.window, @limit.max_periods else @limit.window)
+}
+
+// Returns the minutes that aren't rest, or are in too short a rest. It's only right inside
+// `bounds`.
+fn Case.uncounted(self, bounds: Span, basis: Basis) -> Spans {
+  // A rest goes by its whole length, so this looks far enough out to tell whether it's too short.
+  shortest = @limit.shortest else 1
+  around = Span { start: bounds.start - shortest, end: bounds.end + shortest }
+  Spans.bridging(@unrested(around, basis), shortest)
 }
 
 // Returns the parts of `bounds` that aren't rest on this basis, in any order.

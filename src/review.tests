@@ -109,3 +109,29 @@ test "a rest period goes on through midnight, a clock change and entries that to
   expect ana.limits[0].shortfalls.map(each => (each.first_start, each.last_start))
     == [(22 * 60 + 1, 25 * 60)]
 }
+
+const whole_hours = Limit { window: 24 * 60, rest: 600, shortest: 60 }
+
+test "a rest of exactly the shortest length counts, and one that's a minute less doesn't" {
+  ana = reviews_against(whole_hours, "", "Ana,1970-01-01,01:00-02:00;03:00-03:59")[0]
+  expect ana.limits[0].lowest == Lowest { declared: 60, least: 60, most: 60 }
+}
+
+test "a short rest at either end of the sheets may have been longer" {
+  sheets = "Ana,1970-01-01,00:00-00:20;23:30-24:00"
+  expect reviews_against(whole_hours, "", sheets)[0].limits[0].lowest
+    == Lowest { declared: 0, least: 0, most: 50 }
+
+  // The log can show that it wasn't.
+  ana = reviews_against(whole_hours, "1969-12-31 23:00,1969-12-31 23:21,pilotage", sheets)[0]
+  expect ana.limits[0].shortfalls.map(each => each.worst.most) == [0]
+}
+
+test "work that's more than a window from the period doesn't end a rest" {
+  limit = Limit { window: 120, rest: 120, shortest: 60 }
+  log = "1970-01-02 00:00,1970-01-02 01:30,pilotage\n1970-01-02 02:00,1970-01-02 03:00,pilotage"
+  sheets = "Ana,1970-01-01,00:00-24:00"
+  expect reviews_against(limit, log, sheets)[0].limits[0].lowest?.most == 30
+  expect reviews_against(limit, log.replace("02:00", "01:59"), sheets)[0].limits[0].lowest?.most
+    == 0
+}

@@ -39,10 +39,11 @@ pub data Limit {
   window: Size,
   rest: Size,
   max_periods: PeriodCount? = none,  // Only this many of a window's rest periods count.
-} where 0 < rest <= window
+  shortest: Size? = none,            // A rest period that's shorter than this doesn't count.
+} where 0 < rest <= window and 0 < (shortest else 1) <= window
 
 // Whether all rest counts, however it's split.
-pub fn Limit.is_plain(self) -> Bool { @max_periods is none }
+pub fn Limit.is_plain(self) -> Bool { @max_periods is none and @shortest is none }
 
 // The minutes of rest in one window. The corrected total is from `least` to `most`.
 pub data Totals { declared: Int, least: Int, most: Int, without_sheet: Int }

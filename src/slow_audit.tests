@@ -106,11 +106,13 @@ fn Rests.of(start: Int, end: Int, is_rest: fn(Int) -> Bool) -> Rests {
   Rests { list }
 }
 
-// Cuts them off at a window's ends, and joins the pieces that hold its first and last minutes.
-fn Rests.lengths(self, start: Int, end: Int) -> List<Int> {
+// Drops the short ones, cuts the others off at a window's ends, and joins the pieces that hold its
+// first and last minutes.
+fn Rests.lengths(self, start: Int, limit: Limit) -> List<Int> {
+  end = start + limit.window
   var lengths = List<Int>(), holds_first = false
   for (from, to) in @list {
-    if to <= start or from >= end { continue }
+    if to - from < (limit.shortest else 0) or to <= start or from >= end { continue }
     length = min(to, end) - max(from, start)
     if holds_first and to >= end { lengths[0] += length } else { lengths.push(length) }
     if from <= start { holds_first = true }
@@ -121,7 +123,7 @@ fn Rests.lengths(self, start: Int, end: Int) -> List<Int> {
 }
 
 fn Rests.figure(self, start: Int, limit: Limit) -> Int {
-  lengths = @lengths(start, start + limit.window)
+  lengths = @lengths(start, limit)
   lengths.first_items(limit.max_periods else lengths.size).sum()
 }
 
@@ -171,7 +173,7 @@ pub fn Record.of(
 
 pub fn Record.totals(self, start: Int) -> Totals {
   plain = @plain_totals(start)
-  if @limit.max_periods is none { return plain }
+  if @limit.max_periods is none and @limit.shortest is none { return plain }
   Totals {
     ..plain,
     declared: @declared_rests.figure(start, @limit),

@@ -56,7 +56,7 @@ table Drift | minutes: Int {
 data Job { stint: Stint, drift: Drift?, needs: [Need; 3] }
 
 // One more limit is like the first or the last, but looks at how the rest is split.
-data Split { is_like_last: Bool, max_periods: Periods? }
+data Split { is_like_last: Bool, max_periods: Periods?, shortest: Time? }
 
 pub type Draw {
   changes: [(Time, Shift); 2],
@@ -80,7 +80,7 @@ pub type Sailor {
 
 pub data Operation { name: Text, start: Int, end: Int, needs: List<Size> }
 
-pub data Limit { window: Int, rest: Int, max_periods: Int? = none }
+pub data Limit { window: Int, rest: Int, max_periods: Int? = none, shortest: Int? = none }
 
 pub data Voyage {
   length: Int,
@@ -101,6 +101,11 @@ fn Stint.length(self) -> Int { max(@hours * 60 + @minutes, 1) }
 
 fn Limit.of(window: Int, rest: Time) -> Limit {
   Limit { window, rest: max(rest.minutes() % (window + 1), 1) }
+}
+
+fn Limit.with_split(self, split: Split) -> Limit {
+  shortest = split.shortest.map(time => time.minutes() % min(@window, day) + 1)
+  Limit { ..self, max_periods: split.max_periods, shortest }
 }
 
 pub fn Voyage.of(draw: Draw, days: Int) -> Voyage {
@@ -142,7 +147,7 @@ pub fn Voyage.of(draw: Draw, days: Int) -> Voyage {
   voyage.limits.push(Limit.of(max(draw.limit.0.minutes() % (2 * day), 1), draw.limit.1))
   if draw.weekly_rest is some(rest) { voyage.limits.push(Limit.of(7 * day, rest)) }
   like = voyage.limits[if draw.split.is_like_last { voyage.limits.size - 1 } else { 0 }]
-  voyage.limits.push_unique(Limit { ..like, max_periods: draw.split.max_periods })
+  voyage.limits.push_unique(like.with_split(draw.split))
   voyage
 }
 
@@ -271,7 +276,9 @@ fn Voyage.sheet_rows(self, person: Int) -> Text {
 }
 
 fn Limit.row(self) -> Text {
-  "{@window}m,{@rest}m,{@max_periods.map(count => "{count}") else ""}\n"
+  max_periods = @max_periods.map(count => "{count}") else ""
+  shortest = @shortest.map(length => "{length}m") else ""
+  "{@window}m,{@rest}m,{max_periods},{shortest}\n"
 }
 
 pub fn Voyage.files(self) -> Files {
@@ -280,7 +287,7 @@ pub fn Voyage.files(self) -> Files {
     sheets: "name,date,rest\n",
     log: "start,end,event\n",
     needs: "operation,role,count\n",
-    limits: "window,min_rest,max_periods\n" + @limits.map(limit => limit.row()).join(""),
+    limits: "window,min_rest,max_periods,shortest\n" + @limits.map(limit => limit.row()).join(""),
   }
 
   for person, sailor in @sailors {
