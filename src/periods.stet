@@ -1,4 +1,5 @@
 // Adds up the longest few rest periods in every window of a given length.
+import ./spans { Span }
 
 pub type PeriodCount = Int where it >= 1
 
@@ -73,4 +74,14 @@ pub fn rolling_figures(rested: [Bool], length: Size, max_periods: PeriodCount) -
   }
 
   figures
+}
+
+// Takes the rest in one window, in order. Returns the lengths of its periods, longest first.
+pub fn lengths_in(window: Span, pieces: [Span]) -> List<Int> {
+  var lengths = pieces.map(piece => piece.length())
+  if pieces is [first, .., last] and first.start == window.start and last.end == window.end {
+    lengths[0] += lengths.remove(lengths.size - 1)
+  }
+
+  lengths.sorted_by(length => -length)
 }

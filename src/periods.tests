@@ -48,3 +48,15 @@ test "more rest never lowers a figure, and none is above the plain total" (
   expect figure <= rolling_figures(more, 30, count)[0]
   expect figure <= rested.count(is_rest => is_rest)
 }
+
+fn lengths_of(pieces: [(Int, Int)]) -> List<Int> {
+  lengths_in(Span { start: 0, end: 20 }, pieces.map(((start, end)) => Span { start, end }))
+}
+
+test "the pieces at a window's ends are listed as one period only if they hold both" {
+  expect lengths_of([(0, 2), (5, 9), (17, 20)]) == [5, 4]
+  expect lengths_of([(1, 2), (5, 9), (17, 20)]) == [4, 3, 1]
+  expect lengths_of([(0, 2), (5, 9), (17, 19)]) == [4, 2, 2]
+  expect lengths_of([(0, 20)]) == [20]
+  expect lengths_of([]) == []
+}

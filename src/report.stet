@@ -200,8 +200,15 @@ fn shortfall_lines(audit: Audit, shortfall: Shortfall) -> List<Text> {
     totals.add(", with no sheet for {length_text(worst.without_sheet)}")
   }
 
-  [
+  var lines: List<Text> = [
     "  {verdict} in {windows}",
     "    Worst, from {time_text(audit, shortfall.worst_start)}: {totals}",
   ]
+  if shortfall.worst_periods is some(lengths) {
+    side = if shortfall.verdict == :falls_short { "best" } else { "worst" }
+    listed = if lengths.is_empty() { "none" } else { lengths.map(length_text).join(", ") }
+    lines.push("    Rest periods at {side}: {listed}")
+  }
+
+  lines
 }

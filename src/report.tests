@@ -105,6 +105,12 @@ fn expect_shortfall(edit lines: List<Text>, shortfall: Shortfall, limit: Limit, 
   }
 
   expect lines.remove(0) == "Worst, from {voyage.at(shortfall.worst_start)}: {totals}"
+  if limit.max_periods is none { return }
+
+  lengths = shortfall.worst_periods else panic("a limit with max_periods lists them")
+  side = if worst.most < limit.rest { "best" } else { "worst" }
+  listed = lengths.map(length => length_text(length)).join(", ")
+  expect lines.remove(0) == "Rest periods at {side}: {if listed == "" { "none" } else { listed }}"
 }
 
 fn expect_shortfalls(take lines: List<Text>, audit: Audit, voyage: Voyage) {

@@ -15,6 +15,7 @@ pub data Shortfall {
   last_start: Int,
   worst_start: Int,
   worst: Totals,
+  worst_periods: List<Int>? = none,  // This is none unless the limit has `max_periods`.
 }
 
 // The lowest of each total. They may come from different windows.
@@ -267,7 +268,7 @@ fn review_limit(case: Case) -> LimitReview {
     }
 
     prove case.is_reviewed(starts.start)
-    review.add(starts.start, case.totals_from(starts), proof_only(case))
+    review.add(starts.start, case.totals_from(starts), case)
   }
 
   prove every start: Int {
@@ -382,6 +383,15 @@ fn Case.figures_from(self, starts: Span, basis: Basis) -> List<Int> {
   periods.rolling_figures(counted, @limit.window, @limit.max_periods else @limit.window)
 }
 
+// Returns the lengths of a window's rest periods: at best if it falls short, and otherwise at
+// worst.
+fn Case.periods_behind(self, verdict: Verdict, start: Int) -> List<Int>? {
+  if @limit.max_periods is none { return none }
+  window = Span { start, end: start + @limit.window }
+  uncounted = @uncounted(window, if verdict == :falls_short { :possible } else { :sure })
+  periods.lengths_in(window, uncounted.holes(window))
+}
+
 // Returns the minutes that aren't rest, or are in too short a rest. It's only right inside
 // `bounds`.
 fn Case.uncounted(self, bounds: Span, basis: Basis) -> Spans {
@@ -478,7 +488,7 @@ fn mark<T: Plain + Equal>(edit minutes: List<T>, stretch: Span, spans: Spans, ch
 }
 
 // Takes in the windows that start at each minute from `start` on.
-fn LimitReview.add(edit self, start: Int, windows: [Totals], case: ProofOnly<Case>) {
+fn LimitReview.add(edit self, start: Int, windows: [Totals], case: Case) {
   proved require @limit == case.limit and case.reaches(@lowest)
   proved require every at, totals in windows {
     case.is_reviewed(start + at) and case.has_totals(start + at, totals)
@@ -531,6 +541,7 @@ fn LimitReview.add(edit self, start: Int, windows: [Totals], case: ProofOnly<Cas
       last_start: start + run.last,
       worst_start: start + run.worst,
       worst: windows[run.worst],
+      worst_periods: case.periods_behind(run.verdict, start + run.worst),
     })
   }
 }

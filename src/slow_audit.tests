@@ -220,19 +220,21 @@ fn verdict_on(totals: Totals, limit: Limit) -> Verdict {
   if totals.most >= limit.rest { :may_fall_short } else { :falls_short }
 }
 
-fn shortfall_of(run: [Window]) -> Shortfall {
+fn Record.shortfall_of(self, run: [Window]) -> Shortfall {
   worst = run.min_by(each => if each.verdict == :falls_short {
     (each.totals.most, each.totals.least)
   } else {
     (each.totals.least, each.totals.most)
   }) else panic("no run is empty")
 
+  rests = if worst.verdict == :falls_short { @possible_rests } else { @sure_rests }
   Shortfall {
     verdict: worst.verdict,
     first_start: run[0].start,
     last_start: run[run.size - 1].start,
     worst_start: worst.start,
     worst: worst.totals,
+    worst_periods: @limit.max_periods.map(_ => rests.lengths(worst.start, @limit)),
   }
 }
 
@@ -255,7 +257,7 @@ pub fn Record.review(self) -> (Lowest?, List<Shortfall>) {
     all.push(window)
   }
 
-  (lowest_of(all), runs.filter(run => run[0].verdict != :met).map(run => shortfall_of(run)))
+  (lowest_of(all), runs.filter(run => run[0].verdict != :met).map(run => @shortfall_of(run)))
 }
 
 fn lowest_of(windows: [Window]) -> Lowest? {
