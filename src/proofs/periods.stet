@@ -1,0 +1,152 @@
+// Why a window that's moved a minute at a time keeps the right figure.
+part of periods
+
+spec fn positive(lengths: [Int]) -> [Int] { lengths.filter(length => length > 0) }
+
+spec fn is_ranked(lengths: [Int]) -> Bool {
+  (every length in lengths { length > 0 }) and every j in 0..lengths.size {
+    every i in 0..j { lengths[i] >= lengths[j] }
+  }
+}
+
+spec fn Ranking.is_right(self) -> Bool {
+  is_ranked(@lengths) and @total == longest(@lengths, @count)
+}
+
+spec fn Window.is_right(self, max_periods: Int) -> Bool {
+  @runs.items().size >= 1
+    and (every run in @runs.items() { run >= 0 })
+    and @inner.count == max_periods
+    and @inner.is_right()
+    and is_permutation(@inner.lengths, positive(inner_runs(@runs.items())))
+}
+
+spec fn shortened(runs: [Int]) -> [Int] {
+  first = runs.first() else return []
+  if first > 0 { [first - 1] + runs[1..] } else { runs[1..] }
+}
+
+proof fn runs_from_the_front(is_rest: Bool, others: [Bool]) {
+  claim runs_of([is_rest] + others)
+    == if is_rest { [runs_of(others)[0] + 1] + runs_of(others)[1..] } else { [0] + runs_of(others) }
+
+  if others.size > 0 {
+    runs_from_the_front(is_rest, others[..others.size - 1])
+    prove ([is_rest] + others)[..others.size] == [is_rest] + others[..others.size - 1]
+  }
+}
+
+proof fn first_minute_is_dropped(rested: [Bool]) {
+  require rested.size > 0
+  claim runs_of(rested) != [0] and shortened(runs_of(rested)) == runs_of(rested[1..])
+
+  runs_from_the_front(rested[0], rested[1..])
+  prove rested == [rested[0]] + rested[1..]
+}
+
+// ## The longest few of some lengths
+
+proof fn more_count_for_more(lengths: [Int], count: Int) {
+  claim longest(lengths, count - 1) <= longest(lengths, count)
+
+  if lengths.size > 0 {
+    more_count_for_more(lengths[..lengths.size - 1], count)
+    more_count_for_more(lengths[..lengths.size - 1], count - 1)
+  }
+}
+
+proof fn one_more(lengths: [Int], length: Int, count: Int) {
+  claim longest(lengths + [length], count)
+    == if count <= 0 {
+      0
+    } else {
+      max(longest(lengths, count), longest(lengths, count - 1) + length)
+    }
+
+  prove (lengths + [length])[..lengths.size] == lengths
+}
+
+proof fn any_may_be_last(lengths: [Int], at: Int, count: Int) {
+  require 0 <= at < lengths.size
+  claim longest(lengths, count) == longest(lengths.without(at) + [lengths[at]], count)
+
+  last = lengths.size - 1
+  if at == last {
+    prove lengths.without(at) + [lengths[at]] == lengths
+  } else {
+    others = lengths[..last].without(at)
+    prove lengths.without(at) == others + [lengths[last]]
+    any_may_be_last(lengths[..last], at, count)
+    any_may_be_last(lengths[..last], at, count - 1)
+    one_more(others, lengths[at], count)
+    one_more(others, lengths[at], count - 1)
+    one_more(others, lengths[last], count)
+    one_more(others, lengths[last], count - 1)
+    one_more(lengths.without(at), lengths[at], count)
+  }
+}
+
+proof fn order_is_ignored(a: [Int], b: [Int], count: Int) {
+  require is_permutation(a, b)
+  decreases a.size
+  claim longest(a, count) == longest(b, count)
+
+  permutation_size(a, b)
+  permutation_has_same_items(a, b)
+  if a.last() is some(last) and b.find_where(each => each == last) is some(at) {
+    prove a == a[..a.size - 1] + [last]
+    prove is_permutation(b.without(at) + [last], b)
+    prove is_permutation(a[..a.size - 1], b.without(at))
+    order_is_ignored(a[..a.size - 1], b.without(at), count)
+    order_is_ignored(a[..a.size - 1], b.without(at), count - 1)
+    any_may_be_last(b, at, count)
+    one_more(b.without(at), last, count)
+  }
+}
+
+proof fn zeros_are_ignored(lengths: [Int], count: Int) {
+  claim longest(positive(lengths), count) == longest(lengths, count)
+
+  if lengths.last() is some(last) {
+    others = lengths[..lengths.size - 1]
+    zeros_are_ignored(others, count)
+    zeros_are_ignored(others, count - 1)
+    more_count_for_more(others, count)
+    one_more(positive(others), last, count)
+    prove lengths == others + [last]
+    prove positive(lengths) == if last > 0 { positive(others) + [last] } else { positive(others) }
+  }
+}
+
+// So `longest` is the total of the first few, once they're in order.
+proof fn longest_come_first(lengths: [Int], count: Int) {
+  require is_ranked(lengths), count >= 1
+  claim longest(lengths, count) == longest(lengths, count - 1) + (lengths.get(count - 1) else 0)
+
+  if lengths.size > 0 {
+    longest_come_first(lengths[..lengths.size - 1], count)
+    if count > 1 { longest_come_first(lengths[..lengths.size - 1], count - 1) }
+  }
+}
+
+proof fn gain_is_right(lengths: [Int], count: Int, length: Int) {
+  require is_ranked(lengths), count >= 1
+  claim longest(lengths + [length], count)
+    == longest(lengths, count) + max(length - (lengths.get(count - 1) else 0), 0)
+
+  longest_come_first(lengths, count)
+  one_more(lengths, length, count)
+}
+
+proof fn ranking_gives_figure(ranked: [Int], inner: [Int], count: Int, ends: Int) {
+  require is_ranked(ranked), count >= 1, is_permutation(ranked, positive(inner))
+  claim longest(inner + [ends], count)
+    == longest(ranked, count) + max(ends - (ranked.get(count - 1) else 0), 0)
+
+  longest_come_first(ranked, count)
+  one_more(inner, ends, count)
+  order_is_ignored(ranked, positive(inner), count)
+  order_is_ignored(ranked, positive(inner), count - 1)
+  zeros_are_ignored(inner, count)
+  zeros_are_ignored(inner, count - 1)
+}
