@@ -150,3 +150,67 @@ proof fn ranking_gives_figure(ranked: [Int], inner: [Int], count: Int, ends: Int
   zeros_are_ignored(inner, count)
   zeros_are_ignored(inner, count - 1)
 }
+
+// ## Why more rest never lowers a figure
+
+proof fn runs_from_the_back(others: [Bool], is_rest: Bool) {
+  claim runs_of(others + [is_rest]) == extended(runs_of(others), is_rest)
+
+  prove (others + [is_rest])[..others.size] == others
+}
+
+proof fn turning_changes_nothing(is_rest: Bool, others: [Bool], count: Int) {
+  claim figure_of([is_rest] + others, count) == figure_of(others + [is_rest], count)
+
+  runs = runs_of(others)
+  runs_from_the_front(is_rest, others)
+  runs_from_the_back(others, is_rest)
+  if is_rest {
+    prove joined([runs[0] + 1] + runs[1..]) == joined(extended(runs, true))
+  } else {
+    prove joined([0] + runs) == runs
+    prove joined(runs + [0]) == runs.without(0) + [runs[0]]
+    any_may_be_last(runs, 0, count)
+  }
+}
+
+// Rest in the last minute joins the period before it to the first one.
+proof fn last_minute_helps(others: [Bool], count: Int) {
+  claim figure_of(others + [false], count) <= figure_of(others + [true], count)
+
+  runs = runs_of(others)
+  (first, last) = (runs[0], runs[runs.size - 1])
+  runs_from_the_back(others, false)
+  runs_from_the_back(others, true)
+  if runs.size == 1 {
+    prove joined(runs + [0]) == [first] and joined(extended(runs, true)) == [first + 1]
+    one_more([], first, count)
+    one_more([], first + 1, count)
+  } else {
+    inner = inner_runs(runs)
+    prove joined(runs + [0]) == inner + [last] + [first]
+    prove joined(extended(runs, true)) == inner + [first + last + 1]
+    one_more(inner + [last], first, count)
+    one_more(inner, last, count)
+    one_more(inner, last, count - 1)
+    one_more(inner, first + last + 1, count)
+    more_count_for_more(inner, count - 1)
+  }
+}
+
+proof fn runs_add_up(rested: [Bool]) {
+  claim runs_of(rested).sum() == rested.count(is_rest => is_rest)
+
+  if rested.size > 0 { runs_add_up(rested[..rested.size - 1]) }
+}
+
+proof fn sum_is_the_most(lengths: [Int], count: Int) {
+  require every length in lengths { length >= 0 }
+  claim longest(lengths, count) <= lengths.sum()
+  claim if count >= lengths.size { longest(lengths, count) == lengths.sum() }
+
+  if lengths.size > 0 {
+    sum_is_the_most(lengths[..lengths.size - 1], count)
+    sum_is_the_most(lengths[..lengths.size - 1], count - 1)
+  }
+}
