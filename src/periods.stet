@@ -42,6 +42,7 @@ pub spec fn is_within(less: [Bool], more: [Bool]) -> Bool {
 
 // Takes whether each minute of a window is rest.
 pub spec fn figure_of(rested: [Bool], max_periods: Int) -> Int {
+  opaque
   longest(joined(runs_of(rested)), max_periods)
 }
 
@@ -84,6 +85,14 @@ pub proof fn total_is_the_most(rested: [Bool], max_periods: Int) {
       prove runs == [runs[0]] + inner_runs(runs) + [runs[runs.size - 1]]
     }
   }
+}
+
+pub proof fn unbroken_rest_counts(rested: [Bool], max_periods: Int) {
+  require rested.all(is_rest => is_rest), max_periods >= 1
+  claim figure_of(rested, max_periods) == rested.size
+
+  is_one_run(rested)
+  one_more([], rested.size, max_periods)
 }
 
 // Keeps the total of the longest `count` of some periods, as they come and go.

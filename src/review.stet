@@ -153,26 +153,63 @@ spec fn Case.is_reviewed(self, start: Int) -> Bool {
     or (@fits_stretch(start, with_log: true) and @most(start) < @limit.rest)
 }
 
-spec fn Case.declared(self, start: Int) -> Int {
-  range_list(start, start + @limit.window).count(at => covers(@seafarer.rest.list, at))
+spec fn Case.is_rest(self, at: Int, basis: Basis) -> Bool {
+  match basis {
+    :declared => covers(@seafarer.rest.list, at)
+    :sure => surely_rested(@seafarer, @evidence, at)
+    :possible => not (@is_known(at, with_log: true) and surely_worked(@seafarer, @evidence, at))
+  }
 }
 
-spec fn Case.least(self, start: Int) -> Int {
-  range_list(start, start + @limit.window).count(at => surely_rested(@seafarer, @evidence, at))
+spec fn Case.counts(self, at: Int, basis: Basis) -> Bool {
+  @limit.counts(at, minute => @is_rest(minute, basis))
 }
 
-spec fn Case.most(self, start: Int) -> Int {
-  @limit.window - range_list(start, start + @limit.window)
-    .count(at => @is_known(at, with_log: true) and surely_worked(@seafarer, @evidence, at))
+spec fn Case.figure(self, start: Int, basis: Basis) -> Int {
+  opaque
+  @limit.figure(start, minute => @is_rest(minute, basis))
+}
+
+spec fn Case.declared(self, start: Int) -> Int { @figure(start, :declared) }
+
+spec fn Case.least(self, start: Int) -> Int { @figure(start, :sure) }
+
+spec fn Case.most(self, start: Int) -> Int { @figure(start, :possible) }
+
+// However each uncertain minute was really spent, the rest that the limit counts is within the
+// range. And a correction never puts the bottom above what was declared.
+pub proof fn range_holds_the_truth(case: Case, start: Int, rested: fn(Int) -> Bool) {
+  require every at in start - case.limit.window..start + 2 * case.limit.window {
+    rested(at) or not surely_rested(case.seafarer, case.evidence, at)
+  }
+
+  require every at in start - case.limit.window..start + 2 * case.limit.window {
+    not (rested(at) and surely_worked(case.seafarer, case.evidence, at))
+  }
+
+  claim case.least(start) <= case.limit.figure(start, rested) <= case.most(start)
+  claim case.least(start) <= case.declared(start)
+
+  rolling.more_rest_is_no_worse(case.limit, start, at => case.is_rest(at, :sure), rested)
+  rolling.more_rest_is_no_worse(case.limit, start, rested, at => case.is_rest(at, :possible))
+  rolling.more_rest_is_no_worse(
+    case.limit,
+    start,
+    at => case.is_rest(at, :sure),
+    at => case.is_rest(at, :declared),
+  )
+}
+
+spec fn Case.without_sheet(self, start: Int) -> Int {
+  @limit.window
+    - range_list(start, start + @limit.window).count(at => covers(@seafarer.recorded.list, at))
 }
 
 spec fn Case.has_totals(self, start: Int, totals: Totals) -> Bool {
   totals.declared == @declared(start)
     and totals.least == @least(start)
     and totals.most == @most(start)
-    and totals.without_sheet
-      == @limit.window
-        - range_list(start, start + @limit.window).count(at => covers(@seafarer.recorded.list, at))
+    and totals.without_sheet == @without_sheet(start)
 }
 
 // The window is in a shortfall if it may be under the limit, and has no total below the lowest.
@@ -350,6 +387,10 @@ fn Case.falling_short(self, starts: Span) -> List<Span> {
     covers(result, start) == (starts.start <= start < starts.end and @most(start) < @limit.rest)
   }
 
+  prove every start in starts.start..starts.end { @least(start) <= @most(start) } by {
+    least_is_at_most(self, start)
+  }
+
   rolling.shortfalls(@totals_from(starts), @limit)
     .filter(run => run.verdict == :falls_short)
     .map(run => Span { start: starts.start + run.first, end: starts.start + run.last + 1 })
@@ -362,7 +403,13 @@ fn Case.totals_from(self, starts: Span) -> List<Totals> {
   claim every at, totals in result { @has_totals(starts.start + at, totals) }
 
   var windows = @plain_totals_from(starts)
-  if @limit.is_plain() { return windows }
+  if @limit.is_plain() {
+    prove every at, totals in windows { @has_totals(starts.start + at, totals) } by {
+      plain_totals_are_figures(self, starts.start + at, totals)
+    }
+
+    return windows
+  }
 
   declared = @figures_from(starts, :declared)
   least = @figures_from(starts, :sure)
@@ -375,9 +422,21 @@ fn Case.totals_from(self, starts: Span) -> List<Totals> {
 }
 
 fn Case.figures_from(self, starts: Span, basis: Basis) -> List<Int> {
+  proved require @has_sheets_in_period()
+  claim result.size == starts.end - starts.start
+  claim every at, figure in result { figure == @figure(starts.start + at, basis) }
+
   seen = Span { start: starts.start, end: starts.end - 1 + @limit.window }
   var counted = List.filled(seen.length(), true)
   mark(edit counted, seen, @uncounted(seen, basis), _ => false)
+
+  prove every at, is_counted in counted { is_counted == @counts(seen.start + at, basis) }
+  prove every at in 0..starts.end - starts.start {
+    periods.figure_of(counted[at..at + @limit.window], @limit.max_periods else @limit.window)
+      == @figure(starts.start + at, basis)
+  } by {
+    figure_is_real(self, starts.start + at, counted[at..at + @limit.window], basis)
+  }
 
   // A window can't have more periods than minutes.
   periods.rolling_figures(counted, @limit.window, @limit.max_periods else @limit.window)
@@ -386,6 +445,8 @@ fn Case.figures_from(self, starts: Span, basis: Basis) -> List<Int> {
 // Returns the lengths of a window's rest periods: at best if it falls short, and otherwise at
 // worst.
 fn Case.periods_behind(self, verdict: Verdict, start: Int) -> List<Int>? {
+  proved require @has_sheets_in_period()
+
   if @limit.max_periods is none { return none }
   window = Span { start, end: start + @limit.window }
   uncounted = @uncounted(window, if verdict == :falls_short { :possible } else { :sure })
@@ -395,14 +456,29 @@ fn Case.periods_behind(self, verdict: Verdict, start: Int) -> List<Int>? {
 // Returns the minutes that aren't rest, or are in too short a rest. It's only right inside
 // `bounds`.
 fn Case.uncounted(self, bounds: Span, basis: Basis) -> Spans {
+  proved require @has_sheets_in_period()
+  claim every at in bounds.start..bounds.end { covers(result.list, at) != @counts(at, basis) }
+
   // A rest goes by its whole length, so this looks far enough out to tell whether it's too short.
   shortest = @limit.shortest else 1
   around = Span { start: bounds.start - shortest, end: bounds.end + shortest }
-  Spans.bridging(@unrested(around, basis), shortest)
+  unrested = @unrested(around, basis)
+  prove every at in bounds.start..bounds.end {
+    bridges(unrested, shortest, at) != @counts(at, basis)
+  } by {
+    short_rests_are_bridged(self, unrested, around, at, basis)
+  }
+
+  Spans.bridging(unrested, shortest)
 }
 
 // Returns the parts of `bounds` that aren't rest on this basis, in any order.
 fn Case.unrested(self, bounds: Span, basis: Basis) -> List<Span> {
+  proved require @has_sheets_in_period()
+  claim every at: Int {
+    covers(result, at) == (bounds.start <= at < bounds.end and not @is_rest(at, basis))
+  }
+
   rest = @seafarer.rest
   named = @evidence.must_have_worked
   match basis {
@@ -419,7 +495,7 @@ fn Case.unrested(self, bounds: Span, basis: Basis) -> List<Span> {
 fn Case.plain_totals_from(self, starts: Span) -> List<Totals> {
   proved require @has_sheets_in_period() and starts.start >= @period.start - @limit.window
   claim result.size == starts.end - starts.start
-  claim every at, totals in result { @has_totals(starts.start + at, totals) }
+  claim every at, totals in result { @has_plain_totals(starts.start + at, totals) }
 
   // A long window may run far past the last minute that's known.
   later =
@@ -429,7 +505,7 @@ fn Case.plain_totals_from(self, starts: Span) -> List<Totals> {
   minutes = minutes_in(seen, @seafarer, @evidence)
   windows = rolling.rolling_totals(minutes, @limit.window, starts.length())
 
-  prove every at, totals in windows { @has_totals(starts.start + at, totals) } by {
+  prove every at, totals in windows { @has_plain_totals(starts.start + at, totals) } by {
     totals_are_real(self, starts.start, minutes, at, totals)
   }
 
@@ -489,7 +565,7 @@ fn mark<T: Plain + Equal>(edit minutes: List<T>, stretch: Span, spans: Spans, ch
 
 // Takes in the windows that start at each minute from `start` on.
 fn LimitReview.add(edit self, start: Int, windows: [Totals], case: Case) {
-  proved require @limit == case.limit and case.reaches(@lowest)
+  proved require case.has_sheets_in_period() and @limit == case.limit and case.reaches(@lowest)
   proved require every at, totals in windows {
     case.is_reviewed(start + at) and case.has_totals(start + at, totals)
   }

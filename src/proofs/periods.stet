@@ -214,3 +214,10 @@ proof fn sum_is_the_most(lengths: [Int], count: Int) {
     sum_is_the_most(lengths[..lengths.size - 1], count - 1)
   }
 }
+
+proof fn is_one_run(rested: [Bool]) {
+  require rested.all(is_rest => is_rest)
+  claim runs_of(rested) == [rested.size]
+
+  if rested.size > 0 { is_one_run(rested[..rested.size - 1]) }
+}

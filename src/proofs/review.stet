@@ -76,6 +76,17 @@ proof fn same_count(
   }
 }
 
+spec fn Case.has_plain_totals(self, start: Int, totals: Totals) -> Bool {
+  window = range_list(start, start + @limit.window)
+  totals.declared == window.count(at => covers(@seafarer.rest.list, at))
+    and totals.least == window.count(at => surely_rested(@seafarer, @evidence, at))
+    and totals.most
+      == @limit.window - window.count(
+        at => @is_known(at, with_log: true) and surely_worked(@seafarer, @evidence, at)
+      )
+    and totals.without_sheet == @without_sheet(start)
+}
+
 proof fn totals_are_real(case: Case, first: Int, minutes: [Minute], offset: Int, totals: Totals) {
   require case.period.start - case.limit.window <= first
   require first + minutes.size <= case.period.end + case.limit.window
@@ -89,7 +100,7 @@ proof fn totals_are_real(case: Case, first: Int, minutes: [Minute], offset: Int,
 
   require 0 <= offset <= minutes.size
   require are_totals_of(totals, window_at(minutes, offset, case.limit.window), case.limit.window)
-  claim case.has_totals(first + offset, totals)
+  claim case.has_plain_totals(first + offset, totals)
 
   seen = window_at(minutes, offset, case.limit.window)
   start = first + offset
@@ -124,31 +135,115 @@ proof fn totals_are_real(case: Case, first: Int, minutes: [Minute], offset: Int,
   )
 }
 
+proof fn plain_totals_are_figures(case: Case, start: Int, totals: Totals) {
+  require case.limit.is_plain(), case.has_plain_totals(start, totals)
+  claim case.has_totals(start, totals)
+
+  window = range_list(start, start + case.limit.window)
+  plain_figure(case, start, :declared)
+  plain_figure(case, start, :sure)
+  plain_figure(case, start, :possible)
+  prove totals.declared == window.count(at => case.is_rest(at, :declared))
+  prove totals.least == window.count(at => case.is_rest(at, :sure))
+  prove totals.most == window.count(at => case.is_rest(at, :possible))
+}
+
+proof fn plain_figure(case: Case, start: Int, basis: Basis) {
+  require case.limit.is_plain()
+  claim case.figure(start, basis)
+    == range_list(start, start + case.limit.window).count(at => case.is_rest(at, basis))
+
+  rolling.plain_total_is_the_most(case.limit, start, at => case.is_rest(at, basis))
+}
+
+// ## Why the figures of a limit that isn't plain are those of real time
+
+spec fn Case.counted(self, start: Int, end: Int, basis: Basis) -> [Bool] {
+  claim result.size == max(end - start, 0)
+  claim every at, is_counted in result { is_counted == @counts(start + at, basis) }
+
+  @limit.counted(start, end, at => @is_rest(at, basis))
+}
+
+proof fn figure_is_real(case: Case, start: Int, counted: [Bool], basis: Basis) {
+  require counted.size == case.limit.window
+  require every at, is_counted in counted { is_counted == case.counts(start + at, basis) }
+  claim periods.figure_of(counted, case.limit.max_periods else case.limit.window)
+    == case.figure(start, basis)
+
+  prove counted == case.counted(start, start + case.limit.window, basis)
+}
+
+proof fn short_rests_are_bridged(
+  case: Case,
+  unrested: [Span],
+  around: Span,
+  at: Int,
+  basis: Basis,
+) {
+  require around.start + (case.limit.shortest else 1)
+    <= at
+    < around.end - (case.limit.shortest else 1)
+  require every minute: Int {
+    covers(unrested, minute)
+      == (around.start <= minute < around.end and not case.is_rest(minute, basis))
+  }
+
+  claim bridges(unrested, case.limit.shortest else 1, at) != case.counts(at, basis)
+
+  shortest = case.limit.shortest else 1
+  prove every a in unrested {
+    every b in unrested {
+      if a.start <= at < b.end and b.start - a.end < shortest { not case.counts(at, basis) }
+    }
+  } by {
+    prove covers(unrested, min(at, a.end - 1)) or at < a.start
+    prove covers(unrested, max(at, b.start)) or at >= b.end
+  }
+
+  prove every before in at - shortest..=at {
+    every after in at..=before + shortest {
+      case.is_rest(before, basis) or case.is_rest(after, basis) or bridges(unrested, shortest, at)
+    }
+  } by {
+    prove case.is_rest(before, basis) or covers(unrested, before)
+    prove case.is_rest(after, basis) or covers(unrested, after)
+  }
+}
+
 // ## Why no certain shortfall is lost
 // A window that runs off a stretch holds no known work that the nearest one inside it doesn't.
 
-proof fn count_splits(start: Int, middle: Int, end: Int, f: fn(Int) -> Bool) {
-  require start <= middle <= end
-  claim range_list(start, end).count(f)
-    == range_list(start, middle).count(f) + range_list(middle, end).count(f)
-}
-
-proof fn no_fewer_inside(start: Int, inside: Int, window: Int, f: fn(Int) -> Bool) {
-  require inside - window < start < inside + window
-  require every at in start..start + window {
-    if f(at) { inside <= at < inside + window }
+proof fn no_more_inside(case: Case, start: Int, inside: Int) {
+  require inside - case.limit.window < start < inside + case.limit.window
+  require every at in start..start + case.limit.window {
+    case.counts(at, :possible) or inside <= at < inside + case.limit.window
   }
 
-  claim range_list(start, start + window).count(f) <= range_list(inside, inside + window).count(f)
+  claim case.most(inside) <= case.most(start)
 
-  from = max(start, inside)
-  to = min(start, inside) + window
-  count_splits(start, from, start + window, f)    // Each window has a part before the shared one,
-  count_splits(inside, from, inside + window, f)  // which may be empty,
-  count_splits(from, to, start + window, f)       // and a part after it,
-  count_splits(from, to, inside + window, f)      // which may be empty too.
-  prove range_list(start, from).count(f) == 0
-  prove range_list(to, start + window).count(f) == 0
+  // The two windows share a part, and each has one of its own.
+  (first, second) = (min(start, inside), max(start, inside))
+  window = case.limit.window
+  passed = case.counted(first, second, :possible)
+  kept = case.counted(second, first + window, :possible)
+  added = case.counted(first + window, second + window, :possible)
+  prove if start <= inside {
+    periods.is_within(added, passed)
+  } else {
+    periods.is_within(passed, added)
+  }
+
+  periods.moving_on(passed, kept, added, case.limit.max_periods else window)
+  figure_is_real(case, first, passed + kept, :possible)
+  figure_is_real(case, second, kept + added, :possible)
+}
+
+// What doesn't count is known work, or a rest between two minutes of it that's shorter than a
+// window.
+proof fn uncounted_is_in_a_stretch(case: Case, at: Int) {
+  require not case.counts(at, :possible)
+  claim case.is_in_stretch(at, with_log: true) and -(1 << 63) <= at < 1 << 63
 }
 
 proof fn overwork_is_flagged(case: Case, stretches: [Span], review: LimitReview, start: Int) {
@@ -162,20 +257,33 @@ proof fn overwork_is_flagged(case: Case, stretches: [Span], review: LimitReview,
   claim case.is_flagged(start, review)
 
   window = case.limit.window
-  if range_list(start, start + window).first_where(at => case.is_known(at, with_log: true))
+  prove every at in start..start + window {
+    if not case.counts(at, :possible) { covers(stretches, at) }
+  } by {
+    if not case.counts(at, :possible) { uncounted_is_in_a_stretch(case, at) }
+  }
+
+  if range_list(start, start + window).first_where(at => not case.counts(at, :possible))
       is some(known) {
     if stretches.first_where(each => each.start <= known < each.end) is some(stretch) {
       inside = max(stretch.start, min(start, stretch.end - window))
-
-      no_fewer_inside(
-        start,
-        inside,
-        window,
-        at => case.is_known(at, with_log: true) and surely_worked(case.seafarer, case.evidence, at),
-      )
+      no_more_inside(case, start, inside)
       least_is_at_most(case, inside)
     }
+  } else {
+    counted = case.counted(start, start + window, :possible)
+    periods.unbroken_rest_counts(counted, case.limit.max_periods else window)
+    figure_is_real(case, start, counted, :possible)
   }
 }
 
-proof fn least_is_at_most(case: Case, start: Int) { claim case.least(start) <= case.most(start) }
+proof fn least_is_at_most(case: Case, start: Int) {
+  claim case.least(start) <= case.most(start)
+
+  rolling.more_rest_is_no_worse(
+    case.limit,
+    start,
+    at => case.is_rest(at, :sure),
+    at => case.is_rest(at, :possible),
+  )
+}
