@@ -53,6 +53,14 @@ pub spec fn Limit.counts(self, at: Int, rested: fn(Int) -> Bool) -> Bool {
   }
 }
 
+// So a rest period counts exactly if its whole length is enough, wherever a window may cut it.
+pub proof fn whole_length_decides(limit: Limit, start: Int, end: Int, rested: fn(Int) -> Bool) {
+  require not rested(start - 1), not rested(end), every at in start..end { rested(at) }
+  claim every at in start..end {
+    limit.counts(at, rested) == (end - start >= (limit.shortest else 0))
+  }
+}
+
 pub spec fn Limit.counted(self, start: Int, end: Int, rested: fn(Int) -> Bool) -> [Bool] {
   range_list(start, end).map(at => @counts(at, rested))
 }
