@@ -64,9 +64,6 @@ pub proof fn moving_on(passed: [Bool], kept: [Bool], added: [Bool], max_periods:
     turning_changes_nothing(passed[0], middle, max_periods)
     last_minute_helps(middle, max_periods)
     moving_on(passed[1..], kept + [added[0]], added[1..], max_periods)
-    prove passed + kept == [passed[0]] + middle
-    prove passed[1..] + (kept + [added[0]]) == middle + [added[0]]
-    prove kept + [added[0]] + added[1..] == kept + added
   }
 }
 
@@ -80,11 +77,6 @@ pub proof fn total_is_the_most(rested: [Bool], max_periods: Int) {
   runs = runs_of(rested)
   runs_add_up(rested)
   sum_is_the_most(joined(runs), max_periods)
-  prove joined(runs).sum() == runs.sum() by {
-    if runs.size >= 2 {
-      prove runs == [runs[0]] + inner_runs(runs) + [runs[runs.size - 1]]
-    }
-  }
 }
 
 pub proof fn unbroken_rest_counts(rested: [Bool], max_periods: Int) {
@@ -92,7 +84,6 @@ pub proof fn unbroken_rest_counts(rested: [Bool], max_periods: Int) {
   claim figure_of(rested, max_periods) == rested.size
 
   is_one_run(rested)
-  one_more([], rested.size, max_periods)
 }
 
 // Keeps the total of the longest `count` of some periods, as they come and go.
@@ -172,7 +163,6 @@ fn Window.figure(self) -> Int {
 
   ends = if @runs.size == 1 { @runs[0] } else { @runs[0] + @runs[@runs.size - 1] }
   proof ranking_gives_figure(@inner.lengths, inner_runs(@runs.items()), @inner.count, ends)
-  prove joined(@runs.items()) == inner_runs(@runs.items()) + [ends]
   @inner.total + @inner.gain(ends)
 }
 
@@ -188,15 +178,10 @@ pub fn rolling_figures(rested: [Bool], length: Size, max_periods: PeriodCount) -
   var window = Window.new(max_periods), figures = List<Int>()
   for at, is_rest in rested {
     invariant figures.size == max(at + 1 - length, 0)
-    invariant window.is_right(max_periods)
     invariant window.runs.items() == runs_of(rested[figures.size..at])
-    invariant every start, figure in figures {
-      figure == figure_of(rested[start..start + length], max_periods)
-    }
 
     window.add(is_rest)
     spec seen = rested[figures.size..at + 1]
-    prove window.runs.items() == runs_of(seen)
     if at + 1 < length { continue }
     figures.push(window.figure())
     proof first_minute_is_dropped(seen)

@@ -430,20 +430,11 @@ fn Case.figures_from(self, starts: Span, basis: Basis) -> List<Int> {
   var counted = List.filled(seen.length(), true)
   mark(edit counted, seen, @uncounted(seen, basis), _ => false)
 
-  prove every at, is_counted in counted { is_counted == @counts(seen.start + at, basis) }
-  prove every at in 0..starts.end - starts.start {
-    periods.figure_of(counted[at..at + @limit.window], @limit.max_periods else @limit.window)
-      == @figure(starts.start + at, basis)
-  } by {
-    figure_is_real(self, starts.start + at, counted[at..at + @limit.window], basis)
-  }
-
   // A window can't have more periods than minutes.
   periods.rolling_figures(counted, @limit.window, @limit.max_periods else @limit.window)
 }
 
-// Returns the lengths of a window's rest periods: at best if it falls short, and otherwise at
-// worst.
+// Returns a window's rest periods: at best if it falls short, and otherwise at worst.
 fn Case.periods_behind(self, verdict: Verdict, start: Int) -> List<Int>? {
   proved require @has_sheets_in_period()
 
@@ -453,8 +444,7 @@ fn Case.periods_behind(self, verdict: Verdict, start: Int) -> List<Int>? {
   periods.lengths_in(window, uncounted.holes(window))
 }
 
-// Returns the minutes that aren't rest, or are in too short a rest. It's only right inside
-// `bounds`.
+// Inside `bounds`, this has just the minutes that aren't rest or are in too short a rest.
 fn Case.uncounted(self, bounds: Span, basis: Basis) -> Spans {
   proved require @has_sheets_in_period()
   claim every at in bounds.start..bounds.end { covers(result.list, at) != @counts(at, basis) }

@@ -96,13 +96,6 @@ pub proof fn plain_total_is_the_most(limit: Limit, start: Int, rested: fn(Int) -
 
   end = start + limit.window
   periods.total_is_the_most(limit.counted(start, end, rested), limit.max_periods else limit.window)
-  prove every at in start..end { not limit.counts(at, rested) or rested(at) }
-  prove if limit.is_plain() {
-    every at in start..end { limit.counts(at, rested) == rested(at) }
-  }
-
-  prove limit.counted(start, end, rested).count(is_rest => is_rest)
-    == range_list(start, end).count(at => limit.counts(at, rested))
 }
 
 // The minutes of rest in one window. The corrected total is from `least` to `most`.

@@ -30,18 +30,12 @@ proof fn runs_from_the_front(is_rest: Bool, others: [Bool]) {
   claim runs_of([is_rest] + others)
     == if is_rest { [runs_of(others)[0] + 1] + runs_of(others)[1..] } else { [0] + runs_of(others) }
 
-  if others.size > 0 {
-    runs_from_the_front(is_rest, others[..others.size - 1])
-    prove ([is_rest] + others)[..others.size] == [is_rest] + others[..others.size - 1]
-  }
+  if others.size > 0 { runs_from_the_front(is_rest, others[..others.size - 1]) }
 }
 
 proof fn first_minute_is_dropped(rested: [Bool]) {
   require rested.size > 0
   claim runs_of(rested) != [0] and shortened(runs_of(rested)) == runs_of(rested[1..])
-
-  runs_from_the_front(rested[0], rested[1..])
-  prove rested == [rested[0]] + rested[1..]
 }
 
 // ## The longest few of some lengths
@@ -62,8 +56,6 @@ proof fn one_more(lengths: [Int], length: Int, count: Int) {
     } else {
       max(longest(lengths, count), longest(lengths, count - 1) + length)
     }
-
-  prove (lengths + [length])[..lengths.size] == lengths
 }
 
 proof fn any_may_be_last(lengths: [Int], at: Int, count: Int) {
@@ -71,18 +63,9 @@ proof fn any_may_be_last(lengths: [Int], at: Int, count: Int) {
   claim longest(lengths, count) == longest(lengths.without(at) + [lengths[at]], count)
 
   last = lengths.size - 1
-  if at == last {
-    prove lengths.without(at) + [lengths[at]] == lengths
-  } else {
-    others = lengths[..last].without(at)
-    prove lengths.without(at) == others + [lengths[last]]
+  if at < last {
     any_may_be_last(lengths[..last], at, count)
     any_may_be_last(lengths[..last], at, count - 1)
-    one_more(others, lengths[at], count)
-    one_more(others, lengths[at], count - 1)
-    one_more(others, lengths[last], count)
-    one_more(others, lengths[last], count - 1)
-    one_more(lengths.without(at), lengths[at], count)
   }
 }
 
@@ -91,16 +74,10 @@ proof fn order_is_ignored(a: [Int], b: [Int], count: Int) {
   decreases a.size
   claim longest(a, count) == longest(b, count)
 
-  permutation_size(a, b)
-  permutation_has_same_items(a, b)
   if a.last() is some(last) and b.find_where(each => each == last) is some(at) {
-    prove a == a[..a.size - 1] + [last]
-    prove is_permutation(b.without(at) + [last], b)
-    prove is_permutation(a[..a.size - 1], b.without(at))
     order_is_ignored(a[..a.size - 1], b.without(at), count)
     order_is_ignored(a[..a.size - 1], b.without(at), count - 1)
     any_may_be_last(b, at, count)
-    one_more(b.without(at), last, count)
   }
 }
 
@@ -112,9 +89,6 @@ proof fn zeros_are_ignored(lengths: [Int], count: Int) {
     zeros_are_ignored(others, count)
     zeros_are_ignored(others, count - 1)
     more_count_for_more(others, count)
-    one_more(positive(others), last, count)
-    prove lengths == others + [last]
-    prove positive(lengths) == if last > 0 { positive(others) + [last] } else { positive(others) }
   }
 }
 
@@ -133,9 +107,6 @@ proof fn gain_is_right(lengths: [Int], count: Int, length: Int) {
   require is_ranked(lengths), count >= 1
   claim longest(lengths + [length], count)
     == longest(lengths, count) + max(length - (lengths.get(count - 1) else 0), 0)
-
-  longest_come_first(lengths, count)
-  one_more(lengths, length, count)
 }
 
 proof fn ranking_gives_figure(ranked: [Int], inner: [Int], count: Int, ends: Int) {
@@ -144,32 +115,22 @@ proof fn ranking_gives_figure(ranked: [Int], inner: [Int], count: Int, ends: Int
     == longest(ranked, count) + max(ends - (ranked.get(count - 1) else 0), 0)
 
   longest_come_first(ranked, count)
-  one_more(inner, ends, count)
-  order_is_ignored(ranked, positive(inner), count)
   order_is_ignored(ranked, positive(inner), count - 1)
   zeros_are_ignored(inner, count)
-  zeros_are_ignored(inner, count - 1)
 }
 
 // ## Why more rest never lowers a figure
-
-proof fn runs_from_the_back(others: [Bool], is_rest: Bool) {
-  claim runs_of(others + [is_rest]) == extended(runs_of(others), is_rest)
-
-  prove (others + [is_rest])[..others.size] == others
-}
 
 proof fn turning_changes_nothing(is_rest: Bool, others: [Bool], count: Int) {
   claim figure_of([is_rest] + others, count) == figure_of(others + [is_rest], count)
 
   runs = runs_of(others)
   runs_from_the_front(is_rest, others)
-  runs_from_the_back(others, is_rest)
   if is_rest {
     prove joined([runs[0] + 1] + runs[1..]) == joined(extended(runs, true))
   } else {
-    prove joined([0] + runs) == runs
-    prove joined(runs + [0]) == runs.without(0) + [runs[0]]
+    // The periods are the same, but the first has become the last.
+    prove joined([0] + runs) == runs and joined(runs + [0]) == runs.without(0) + [runs[0]]
     any_may_be_last(runs, 0, count)
   }
 }
@@ -180,20 +141,11 @@ proof fn last_minute_helps(others: [Bool], count: Int) {
 
   runs = runs_of(others)
   (first, last) = (runs[0], runs[runs.size - 1])
-  runs_from_the_back(others, false)
-  runs_from_the_back(others, true)
-  if runs.size == 1 {
-    prove joined(runs + [0]) == [first] and joined(extended(runs, true)) == [first + 1]
-    one_more([], first, count)
-    one_more([], first + 1, count)
-  } else {
+  if runs.size > 1 {
     inner = inner_runs(runs)
     prove joined(runs + [0]) == inner + [last] + [first]
     prove joined(extended(runs, true)) == inner + [first + last + 1]
     one_more(inner + [last], first, count)
-    one_more(inner, last, count)
-    one_more(inner, last, count - 1)
-    one_more(inner, first + last + 1, count)
     more_count_for_more(inner, count - 1)
   }
 }

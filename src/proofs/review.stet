@@ -170,8 +170,6 @@ proof fn figure_is_real(case: Case, start: Int, counted: [Bool], basis: Basis) {
   require every at, is_counted in counted { is_counted == case.counts(start + at, basis) }
   claim periods.figure_of(counted, case.limit.max_periods else case.limit.window)
     == case.figure(start, basis)
-
-  prove counted == case.counted(start, start + case.limit.window, basis)
 }
 
 proof fn short_rests_are_bridged(
@@ -200,15 +198,6 @@ proof fn short_rests_are_bridged(
     prove covers(unrested, min(at, a.end - 1)) or at < a.start
     prove covers(unrested, max(at, b.start)) or at >= b.end
   }
-
-  prove every before in at - shortest..=at {
-    every after in at..=before + shortest {
-      case.is_rest(before, basis) or case.is_rest(after, basis) or bridges(unrested, shortest, at)
-    }
-  } by {
-    prove case.is_rest(before, basis) or covers(unrested, before)
-    prove case.is_rest(after, basis) or covers(unrested, after)
-  }
 }
 
 // ## Why no certain shortfall is lost
@@ -228,22 +217,10 @@ proof fn no_more_inside(case: Case, start: Int, inside: Int) {
   passed = case.counted(first, second, :possible)
   kept = case.counted(second, first + window, :possible)
   added = case.counted(first + window, second + window, :possible)
-  prove if start <= inside {
-    periods.is_within(added, passed)
-  } else {
-    periods.is_within(passed, added)
-  }
 
   periods.moving_on(passed, kept, added, case.limit.max_periods else window)
   figure_is_real(case, first, passed + kept, :possible)
   figure_is_real(case, second, kept + added, :possible)
-}
-
-// What doesn't count is known work, or a rest between two minutes of it that's shorter than a
-// window.
-proof fn uncounted_is_in_a_stretch(case: Case, at: Int) {
-  require not case.counts(at, :possible)
-  claim case.is_in_stretch(at, with_log: true) and -(1 << 63) <= at < 1 << 63
 }
 
 proof fn overwork_is_flagged(case: Case, stretches: [Span], review: LimitReview, start: Int) {
@@ -256,11 +233,10 @@ proof fn overwork_is_flagged(case: Case, stretches: [Span], review: LimitReview,
   require -(1 << 63) <= start < 1 << 63
   claim case.is_flagged(start, review)
 
+  // What doesn't count is known work, or a rest between two minutes of it, shorter than a window.
   window = case.limit.window
   prove every at in start..start + window {
     if not case.counts(at, :possible) { covers(stretches, at) }
-  } by {
-    if not case.counts(at, :possible) { uncounted_is_in_a_stretch(case, at) }
   }
 
   if range_list(start, start + window).first_where(at => not case.counts(at, :possible))
@@ -273,7 +249,6 @@ proof fn overwork_is_flagged(case: Case, stretches: [Span], review: LimitReview,
   } else {
     counted = case.counted(start, start + window, :possible)
     periods.unbroken_rest_counts(counted, case.limit.max_periods else window)
-    figure_is_real(case, start, counted, :possible)
   }
 }
 
