@@ -17,7 +17,7 @@ The folder holds five CSV files, as [example/](example) does. All times are ship
 | log.csv | `start,end,event` | `2027-03-01 09:00,2027-03-01 10:30,mooring` | An operation took place. |
 | | | `2027-03-06 02:00,2027-03-06 01:00,clock change` | At 02:00 the clock was set to 01:00. List clock changes in the order in which they happened. |
 | needs.csv | `operation,role,count` | `mooring,deckhand,2` | A mooring needs two deckhands throughout. |
-| limits.csv | `window,min_rest` | `7d,77h` | Any 7 × 24 real hours need 77 hours of rest. |
+| limits.csv | `window,min_rest` | `7d,77h` | Any 7 × 24 real hours need 77 hours of rest. Two optional columns check [how rest is split](#how-rest-is-split). |
 
 When the clock is put back, it reaches some times twice. Write `01:30(1)` for the first and `01:30(2)` for the second. That includes the times at both ends, so a 25-hour day whose clock went back at midnight ends at `24:00(2)`. A date that's repeated at the date line has one row, for all 48 hours. An unmarked time that could mean either is refused, and so is one that the clock skipped.
 
@@ -41,11 +41,39 @@ It has the period that it covers, the timeline, the contradictions, any missing 
     Ana Cruz  10h in 24h  10h       7h30m          FALLS SHORT
     Dev Rao   10h in 24h  10h       7h30m to 10h   may fall short
 
-Ana is the only master, so she loses that rest. Either Dev or Eli could have been the second deckhand, so neither is named, and each gets a range. **FALLS SHORT** means that even the top of the range is under the limit, and **may fall short** that only the bottom is. Limits are totals: how the rest is split into periods isn't checked.
+Ana is the only master, so she loses that rest. Either Dev or Eli could have been the second deckhand, so neither is named, and each gets a range. **FALLS SHORT** means that even the top of the range is under the limit, and **may fall short** that only the bottom is.
 
 The period runs from the first sheet to the last, so check that it's the one that you meant: a last day that everyone left out isn't in it. If you check a month at a time, overlap the months by your longest window, as the report says, so that a shortfall across the two is found.
 
 Time aboard with no sheet may have been all rest or none, so it widens the range. **Sheets missing** means that every window is met even so. Work that the log shows outside the period is listed as a contradiction, and can make a shortfall certain, but never adds a "may fall short".
+
+## How rest is split
+A limit counts all rest, however it's split, unless it has `max_periods` or `shortest`. Either column may be absent or blank. These are the usual limits:
+
+    window,min_rest,max_periods,shortest
+    24h,10h,2,
+    24h,6h,1,
+    7d,77h,,1h
+
+They ask for ten hours a day in at most two periods, one of at least six hours, and 77 hours a week in rests of an hour or more. The rule that rests may be no more than 14 hours apart needs no row, since 10h in any 24h already rules out more than 14 hours between rests.
+
+`max_periods` is a whole number, 1 or more. `shortest` is a length like `min_rest`, no longer than the window.
+
+A rest period is an unbroken run of real minutes of rest. Midnight, a clock change, a promotion, or entries that touch don't break it. One minute of work does. A window's rest is counted in this order:
+
+1. Drop each rest period that's shorter than `shortest`. It goes by its whole length, including any part outside the window, and exactly that length counts.
+2. Cut the others off at the window's ends.
+3. If one holds the window's first minute and another its last, those two pieces are one period, with their lengths added. So a steady daily routine gets the same answer wherever a 24h window starts.
+4. Add up the longest `max_periods` of them, or all if that's blank.
+
+Each window is counted three times. For Declared, only declared rest is rest. For the bottom of the range, only sure rest is. For the top, everything but sure work is, including time with no sheet, ashore, or beyond the period. So a half-hour gap can put hours in doubt, and a short rest at the end of the last sheet may have gone on. The top can be above the declared rest plus the time with no sheet.
+
+If a limit has `max_periods`, each worst window is shown with all of its rest periods after step 3, longest first. They're those of the top of the range, "at best", if it falls short, and those of the bottom, "at worst", if it only may.
+
+    Ana, against 10h in 24h, in 2 periods
+      FALLS SHORT in the window that starts at 2027-03-01 00:00
+        Worst, from 2027-03-01 00:00: declared 7h, corrected 7h
+        Rest periods at best: 4h, 3h, 3h
 
 ## What's proved
 The proofs start from the rows once they've been read, and stop at the findings, before they're worded. They cover every run that finishes, and don't show that it will.
@@ -56,16 +84,19 @@ The proofs start from the rows once they've been read, and stop at the findings,
   - Everyone who is named or in a group would have let the workers fill more places. Nobody else can have been needed: however the roles were staffed, they could have been staffed as fully without those people.
 - **The timeline.** At every minute, the contradictions are just the gaps of that minute. The needs of operations that overlap are added together, and a person has the roles of the tour that they're on, or none if they're ashore. A contradiction lists just the operations that were going on and needed its roles.
 - **Each minute of a person's time.** It's sure rest if they declared it and no gap lists them. It's sure work if their sheet shows work or a gap names them. Anything else is uncertain. Their missing sheets are just their time aboard, within the period, that has none.
-- **Totals.** A window's range holds the true rest however the uncertain minutes were spent, and it's never above the declared rest plus the time with no sheet. Of the windows that are reviewed, each that may be under the limit is in a shortfall, and no other is. A shortfall is called certain exactly if the top of the range is under the limit too. The lowest totals are the lowest of those windows.
+- **Counting.** A window's three figures are counted by the four steps above, and depend only on which real minutes were rest. More rest never lowers a figure, and none is above the window's plain total. For a limit with neither column, it's just that total.
+- **Totals.** A window's range holds the true rest, as the limit counts it, however the uncertain minutes were spent. Its bottom is never above the declared figure. For a limit with neither column, its top is never above the declared rest plus the time with no sheet. Of the windows that are reviewed, each that may be under the limit is in a shortfall, and no other is. A shortfall is called certain exactly if the top of the range is under the limit too. The lowest totals are the lowest of those windows.
 - **Which windows are reviewed.** Every window of a person's time aboard in the period is reviewed, whichever minute it starts on and whichever sheets are lost. Each minute of a shorter tour is in a window that's reviewed too. [NOTES.md](NOTES.md) defines the stretches that the windows are taken from. A window that runs off a stretch isn't listed, unless it's the first of a short one.
-- **Work outside the period.** A window that it brings in counts exactly if it falls short for certain, so it never brings in one that only may. Such work counts as far as one window's length from the period. If any window holds too much known work, a certain shortfall that overlaps it is reported.
+- **Work outside the period.** A window that it brings in counts exactly if it falls short for certain, so it never brings in one that only may. Such work counts as far as one window's length from the period. If known work leaves any window too little rest that counts, a certain shortfall that overlaps it is reported.
 
 ## What's only tested
 - Reading the files and their dates, counting each row of the log once, refusing bad rows and long times with no sheets, and turning a tour, an operation or a sheet's periods into real minutes. It's proved only that a person's tours don't overlap, and that their rest is within their sheets.
 - Which roles share a gap, and its counts, such as "at least 2 of this group". These are compared with trying every roster.
-- Which window is shown as the worst, who is marked "no sheet", and handing each person's sheet, gaps and limits to the proved review.
+- Which window is shown as the worst, the rest periods that are listed for it, who is marked "no sheet", and handing each person's sheet, gaps and limits to the proved review.
 - The report's words and results, and the exit code.
 
-Generated voyages are written as files, and their findings are compared with a slow model that works in real minutes. The report is then compared with the findings. The voyages have four people and last two or ten days, with clock changes, date-line crossings, crew changes, promotions, breaks ashore, lost sheets, weekly limits and operations outside the period. Voyages are also compared with and without their work outside the period. Badly formed rows, ditto marks, repeated clock changes, operations that overlap and mistyped years are tried in many combinations. Other bad rows and the exit codes are tested by examples.
+Generated voyages are written as files, and their findings are compared with a slow model that works in real minutes. The report is then compared with the findings. The voyages have four people and last two or ten days, with clock changes, date-line crossings, crew changes, promotions, breaks ashore, lost sheets, weekly limits, limits on how rest is split, and operations outside the period. Voyages are also compared with and without their work outside the period. Badly formed rows, ditto marks, repeated clock changes, operations that overlap and mistyped years are tried in many combinations. Other bad rows and the exit codes are tested by examples.
 
 A year of 30 people takes under a second. A month of 1,500 people in 100 roles, with a watch that never stops, takes about three, or up to twenty if the watch needs nearly everyone who's working. Days aboard with no sheet take as long as those with one, and memory goes by the length of the period, at about 17 MB a year.
+
+With the three usual limits above, a year of 30 people takes about two seconds, and 30 MB a year. Such a limit goes through every minute of its window, even past the sheets, so one of ten years takes a tenth of a second a person.
