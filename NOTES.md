@@ -1,7 +1,7 @@
 # Notes
 
 ## Open questions
-None.
+- Should work that's more than one window's length outside the period be able to make a rest too short to count? The rule on `shortest` goes by a rest's whole length, but outside work only counts that far. For now it can't, so the top of the range can only be too high, and nobody is wrongly said to fall short.
 
 ## Rules that must always hold
 1. Changing the ship's clock never gives me a minute of rest, and never takes one away.
