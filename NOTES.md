@@ -1,7 +1,8 @@
 # Notes
 
 ## Open questions
-- Should work that's more than one window's length outside the period be able to make a rest too short to count? The rule on `shortest` goes by a rest's whole length, but outside work only counts that far. For now it can't, so the top of the range can only be too high, and nobody is wrongly said to fall short.
+- How should a seafarer's copy show a group that they're in? With the other names just taken out, it would read "At least 1 of this group must have worked: Bo (declared rest)", which puts the gap on Bo and breaks rule 4. No case of the ticket has such a line. For now it ends with a count, as in "Bo (declared rest) and 2 others".
+- Should a copy hide a name that the office wrote into an event or a role, such as `medevac of Bo Lind`? Its timeline has to be the full report's, so for now events and roles are printed as they were written, and README.md says to keep names out of them.
 
 ## Rules that must always hold
 1. Changing the ship's clock never gives me a minute of rest, and never takes one away.
@@ -15,6 +16,8 @@
 9. Work outside the period never adds a "may fall short" window, and no certain shortfall is lost.
 10. More rest never lowers a window's figure, and no figure is above that window's plain total.
 11. My rest periods go by real minutes alone, however the clock changed and however my sheet divides them.
+12. My copy gives the same figures, results and shortfalls for me as the full report does.
+13. My copy never shows another seafarer's name or hours.
 
 ## Other rules
 - The period under review runs from the first sheet to the last, over the whole crew. Time aboard in it with no sheet is listed as missing, and is a finding.
@@ -45,3 +48,6 @@
 - Refused input gets no report. The mistaken rows of the first file that has any are listed together, though the log's operations aren't checked until its clock changes and its commas and quotes are right.
 - A ditto mark is refused at its own line, and the next line is read as a new row. A tab after the quote isn't taken for a space.
 - A crew role that no operation needs is listed at the end, in case it's misspelled. That isn't a finding.
+- A seafarer's copy has the contradictions that name them or have them in a group. Their counts stay the whole ship's, and two that differ only in other people stay two.
+- In a copy, a group that the seafarer is in says how many others it has. "Must have worked" doesn't, and a line that doesn't list the seafarer is left out.
+- A copy spells the name as the person's first row in crew.csv does. Bad input is refused before the name is looked up, and its messages are for the office, so they may name anyone.
