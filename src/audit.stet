@@ -22,7 +22,8 @@ pub data Audit {
   limits: List<Limit>,
   period: Span,  // from the first sheet to the last
   contradictions: List<Contradiction>,
-  reviews: List<Review>,  // There's one for each member of the crew.
+  short_operations: Set<Size>,  // the positions in the log of those that had too few people
+  reviews: List<Review>,        // There's one for each member of the crew.
 }
 
 pub fn Audit.of(files: Files) -> Audit {
@@ -32,7 +33,8 @@ pub fn Audit.of(files: Files) -> Audit {
   found = contradictions.find(log, listed.members)
   reviews = review.review_all(listed.members, found, limits)
   period = review.period_of(listed.members)
-  Audit { log, crew: listed, limits, period, contradictions: found, reviews }
+  short_operations = Set.of(found.flat_map(each => each.operations))
+  Audit { log, crew: listed, limits, period, contradictions: found, short_operations, reviews }
 }
 
 // Whether the sheets are complete, agree with the log and meet every limit.

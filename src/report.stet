@@ -78,11 +78,11 @@ fn period_lines(audit: Audit) -> List<Text> {
 }
 
 fn timeline(audit: Audit) -> List<Text> {
-  short = Set.of(audit.contradictions.flat_map(each => each.operations))
   var rows = audit.log.changes.map(change => (change.minute, change_row(change)))
   for at, operation in audit.log.operations {
     start = operation.span.start
-    verdict = if short.has(at) { "too few recorded as working" } else { "covered" }
+    is_short = audit.short_operations.has(at)
+    verdict = if is_short { "too few recorded as working" } else { "covered" }
     rows.push(
       (
         start,

@@ -1,0 +1,69 @@
+// Compares each seafarer's copy with the lines that the office would cut out of the full report.
+import ./report
+import ./voyages { Draw, Voyage, is_refused }
+
+// Returns the lines under a title, as they're printed.
+fn lines_under(text: Str, title: Str) -> List<Text> {
+  part = text.split_text("\n\n").first_where(each => each.starts_with(title)) else return []
+  part.lines()[1..].map(line => "{line}").filter(line => line != "  None.")
+}
+
+// A copy's columns may be narrower.
+fn rows_under(text: Str, title: Str) -> List<Text> {
+  lines_under(text, title).map(line => line.words().list().join(" "))
+}
+
+// An entry is a line, and those below it that are indented further.
+fn entries_under(text: Str, title: Str) -> List<List<Text>> {
+  var entries = List<List<Text>>()
+  for line in lines_under(text, title) {
+    if not line.starts_with("    ") { entries.push([]) }
+    entries[entries.size - 1].push(line)
+  }
+
+  entries
+}
+
+fn cut_out_others(line: Str, name: Str) -> Text? {
+  (start, some(names)) = line.cut_text(" have worked: ") else return line
+  listed = names.split_text(", ")
+  mine = try listed.first_where(each => each.starts_with(name))
+  "{start} have worked: {mine}"
+}
+
+fn expect_cut_from(full: Str, own: Str, name: Str) {
+  titles = ["Period", "Timeline", "Contradictions", "Missing sheets", "Lowest rest in any window"]
+  expect own.split_text("\n\n").map(part => "{part.lines()[0]}").join(", ")
+    == titles.join(", ") + ", Shortfalls"
+  for title in titles[..2] { expect lines_under(own, title) == lines_under(full, title) }
+
+  contradictions = entries_under(full, "Contradictions")
+    .filter(lines => lines.any(line => line.contains(name)))
+    .map(lines => lines.filter_map(line => cut_out_others(line, name)))
+  expect entries_under(own, "Contradictions") == contradictions
+
+  for title in titles[3..] {
+    expect rows_under(own, title)
+      == rows_under(full, title).filter(row => row.starts_with(name) or row.starts_with("Seafarer"))
+  }
+
+  expect entries_under(own, "Shortfalls")
+    == entries_under(full, "Shortfalls").filter(lines => lines[0].contains(name))
+}
+
+test "a copy is the seafarer's part of the full report, and names nobody else" (draw: Draw) {
+  files = Voyage.of(draw, 2).files()
+  if is_refused(files) { return }
+
+  full = Audit.of(files)
+  names = full.crew.members.map(seafarer => seafarer.name)
+  for person, name in names {
+    own = of(full, person)
+    text = report.text(own)
+    expect_cut_from(report.text(full), text, name)
+    expect names.filter(each => text.contains(each)) == [name]
+    expect own.is_clear() == ["Contradictions", "Missing sheets", "Shortfalls"].all(
+      title => lines_under(text, title).is_empty()
+    )
+  }
+}
