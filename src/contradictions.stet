@@ -13,6 +13,7 @@ pub data Contradiction {
   operations: List<Size>,  // the positions in the log of those that needed the gap's roles
   gap: Gap,
   without_sheet: List<Person>,  // The gap's other people were recorded as resting.
+  hidden_in_group: Size = 0,    // how many of the gap's group a seafarer's copy leaves out
 }
 
 // The staffing of one minute, and the gaps in it.

@@ -26,10 +26,12 @@ pub fn of(full: Audit, person: Person) -> Audit {
 
 fn without_others(found: Contradiction, person: Person) -> Contradiction {
   gap = found.gap
+  group = only(person, gap.group)
   Contradiction {
     ..found,
-    gap: Gap { ..gap, named: only(person, gap.named), group: only(person, gap.group) },
+    gap: Gap { ..gap, named: only(person, gap.named), group },
     without_sheet: only(person, found.without_sheet),
+    hidden_in_group: found.hidden_in_group + gap.group.size - group.size,
   }
 }
 

@@ -1,4 +1,5 @@
 // Compares each seafarer's copy with the lines that the office would cut out of the full report.
+import ./audit { Files }
 import ./report
 import ./voyages { Draw, Voyage, is_refused }
 
@@ -28,7 +29,10 @@ fn cut_out_others(line: Str, name: Str) -> Text? {
   (start, some(names)) = line.cut_text(" have worked: ") else return line
   listed = names.split_text(", ")
   mine = try listed.first_where(each => each.starts_with(name))
-  "{start} have worked: {mine}"
+  if not start.contains("group") { return "{start} have worked: {mine}" }
+
+  others = if listed.size == 2 { "1 other" } else { "{listed.size - 1} others" }
+  "{start} have worked: {mine} and {others}"
 }
 
 fn expect_cut_from(full: Str, own: Str, name: Str) {
@@ -66,4 +70,32 @@ test "a copy is the seafarer's part of the full report, and names nobody else" (
       title => lines_under(text, title).is_empty()
     )
   }
+}
+
+test "a copy doesn't put a group's gap on its owner" {
+  (crew, needed, line) = each(
+    (
+      "Bo,hand,,\nCy,hand,,\n",
+      1,
+      "At least 1 of this group must have worked: Cy (no sheet) and 1 other",
+    ),
+    (
+      "Bo,hand,,\nCy,hand,,\nDee,hand,,\n",
+      2,
+      "At least 2 of this group must have worked: Cy (no sheet) and 2 others",
+    ),
+  )
+  full = Audit.of(Files {
+    crew: "name,roles,joined,left\nAna,master,,\n{crew}",
+    sheets: "name,date,rest\nAna,2027-03-01,00:00-10:00\nBo,2027-03-01,00:00-10:00\n",
+    log: "start,end,event\n2027-03-01 02:00,2027-03-01 03:00,mooring\n",
+    needs: "operation,role,count\nmooring,master,1\nmooring,hand,{needed}\n",
+    limits: "window,min_rest\n24h,10h\n",
+  })
+
+  expect lines_under(report.text(of(full, 2)), "Contradictions") == [
+    "  2027-03-01 02:00 to 2027-03-01 03:00 (1h): mooring",
+    "    Needed as hand: {needed}. Qualified and recorded as working: 0.",
+    "    {line}",
+  ]
 }

@@ -113,7 +113,9 @@ fn contradiction_lines(audit: Audit, found: Contradiction) -> List<Text> {
   }
 
   if not gap.group.is_empty() {
-    group = people_text(audit, found, gap.group)
+    // A group of one would read as if that person had to have worked.
+    var group = people_text(audit, found, gap.group)
+    if found.hidden_in_group > 0 { group.add(" and {found.hidden_in_group.with_noun("other")}") }
     lines.push("  At least {gap.from_group} of this group must have worked: {group}")
   }
 
