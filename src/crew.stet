@@ -6,7 +6,7 @@ import ./logbook { Logbook }
 import ./notation {
   minute_text, mistake, read_date, read_date_and_time, read_time_on, spans_of_day,
 }
-import ./roster { Role }
+import ./roster { Person, Role }
 import ./rows { BadInput, Row, bad_file, each_row }
 import ./spans { Span, Spans, covers }
 
@@ -83,6 +83,11 @@ pub fn read(crew_csv: Str, sheets_csv: Str, log: Logbook) -> Crew {
   listed = Crew { members: members.values(), unused_roles: unused_roles.values() }
   check_holes(listed.members, log.clock)
   listed
+}
+
+pub fn Crew.find(self, name: Str) -> Person? {
+  key = name_key(name)
+  @members.find_where(seafarer => name_key(seafarer.name) == key)
 }
 
 fn check_holes(members: [Seafarer], clock: ShipClock) {

@@ -825,3 +825,29 @@ test "a limit of no periods is refused at its line" with scenarios {
     expect_refusal(["limits.csv:3: \"0\" isn't a number of periods such as 1 or 2"])
   })
 }
+
+test "a seafarer is found by any name that their sheets could have" with scenarios {
+  with_ship(() => {
+    write_file("ship/crew.csv", "name,roles,joined,left\nZoë B,,,\nZoë,master,,\n")
+    write_file("ship/sheets.csv", "name,date,rest\nzoë,2027-03-01,00:00-10:00\n")
+    result = run_command("--seafarer '{each("Zoë", "ZOË", " zoë ", "Zoe\u{308}")}' ship")
+    expect result.exit_code == 0
+    expect result.stdout.contains("Result\n  Zoë       10h in 24h  10h       10h        met\n\n")
+  })
+}
+
+test "a name that isn't wholly in the crew list is refused as it was typed" with scenarios {
+  with_ship(() => {
+    name = each("", "An", "master", "Ana \"Ñ\" Cruz")
+    expect run_command("ship --seafarer '{name}'")
+      == CommandResult { exit_code: 2, stderr: "rest-check: \"{name}\" isn't in crew.csv\n" }
+  })
+}
+
+test "two seafarers at once are refused, even if they're the same" with scenarios {
+  with_ship(() => {
+    result = run_command("ship --seafarer {each("Ana", "Bo")} --seafarer=Ana")
+    expect result.exit_code == 2 and result.stdout == ""
+    expect result.stderr.contains("--seafarer was given twice")
+  })
+}

@@ -8,7 +8,7 @@ import ./roster { Person }
 // The seafarer is the only member of their copy's crew.
 const owner: Person = 0
 
-pub fn of(full: Audit, person: Person) -> Audit {
+pub fn of(take full: Audit, person: Person) -> Audit {
   require person < full.crew.members.size, person < full.reviews.size
 
   Audit {
