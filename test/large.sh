@@ -40,3 +40,12 @@ write_ship cargo 30 12 2
 check_ship cargo 30
 write_ship cruise 1000 1 40
 check_ship cruise 1000
+
+# A copy has one person's rows of the full report, and only counts the others in their groups.
+# The option comes first, so that the name mustn't be taken for the folder that may be read.
+code=0
+"$PROGRAM" --seafarer P737 cruise > copy.out || code=$?
+test "$code" = 1
+test "$(grep -ow 'p[0-9][0-9]*' copy.out | sort -u)" = p737
+test "$(grep '^  p737 ' copy.out | tr -s ' ')" = "$(grep '^  p737 ' cruise.out | tr -s ' ')"
+test "$(grep -c 'p737 (declared rest) and [0-9,]* others$' copy.out)" = "$(grep -c 'p737 (' cruise.out)"
