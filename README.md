@@ -47,6 +47,19 @@ The period runs from the first sheet to the last, so check that it's the one tha
 
 Time aboard with no sheet may have been all rest or none, so it widens the range. **Sheets missing** means that every window is met even so. Work that the log shows outside the period is listed as a contradiction, and can make a shortfall certain, but never adds a "may fall short".
 
+## A seafarer's own copy
+    tmp/main example --seafarer "Dev Rao"
+
+This prints the report for one person to answer for. The name matches as it does in the sheets, whatever its case. A name that isn't in crew.csv is refused, and so is the option given twice.
+
+The period and the timeline are the ship's. The contradictions are those that list this seafarer, without the other names, and the missing sheets, lowest rest and shortfalls are theirs alone. The roles that no operation needs are left out. It exits with 1 if the copy has a contradiction, a missing sheet or a shortfall, and otherwise with 0, whatever was found about others.
+
+A group that the seafarer is in says how many others it has, so that its gap doesn't read as theirs:
+
+    At least 1 of this group must have worked: Dev Rao (declared rest) and 1 other
+
+Events and roles are printed as they were written, so keep people's names out of them. Bad input is refused whoever's row it is, and those messages may name anyone.
+
 ## How rest is split
 A limit counts all rest, however it's split, unless it has `max_periods` or `shortest`. Either column may be absent or blank. These are the usual limits:
 
@@ -88,12 +101,14 @@ The proofs start from the rows once they've been read, and stop at the findings,
 - **Totals.** A window's range holds the true rest, as the limit counts it, however the uncertain minutes were spent. Its bottom is never above the declared figure. For a limit with neither column, its top is never above the declared rest plus the time with no sheet. Of the windows that are reviewed, each that may be under the limit is in a shortfall, and no other is. A shortfall is called certain exactly if the top of the range is under the limit too. The lowest totals are the lowest of those windows.
 - **Which windows are reviewed.** Every window of a person's time aboard in the period is reviewed, whichever minute it starts on and whichever sheets are lost. Each minute of a shorter tour is in a window that's reviewed too. [NOTES.md](NOTES.md) defines the stretches that the windows are taken from. A window that runs off a stretch isn't listed, unless it's the first of a short one.
 - **Work outside the period.** A window that it brings in counts exactly if it falls short for certain, so it never brings in one that only may. Such work counts as far as one window's length from the period. If known work leaves any window too little rest that counts, a certain shortfall that overlaps it is reported.
+- **A seafarer's copy.** It's worded from findings that hold one person's name, sheets, figures and shortfalls, just as the full report's findings have them, and nobody else's. They have the ship's period and timeline, and just the contradictions that list that person, in order, with the same times and counts. A group keeps its size. The copy is clear exactly if that person has no contradiction, missing sheet or shortfall.
 
 ## What's only tested
 - Reading the files and their dates, counting each row of the log once, refusing bad rows and long times with no sheets, and turning a tour, an operation or a sheet's periods into real minutes. It's proved only that a person's tours don't overlap, and that their rest is within their sheets.
 - Which roles share a gap, and its counts, such as "at least 2 of this group". These are compared with trying every roster.
 - Which window is shown as the worst, the rest periods that are listed for it, who is marked "no sheet", and handing each person's sheet, gaps and limits to the proved review.
 - The report's words and results, and the exit code.
+- Finding a seafarer by name, and the words of their copy. In generated voyages, each person's copy is compared with their lines of the full report, and searched for the others' names.
 
 Generated voyages are written as files, and their findings are compared with a slow model that works in real minutes. The report is then compared with the findings. The voyages have four people and last two or ten days, with clock changes, date-line crossings, crew changes, promotions, breaks ashore, lost sheets, weekly limits, limits on how rest is split, and operations outside the period. Voyages are also compared with and without their work outside the period. Badly formed rows, ditto marks, repeated clock changes, operations that overlap and mistyped years are tried in many combinations. Other bad rows and the exit codes are tested by examples.
 
