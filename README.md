@@ -89,24 +89,29 @@ If a limit has `max_periods`, each worst window is shown with all of its rest pe
         Rest periods at best: 4h, 3h, 3h
 
 ## What's proved
-The proofs start from the rows once they've been read, and stop at the findings, before they're worded. They cover every run that finishes, and don't show that it will.
+The proofs cover the calculations. Reading the files and wording the report are [only tested](#whats-only-tested). The proofs say that an answer is right if there is one, and not that every run will finish.
 
-- **The clock.** A change leaves earlier readings alone, and the clock runs on from its new time. Each real minute is counted once, in the day that the clock showed. A time is taken as the one real minute that it could mean, and is refused only if there's none or several. A mark such as (2) counts the times that the clock got there, both in the input and in the report.
+Apart from the gaps that the log shows, the sheets are believed. If someone worked during their declared rest, and the log didn't need them, nothing here finds it.
+
+- **The clock.** A change leaves earlier times alone, and the clock runs on from its new time. Each real minute is counted once, in the day that the clock showed. A time is taken as the one real minute that it could mean, and is refused only if there's none or several. A mark such as (2) counts the times that the clock got there, both in the input and in the report.
 - **Staffing, at one moment.** There's a gap exactly when the people working can't fill every place, with one role each that they're qualified for.
   - Someone who isn't recorded as working is named exactly when fewer places could be filled without them, even if the whole crew is too few.
-  - Everyone who is named or in a group would have let the workers fill more places. Nobody else can have been needed: however the roles were staffed, they could have been staffed as fully without those people.
-- **The timeline.** At every minute, the contradictions are just the gaps of that minute. The needs of operations that overlap are added together, and a person has the roles of the tour that they're on, or none if they're ashore. A contradiction lists just the operations that were going on and needed its roles.
+  - Everyone who is named or in a group would have let the workers fill more places.
+  - Nobody else was needed. The workers and the people whom the gaps list could fill the roles as fully as the whole crew could.
+- **Contradictions.** At every minute, they're just the gaps of that minute. The needs of operations that overlap are added together, and a person has the roles of the tour that they're on, or none if they're ashore. A contradiction lists just the operations that were going on and needed its roles.
 - **Each minute of a person's time.** It's sure rest if they declared it and no gap lists them. It's sure work if their sheet shows work or a gap names them. Anything else is uncertain. Their missing sheets are just their time aboard, within the period, that has none.
-- **Counting.** A window's three figures are counted by the four steps above, and depend only on which real minutes were rest. More rest never lowers a figure, and none is above the window's plain total. For a limit with neither column, it's just that total.
-- **Totals.** A window's range holds the true rest, as the limit counts it, however the uncertain minutes were spent. Its bottom is never above the declared figure. For a limit with neither column, its top is never above the declared rest plus the time with no sheet. Of the windows that are reviewed, each that may be under the limit is in a shortfall, and no other is. A shortfall is called certain exactly if the top of the range is under the limit too. The lowest totals are the lowest of those windows.
-- **Which windows are reviewed.** Every window of a person's time aboard in the period is reviewed, whichever minute it starts on and whichever sheets are lost. Each minute of a shorter tour is in a window that's reviewed too. [NOTES.md](NOTES.md) defines the stretches that the windows are taken from. A window that runs off a stretch isn't listed, unless it's the first of a short one.
-- **Work outside the period.** A window that it brings in counts exactly if it falls short for certain, so it never brings in one that only may. Such work counts as far as one window's length from the period. If known work leaves any window too little rest that counts, a certain shortfall that overlaps it is reported.
-- **A seafarer's copy.** It's worded from findings that hold one person's name, sheets, figures and shortfalls, just as the full report's findings have them, and nobody else's. They have the ship's period and timeline, and just the contradictions that list that person, in order, with the same times and counts. A group keeps its size. The copy is clear exactly if that person has no contradiction, missing sheet or shortfall.
+- **Counting.** A window's declared rest, and the bottom and top of its range, are counted by [the four steps above](#how-rest-is-split), and depend only on which real minutes were rest. More rest never lowers a figure, and splitting rest never counts for more than its total. A limit with neither `max_periods` nor `shortest` counts just that total.
+- **The range.** However the uncertain minutes were spent, the rest that the limit counts is within the window's range. The bottom is never above the declared figure. For a limit with neither column, the top is never above the declared rest plus the time with no sheet.
+- **Which windows are checked.** Every window that lies within a person's time aboard in the period is checked, whichever minute it starts on and whichever sheets are lost. Each minute of a tour that's shorter than the window is in a checked window too. Other windows that cross the period's ends, or the time when a person joins or leaves, may not be. [NOTES.md](NOTES.md) has the exact rule.
+- **Shortfalls.** A checked window is in a shortfall exactly if the bottom of its range is under the limit. The shortfall is called certain exactly if the top is under it too. Each of a person's lowest figures is the lowest in any checked window.
+- **Work outside the period.** Work that the log proves counts as far as one window's length from the period, and no further. It can add a window that falls short for certain, but never one that only may. If the sure work that counts leaves any window too little rest, checked or not, a certain shortfall that overlaps it is reported.
+- **A seafarer's copy.** Their figures, shortfalls and missing sheets are the same as in the full report, and so are the period and the timeline. It has just the contradictions that list them, in order, with the same times and counts. It lists nobody else, and has nobody else's figures, though an event or a role is kept as it was written, even if it has a name in it. The copy is clear exactly if its owner has no contradiction, missing sheet or shortfall.
 
 ## What's only tested
-- Reading the files and their dates, counting each row of the log once, refusing bad rows and long times with no sheets, and turning a tour, an operation or a sheet's periods into real minutes. It's proved only that a person's tours don't overlap, and that their rest is within their sheets.
-- Which roles share a gap, and its counts, such as "at least 2 of this group". These are compared with trying every roster.
-- Which window is shown as the worst, the rest periods that are listed for it, who is marked "no sheet", and handing each person's sheet, gaps and limits to the proved review.
+- Reading the files and their dates, matching names and roles, counting each row of the log once, refusing bad rows and long times with no sheets, and turning a tour, an operation or a sheet's periods into real minutes. It's proved only that a person's tours don't overlap, and that their rest is within their sheets.
+- Which roles a gap lists, and its counts, such as "at least 2 of this group". These are compared with trying every roster.
+- Which operations the timeline marks as "covered", and which as "too few recorded as working".
+- Which window is shown as the worst, the rest periods that are listed for it, who is marked "no sheet", and handing each person's sheet, gaps and limits to the proved calculations.
 - The report's words and results, and the exit code.
 - Finding a seafarer by name, and the words of their copy. In generated voyages, each person's copy is compared with their lines of the full report, and searched for the others' names.
 
