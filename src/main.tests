@@ -1146,3 +1146,109 @@ test "someone else's bad row is refused as it is for the full report" with scena
     expect result == run_command("ship")
   })
 }
+
+fn hour_refusal(line: Int, date: Str, column: Str) -> Text {
+  "crew.csv:{line}: \"mooring\" needs this person's role during {date}, "
+    + "so give the time when they {column} as well as the date"
+}
+
+test "a relief doesn't cover a mooring on a guess at when she joined" with scenarios {
+  with_ship(() => {
+    write_file("ship/crew.csv", "name,roles,joined,left\nDan,master,,\nEva,master,2027-03-01,\n")
+    write_file(
+      "ship/sheets.csv",
+      "name,date,rest\nDan,2027-03-01,00:00-10:00\nEva,2027-03-01,20:00-24:00\n",
+    )
+    write_file("ship/log.csv", "start,end,event\n2027-03-01 02:00,2027-03-01 04:00,mooring\n")
+    expect_refusal([hour_refusal(3, "2027-03-01", "joined")])
+
+    write_file(
+      "ship/crew.csv",
+      "name,roles,joined,left\nDan,master,,\nEva,master,2027-03-01 18:00,\n",
+    )
+    expect_finding("Must have worked: Dan (declared rest)\n")
+  })
+}
+
+test "one minute of a mooring on the day that someone left is enough to need a time"
+    with scenarios {
+  with_ship(() => {
+    write_file("ship/crew.csv", "name,roles,joined,left\nDan,master,,2027-03-02\nEva,master,,\n")
+    write_file(
+      "ship/sheets.csv",
+      """
+        name,date,rest
+        Dan,2027-03-01,00:00-10:00
+        Dan,2027-03-02,00:00-10:00
+        Eva,2027-03-01,12:00-24:00
+        Eva,2027-03-02,12:00-24:00
+        """,
+    )
+    write_file("ship/log.csv", "start,end,event\n2027-03-01 23:00,2027-03-02 00:01,mooring\n")
+    expect_refusal([hour_refusal(2, "2027-03-02", "left")])
+  })
+}
+
+test "bare dates that decide nothing, a clock put back in three steps and a note are accepted"
+    with scenarios {
+  with_ship(() => {
+    write_file(
+      "ship/crew.csv",
+      "name,roles,joined,left\nDan,master,,\nEva,master,2027-03-02,\nFlo,cook,2027-03-01,\n",
+    )
+    write_file(
+      "ship/sheets.csv",
+      """
+        name,date,rest
+        Dan,2027-03-01,00:00-11:00
+        Dan,2027-03-02,00:00-11:00; 23:40-24:00
+        Dan,2027-03-03,00:00-10:00; 23:00-24:00
+        Eva,2027-03-02,00:00-11:00; 23:40-24:00
+        Eva,2027-03-03,00:00-10:00; 23:00-24:00
+        Flo,2027-03-01,00:00-11:00
+        Flo,2027-03-02,00:00-11:00; 23:40-24:00
+        Flo,2027-03-03,00:00-10:00; 23:00-24:00
+        """,
+    )
+    write_file(
+      "ship/log.csv",
+      """
+        start,end,event
+        2027-03-01 22:00,2027-03-02 00:00,mooring
+        2027-03-02 22:00,2027-03-02 21:40,clock change
+        2027-03-03 02:00,2027-03-03 01:40,clock change
+        2027-03-03 06:00,2027-03-03 05:40,clock change
+        """,
+    )
+    write_file("ship/limits.csv", "window,min_rest,Note,\n24h,10h,the daily limit,\n")
+    expect_report(0, """
+      Period
+        2027-03-01 00:00 to 2027-03-04 00:00 (73h)
+        A shortfall that crosses either end may be missed. Overlap the periods that you check by 24h.
+
+      Timeline
+        2027-03-01 22:00  mooring         2h   covered
+        2027-03-02 22:00  clock put back  20m  to 2027-03-02 21:40
+        2027-03-03 02:00  clock put back  20m  to 2027-03-03 01:40
+        2027-03-03 06:00  clock put back  20m  to 2027-03-03 05:40
+
+      Contradictions
+        None.
+
+      Missing sheets
+        None.
+
+      Lowest rest in any window
+        Seafarer  Limit       Declared  Corrected  Result
+        Dan       10h in 24h  11h       11h        met
+        Eva       10h in 24h  11h       11h        met
+        Flo       10h in 24h  11h       11h        met
+
+      Shortfalls
+        None.
+
+      Roles that no operation needs
+        cook
+      """)
+  })
+}
