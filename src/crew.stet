@@ -2,7 +2,7 @@
 import time
 import unicode { name_key }
 import ./clock { ShipClock, all_time }
-import ./logbook { Logbook }
+import ./logbook { Logbook, Operation }
 import ./notation {
   minute_text, mistake, read_date, read_date_and_time, read_time_on, spans_of_day,
 }
@@ -15,6 +15,10 @@ const longest_hole_days = 90
 
 // A time aboard, and the roles that the person was qualified for during it.
 pub data Tour { span: Span, roles: List<Role> }
+
+// The real minutes at which someone may have joined or left. There's only one unless it's given as
+// a bare date.
+data Turn { written: Text, earliest: Int, latest: Int } where earliest <= latest
 
 spec fn is_within(rest: [Span], recorded: [Span]) -> Bool {
   every minute: Int {
@@ -58,7 +62,9 @@ pub fn read(crew_csv: Str, sheets_csv: Str, log: Logbook) -> Crew {
       }
     }
 
-    tour = Tour { span: read_time_aboard(row, log.clock), roles }
+    joined = read_turn(row.cell("joined"), log.clock, if_blank: all_time.start)
+    left = read_turn(row.cell("left"), log.clock, if_blank: all_time.end)
+    tour = Tour.between(joined, left, roles, log.operations)
     members.get_or_insert(name_key(name), Seafarer { name }).add_tour(tour)
   })
 
@@ -148,22 +154,44 @@ pub fn Seafarer.is_recorded_working(self, minute: Int) -> Bool {
   @recorded.has(minute) and not @rest.has(minute)
 }
 
-fn read_time_aboard(row: Row, clock: ShipClock) -> Span {
-  start = read_bounds(row.cell("joined"), clock).0
-  end = read_bounds(row.cell("left"), clock).1
-  Span.between(start, end) else fail mistake("a person has to leave after they join")
+spec fn is_needed(roles: [Role], minute: Int, operations: [Operation]) -> Bool {
+  any each in operations {
+    each.span.start <= minute < each.span.end and any need in each.needs { roles.has(need.role) }
+  }
 }
 
-// Returns the earliest and latest minutes that a blank, a date, or a date and time can mean.
-fn read_bounds(text: Str, clock: ShipClock) -> (Int, Int) {
-  if text.is_empty() { return (all_time.start, all_time.end) }
-  if text.has(':') {
-    minute = read_date_and_time(text).minute(clock)
-    return (minute, minute)
+fn Tour.between(joined: Turn, left: Turn, roles: [Role], operations: [Operation]) -> Tour {
+  // Whenever the person really came and went, the tour is right about whether they were aboard at
+  // each minute when one of their roles was needed.
+  claim if succeeds {
+    every came in joined.earliest..=joined.latest {
+      every went in left.earliest..=left.latest {
+        every minute: Int {
+          if is_needed(result.roles, minute, operations) {
+            result.span.has(minute) == (came <= minute < went)
+          }
+        }
+      }
+    }
   }
 
-  day = spans_of_day(clock, read_date(text))
-  (day[0].start, day[day.size - 1].end)
+  span = Span.between(joined.earliest, left.latest)
+    else fail mistake("a person has to leave after they join")
+  Tour { span, roles }
+}
+
+fn read_turn(written: Str, clock: ShipClock, if_blank: Int) -> Turn {
+  if written.is_empty() {
+    return Turn { written, earliest: if_blank, latest: if_blank }
+  }
+
+  if written.has(':') {
+    minute = read_date_and_time(written).minute(clock)
+    return Turn { written, earliest: minute, latest: minute }
+  }
+
+  day = spans_of_day(clock, read_date(written))
+  Turn { written, earliest: day[0].start, latest: day[day.size - 1].end }
 }
 
 fn read_day(row: Row, date: time.Date, seafarer: Seafarer, clock: ShipClock) -> Day {

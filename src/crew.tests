@@ -105,3 +105,39 @@ test "each time with no sheets is listed, even if nobody was aboard" {
     "sheets.csv: nobody has a sheet from 2028-01-02 00:00 to 2029-01-01 00:00, {advice}",
   ]
 }
+
+// A clock change, and the real hours from 1970-01-01 00:00 at which 2 January first began and last
+// ended.
+table Night       | change: Str                         | first: Int | last: Int {
+  unchanged       | "1970-02-01 02:00,1970-02-01 01:00" | 24         | 48
+  shortened       | "1970-01-02 02:00,1970-01-02 03:00" | 24         | 47
+  repeated        | "1970-01-02 24:00,1970-01-02 00:00" | 24         | 72
+  back_to_the_1st | "1970-01-02 01:00,1970-01-01 23:00" | 24         | 50
+  back_to_the_2nd | "1970-01-03 01:00,1970-01-02 23:00" | 24         | 50
+}
+
+test "a bare date is refused just if the person may or may not have been aboard when needed" {
+  night = each(Night.all)
+  changed = "start,end,event\n{night.change},clock change\n"
+  needs = "operation,role,count\nmooring,master,1\nmooring,officer,1\ndrill,deckhand,1\n"
+  clock = logbook.read(needs, changed).clock
+  (roles, is_needed) = each(("master", true), ("deckhand; officer", true), ("deckhand", false))
+  (turns, is_bare) = each(
+    ("1970-01-02,", true),
+    (",1970-01-02", true),
+    ("1970-01-02 12:00(1),", false),
+    (",1970-01-02 12:00(1)", false),
+  )
+
+  // There's a mooring in the minute before each hour, and then in the minute after it.
+  for minute in List.filled_by(53, at => 22 + at).flat_map(hour => [hour * 60 - 1, hour * 60]) {
+    mooring = "{minute_text(clock, minute)},{minute_text(clock, minute + 1)},mooring\n"
+    crew = "name,roles,joined,left\nAna,master,,\nBo,{roles},{turns}\n"
+    log = logbook.read(needs, changed + mooring)
+    if is_needed and is_bare and night.first * 60 <= minute < night.last * 60 {
+      expect read(crew, "name,date,rest\nAna,1970-01-01,none", log) fails BadInput { .. }
+    } else {
+      expect read(crew, "name,date,rest\nAna,1970-01-01,none", log).members.size == 2
+    }
+  }
+}
