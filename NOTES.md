@@ -18,6 +18,7 @@
 11. My rest periods go by real minutes alone, however the clock changed and however my sheet divides them.
 12. My copy gives the same figures, results and shortfalls for me as the full report does.
 13. My copy never shows another seafarer's name or hours.
+14. Nobody covers an operation, or is blamed for one, on a guess at the hour when they joined or left.
 
 ## Other rules
 - The period under review runs from the first sheet to the last, over the whole crew. Time aboard in it with no sheet is listed as missing, and is a finding.
@@ -39,8 +40,8 @@
 - Limits that agree in all four values are one, however the lengths are written. A blank isn't the same as any value, so `shortest` of `1m` makes a limit of its own.
 - `max_periods` is read as a count in needs.csv is, so `+2` and `02` mean 2. A number that doesn't fit in 64 bits is refused.
 - Exactly the limit is enough. A limit is only called met for a person who has no sheet missing. Otherwise, if every window is met anyway, the result is "sheets missing".
-- A bare date in `joined` means the start of that day, and in `left` its end. The part of a sheet's day that's outside a tour is ignored, and a row that's wholly outside is refused.
-- If the clock is put back over midnight, each minute goes by the row for the date that the clock showed. The two dates then overlap, so tours that meet on that night need times and not bare dates.
+- The part of a sheet's day that's outside a tour is ignored, and a row that's wholly outside is refused.
+- If the clock is put back over midnight, each minute goes by the row for the date that the clock showed. The two dates then overlap, so tours that meet on that night need times and not bare dates. A bare date is also refused for an operation that lies between its first minute and its last, whichever date the clock showed (rules 7 and 14).
 - Names, roles, events and headers match whatever their case. Other columns and blank rows are ignored. Files are UTF-8, with commas, and can't be links that lead out of the folder.
 - These are refused: a blank rest cell, periods or tours that overlap, a second row for a person's date, a repeated clock change, a repeated row in the needs, an event with no needs, a name that isn't in the crew list, and a sheets or limits file with no rows.
 - The same clock change may come twice only if the clock was put further back in between, as when a date is repeated.

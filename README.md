@@ -19,6 +19,8 @@ The folder holds five CSV files, as [example/](example) does. All times are ship
 | needs.csv | `operation,role,count` | `mooring,deckhand,2` | A mooring needs two deckhands throughout. |
 | limits.csv | `window,min_rest` | `7d,77h` | Any 7 × 24 real hours need 77 hours of rest. Two optional columns check [how rest is split](#how-rest-is-split). |
 
+A bare date in `joined` or `left` means the whole of that day, so its hours count as work unless they're declared as rest. It's refused if any minute of it is in an operation that needs one of that row's roles. Give the time as well, as in `2027-03-01 18:00`.
+
 When the clock is put back, it reaches some times twice. Write `01:30(1)` for the first and `01:30(2)` for the second. That includes the times at both ends, so a 25-hour day whose clock went back at midnight ends at `24:00(2)`. A date that's repeated at the date line has one row, for all 48 hours. An unmarked time that could mean either is refused, and so is one that the clock skipped.
 
 Two operations of one kind can't share a real minute, since that's usually one that was logged twice. One may start as another ends, and different kinds may overlap. If two really took place at once, give them different names, such as `port tender` and `starboard tender`, each with its rows in needs.csv.
@@ -94,6 +96,7 @@ The proofs cover the calculations. Reading the files and wording the report are 
 Apart from the gaps that the log shows, the sheets are believed. If someone worked during their declared rest, and the log didn't need them, nothing here finds it.
 
 - **The clock.** A change leaves earlier times alone, and the clock runs on from its new time. Each real minute is counted once, in the day that the clock showed. A time is taken as the one real minute that it could mean, and is refused only if there's none or several. A mark such as (2) counts the times that the clock got there, both in the input and in the report.
+- **Joining and leaving.** At whichever hour of a bare date someone really came or went, their tour is right about whether they were aboard at each minute when one of its roles was needed. A date on which none of them was needed is taken as the whole day. Finding a date's first and last minutes is only tested.
 - **Staffing, at one moment.** There's a gap exactly when the people working can't fill every place, with one role each that they're qualified for.
   - Someone who isn't recorded as working is named exactly when fewer places could be filled without them, even if the whole crew is too few.
   - Everyone who is named or in a group would have let the workers fill more places.
@@ -108,7 +111,7 @@ Apart from the gaps that the log shows, the sheets are believed. If someone work
 - **A seafarer's copy.** Their figures, shortfalls and missing sheets are the same as in the full report, and so are the period and the timeline. It has just the contradictions that list them, in order, with the same times and counts. It lists nobody else, and has nobody else's figures, though an event or a role is kept as it was written, even if it has a name in it. The copy is clear exactly if its owner has no contradiction, missing sheet or shortfall.
 
 ## What's only tested
-- Reading the files and their dates, matching names and roles, counting each row of the log once, refusing bad rows and long times with no sheets, and turning a tour, an operation or a sheet's periods into real minutes. It's proved only that a person's tours don't overlap, and that their rest is within their sheets.
+- Reading the files and their dates, matching names and roles, counting each row of the log once, refusing bad rows and long times with no sheets, and turning a tour, an operation or a sheet's periods into real minutes. Beyond the rule on joining and leaving, it's proved only that a person's tours don't overlap, and that their rest is within their sheets.
 - Which roles a gap lists, and its counts, such as "at least 2 of this group". These are compared with trying every roster.
 - Which operations the timeline marks as "covered", and which as "too few recorded as working".
 - Which window is shown as the worst, the rest periods that are listed for it, who is marked "no sheet", and handing each person's sheet, gaps and limits to the proved calculations.

@@ -175,9 +175,37 @@ fn Tour.between(joined: Turn, left: Turn, roles: [Role], operations: [Operation]
     }
   }
 
+  // Any other bare date is accepted, and means the whole day.
+  claim fails
+    == (joined.earliest >= left.latest
+      or (any minute in joined.earliest..joined.latest { is_needed(roles, minute, operations) })
+      or (any minute in left.earliest..left.latest { is_needed(roles, minute, operations) }))
+  claim if succeeds {
+    result.span.start == joined.earliest
+      and result.span.end == left.latest
+      and result.roles == roles
+  }
+
   span = Span.between(joined.earliest, left.latest)
     else fail mistake("a person has to leave after they join")
+  joined.check_hour("joined", roles, operations)
+  left.check_hour("left", roles, operations)
   Tour { span, roles }
+}
+
+fn Turn.check_hour(self, column: Str, roles: [Role], operations: [Operation]) {
+  claim fails == any minute in @earliest..@latest { is_needed(roles, minute, operations) }
+
+  day = Span.between(@earliest, @latest) else return
+  operation = operations.first_where(each => {
+    each.span.overlap(day) is not none and each.needs.any(need => roles.has(need.role))
+  }) else return
+
+  prove is_needed(roles, max(operation.span.start, day.start), operations)
+  fail mistake(
+    "\"{operation.name}\" needs this person's role during {@written}, "
+      + "so give the time when they {column} as well as the date"
+  )
 }
 
 fn read_turn(written: Str, clock: ShipClock, if_blank: Int) -> Turn {

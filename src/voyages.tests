@@ -238,14 +238,26 @@ fn Voyage.time(self, minute: Int) -> Text {
   face_text(@faces[minute]) + @mark(@faces[minute], minute)
 }
 
-fn Voyage.joined_text(self, minute: Int) -> Text {
-  if minute == 0 { return "" }
-  if @start_of(@date(minute)) == minute { date_text(@date(minute)) } else { @time(minute) }
+// A bare date is refused if one of the roles is needed between its first minute and its last.
+fn Voyage.may_be_bare(self, date: Int, roles: [Size]) -> Bool {
+  (some(start), some(end)) = (@start_of(date), @end_of(date)) else panic("the clock showed it")
+  not @operations.any(each => {
+    each.start < end and start < each.end and roles.any(role => each.needs[role] > 0)
+  })
 }
 
-fn Voyage.left_text(self, minute: Int) -> Text {
-  if minute == @horizon { return "" }
-  if @end_of(@date(minute - 1)) == minute { date_text(@date(minute - 1)) } else { @time(minute) }
+fn Voyage.joined_text(self, tour: Tour) -> Text {
+  if tour.start == 0 { return "" }
+  date = @date(tour.start)
+  is_bare = @start_of(date) == tour.start and @may_be_bare(date, tour.roles)
+  if is_bare { date_text(date) } else { @time(tour.start) }
+}
+
+fn Voyage.left_text(self, tour: Tour) -> Text {
+  if tour.end == @horizon { return "" }
+  date = @date(tour.end - 1)
+  is_bare = @end_of(date) == tour.end and @may_be_bare(date, tour.roles)
+  if is_bare { date_text(date) } else { @time(tour.end) }
 }
 
 // Writes the real minutes from `first` to `last`, which are all on one date.
@@ -293,7 +305,7 @@ pub fn Voyage.files(self) -> Files {
   for person, sailor in @sailors {
     for tour in sailor.tours {
       roles = tour.roles.map(role => "r{role}").join(";")
-      files.crew.add("p{person},{roles},{@joined_text(tour.start)},{@left_text(tour.end)}\n")
+      files.crew.add("p{person},{roles},{@joined_text(tour)},{@left_text(tour)}\n")
     }
 
     files.sheets.add(@sheet_rows(person))
