@@ -1252,3 +1252,99 @@ test "bare dates that decide nothing, a clock put back in three steps and a note
       """)
   })
 }
+
+test "capitals, accents and odd spaces in a role or an event accuse nobody" with scenarios {
+  with_ship(() => {
+    write_file(
+      "ship/crew.csv",
+      """
+        name,roles,joined,left
+        Ali,YAĞCI,,
+        Can,Yağcı,,
+        Nikos,ΝΑΥΤΗΣ,,
+        Petros,Ναύτης,,
+        Cy,Fire\u{a0} \u{200b}party,,
+        Bo,fire party,,
+        """,
+    )
+    write_file(
+      "ship/sheets.csv",
+      """
+        name,date,rest
+        Ali,2027-03-01,12:00-24:00
+        Can,2027-03-01,00:00-10:00
+        Nikos,2027-03-01,12:00-24:00
+        Petros,2027-03-01,00:00-10:00
+        Cy,2027-03-01,12:00-24:00
+        Bo,2027-03-01,00:00-10:00
+        """,
+    )
+    write_file("ship/log.csv", "start,end,event\n2027-03-01 02:00,2027-03-01 04:00,ΓΥΜΝΑΣΙΟ\n")
+    write_file(
+      "ship/needs.csv",
+      "operation,role,count\nγυμνάσιο,Yağcı,1\nγυμνάσιο,Ναύτης,1\nγυμνάσιο,fire party,1\n",
+    )
+    expect_report(0, """
+      Period
+        2027-03-01 00:00 to 2027-03-02 00:00 (24h)
+        A shortfall that crosses either end may be missed. Overlap the periods that you check by 24h.
+
+      Timeline
+        2027-03-01 02:00  ΓΥΜΝΑΣΙΟ  2h  covered
+
+      Contradictions
+        None.
+
+      Missing sheets
+        None.
+
+      Lowest rest in any window
+        Seafarer  Limit       Declared  Corrected  Result
+        Ali       10h in 24h  12h       12h        met
+        Can       10h in 24h  10h       10h        met
+        Nikos     10h in 24h  12h       12h        met
+        Petros    10h in 24h  10h       10h        met
+        Cy        10h in 24h  12h       12h        met
+        Bo        10h in 24h  10h       10h        met
+
+      Shortfalls
+        None.
+      """)
+  })
+}
+
+test "names that differ only in an accent are two people" with scenarios {
+  with_ship(() => {
+    write_file(
+      "ship/crew.csv",
+      "name,roles,joined,left\nHùng,master,,2027-03-01\nHưng,master,2027-03-02,\n",
+    )
+    write_file(
+      "ship/sheets.csv",
+      "name,date,rest\nHùng,2027-03-01,00:00-10:00\nHưng,2027-03-02,14:00-24:00\n",
+    )
+    write_file("ship/log.csv", "start,end,event\n")
+    expect_report(0, """
+      Period
+        2027-03-01 00:00 to 2027-03-03 00:00 (48h)
+        A shortfall that crosses either end may be missed. Overlap the periods that you check by 24h.
+
+      Timeline
+        None.
+
+      Contradictions
+        None.
+
+      Missing sheets
+        None.
+
+      Lowest rest in any window
+        Seafarer  Limit       Declared  Corrected  Result
+        Hùng      10h in 24h  10h       10h        met
+        Hưng      10h in 24h  10h       10h        met
+
+      Shortfalls
+        None.
+      """)
+  })
+}
