@@ -2,6 +2,7 @@
 // so it only agrees if the clock changes made no difference.
 import ./review { LimitReview, Shortfall }
 import ./slow_audit { Finding, Record }
+import ./spellings { respelled }
 import ./voyages { Draw, Operation, Sailor, Voyage, is_refused, origin }
 
 fn Audit.findings(self, horizon: Int) -> List<Finding> {
@@ -103,6 +104,16 @@ test "two crowded days agree with a slow model" (draw: Draw) {
 }
 
 test "ten days agree with a slow model" (draw: Draw) { expect_agreement(Voyage.of(draw, 10)) }
+
+test "how roles and events are typed changes nobody's findings or figures" (draw: Draw, seed: u32) {
+  files = Voyage.of(draw, 2).files()
+  if is_refused(files) { return }
+
+  (plain, typed) = (Audit.of(files), Audit.of(respelled(files, seed)))
+  expect typed.contradictions == plain.contradictions
+  expect typed.reviews == plain.reviews
+  expect typed.crew.unused_roles.size == plain.crew.unused_roles.size
+}
 
 fn is_within(part: Shortfall, review: LimitReview) -> Bool {
   review.shortfalls.any(whole => {

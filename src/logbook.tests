@@ -97,6 +97,7 @@ test "a true log is accepted, and is refused once any run of its rows is pasted 
 table Event | written: Str | kind: Int {
   mooring   | "mooring"    | 0
   shouted   | "MOORING"    | 0
+  accented  | "Mó oring"   | 0
   drill     | "drill"      | 1
 }
 
