@@ -19,6 +19,10 @@ The folder holds five CSV files, as [example/](example) does. All times are ship
 | needs.csv | `operation,role,count` | `mooring,deckhand,2` | A mooring needs two deckhands throughout. |
 | limits.csv | `window,min_rest` | `7d,77h` | Any 7 × 24 real hours need 77 hours of rest. Two optional columns check [how rest is split](#how-rest-is-split). |
 
+Roles and events match whatever their case, spaces, invisible characters, and accents on Latin and Greek letters, and i, ı, I and İ are one letter. So `YAĞCI` is `Yağcı`, and `ΝΑΥΤΗΣ` is `Ναύτης`. Any other misspelling makes another role, and can get a colleague accused. **Check "Roles that no operation needs", at the end of the full report, before you hand out copies.**
+
+People's names and headings match whatever their case, but their accents and the spaces inside them count, because Hùng and Hưng are two people. So a name in Turkish or Greek capitals may not match: `YILMAZ` isn't `Yılmaz`, and `ΝΙΚΟΣ` isn't `Νίκος`. Spell it as crew.csv does.
+
 A bare date in `joined` or `left` means the whole of that day, so its hours count as work unless they're declared as rest. It's refused if any minute of it is in an operation that needs one of that row's roles. Give the time as well, as in `2027-03-01 18:00`.
 
 When the clock is put back, it reaches some times twice. Write `01:30(1)` for the first and `01:30(2)` for the second. That includes the times at both ends, so a 25-hour day whose clock went back at midnight ends at `24:00(2)`. A date that's repeated at the date line has one row, for all 48 hours. An unmarked time that could mean either is refused, and so is one that the clock skipped.
@@ -52,7 +56,7 @@ Time aboard with no sheet may have been all rest or none, so it widens the range
 ## A seafarer's own copy
     tmp/main example --seafarer "Dev Rao"
 
-This prints the report for one person to answer for. The name matches as it does in the sheets, whatever its case. A name that isn't in crew.csv is refused, and so is the option given twice.
+This prints the report for one person to answer for. The name matches [as it does in the sheets](#input). A name that isn't in crew.csv is refused, and so is the option given twice.
 
 The period and the timeline are the ship's. The contradictions are those that list this seafarer, without the other names, and the missing sheets, lowest rest and shortfalls are theirs alone. The roles that no operation needs are left out. It exits with 1 if the copy has a contradiction, a missing sheet or a shortfall, and otherwise with 0, whatever was found about others.
 
@@ -118,7 +122,7 @@ Apart from the gaps that the log shows, the sheets are believed. If someone work
 - The report's words and results, and the exit code.
 - Finding a seafarer by name, and the words of their copy. In generated voyages, each person's copy is compared with their lines of the full report, and searched for the others' names.
 
-Generated voyages are written as files, and their findings are compared with a slow model that works in real minutes. The report is then compared with the findings. The voyages have four people and last two or ten days, with clock changes, date-line crossings, crew changes, promotions, breaks ashore, lost sheets, weekly limits, limits on how rest is split, and operations outside the period. Voyages are also compared with and without their work outside the period. Badly formed rows, ditto marks, repeated clock changes, operations that overlap and mistyped years are tried in many combinations. Other bad rows and the exit codes are tested by examples.
+Generated voyages are written as files, and their findings are compared with a slow model that works in real minutes. The report is then compared with the findings. The voyages have four people and last two or ten days, with clock changes, date-line crossings, crew changes, promotions, breaks ashore, lost sheets, weekly limits, limits on how rest is split, and operations outside the period. Voyages are also compared with and without their work outside the period, and with their roles and events typed in many ways. Badly formed rows, ditto marks, repeated clock changes, operations that overlap and mistyped years are tried in many combinations. Other bad rows and the exit codes are tested by examples.
 
 A year of 30 people takes under a second. A month of 1,500 people in 100 roles, with a watch that never stops, takes about three, or up to twenty if the watch needs nearly everyone who's working. Days aboard with no sheet take as long as those with one, and memory goes by the length of the period, at about 17 MB a year.
 

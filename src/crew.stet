@@ -9,6 +9,7 @@ import ./notation {
 import ./roster { Person, Role }
 import ./rows { BadInput, Row, bad_file, each_row }
 import ./spans { Span, Spans, covers }
+import ./terms { Term }
 
 // A longer time in which nobody has a sheet is taken for a mistyped date, and not for lost days.
 const longest_hole_days = 90
@@ -50,15 +51,16 @@ type Day { recorded: List<Span>, rest: List<Span> }
   claim is_within(@rest, @recorded)
 
 pub fn read(crew_csv: Str, sheets_csv: Str, log: Logbook) -> Crew {
-  var members = Map<Text, Seafarer>(), unused_roles = Map<Text, Text>()
+  var members = Map<Text, Seafarer>(), unused_roles = Map<Term, Text>()
   each_row("crew.csv", crew_csv, ["name", "roles", "joined", "left"], row => {
     name = row.filled_cell("name")
     var roles = List<Role>()
     for role in row.items("roles") {
-      if log.find_role(role) is some(known) {
+      term = Term.of(role)
+      if log.role_by_term.get(term) is some(known) {
         roles.push_unique(known)
-      } else {
-        _ = unused_roles.get_or_insert(name_key(role), role)
+      } else if not term.is_blank() {
+        _ = unused_roles.get_or_insert(term, role)
       }
     }
 

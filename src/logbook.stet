@@ -1,12 +1,12 @@
 // Reads the ship's log, and the roles that each kind of operation needs.
-import unicode { name_key }
 import ./clock { OutOfOrder, Reading, ShipClock }
 import ./notation { mistake, read_date_and_time }
 import ./roster { Role }
 import ./rows { Row, each_row }
 import ./spans { Span, Spans }
+import ./terms { Term }
 
-const clock_change = "clock change"
+const clock_change = Term.of("clock change")
 
 pub type Count = u32 where it > 0
 
@@ -20,7 +20,8 @@ pub data ClockChange { minute: Int, from: Reading, to: Reading }
 pub fn ClockChange.shift(self) -> Int { @to.minutes - @from.minutes }
 
 pub data Logbook {
-  roles: List<Text> = [],
+  roles: List<Text> = [],  // as needs.csv first spells them
+  role_by_term: Map<Term, Role> = Map(),
   clock: ShipClock = ShipClock.new(),
   changes: List<ClockChange> = [],
   operations: List<Operation> = [],  // These are in order of their starts.
@@ -35,7 +36,7 @@ pub spec fn Logbook.is_in_order(self) -> Bool {
 pub fn read(needs_csv: Str, log_csv: Str) -> Logbook {
   claim if succeeds { result.is_in_order() }
 
-  var log = Logbook {}, needs = Map<Text, List<Need>>()
+  var log = Logbook {}, needs = Map<Term, List<Need>>()
   each_row("needs.csv", needs_csv, ["operation", "role", "count"], row => {
     log.add_need(row, edit needs)
   })
@@ -44,10 +45,10 @@ pub fn read(needs_csv: Str, log_csv: Str) -> Logbook {
   columns = ["start", "end", "event"]
   each_row("log.csv", log_csv, columns, row => if is_clock_change(row) { log.add_change(row) })
 
-  var logged = Map<Text, Spans>()  // the time of each kind of operation, refused rows included
+  var logged = Map<Term, Spans>()  // the time of each kind of operation, refused rows included
   each_row("log.csv", log_csv, columns, row => if not is_clock_change(row) {
     operation = read_operation(row, log.clock, needs)
-    edit earlier = logged.get_or_insert(name_key(operation.name), Spans.of([]))
+    edit earlier = logged.get_or_insert(Term.of(operation.name), Spans.of([]))
     is_repeated = not earlier.within(operation.span).is_empty()
     earlier.add(operation.span)
 
@@ -66,21 +67,22 @@ pub fn read(needs_csv: Str, log_csv: Str) -> Logbook {
   log
 }
 
-pub fn Logbook.find_role(self, name: Str) -> Role? {
-  key = name_key(name)
-  @roles.find_where(role => name_key(role) == key)
+fn filled_term(row: Row, column: Str) -> Term {
+  term = Term.of(row.cell(column))
+  if term.is_blank() { fail mistake("the {column} is blank") }
+  term
 }
 
-fn Logbook.add_need(edit self, row: Row, edit needs: Map<Text, List<Need>>) {
-  operation = name_key(row.filled_cell("operation"))
+fn Logbook.add_need(edit self, row: Row, edit needs: Map<Term, List<Need>>) {
+  operation = filled_term(row, "operation")
   if operation == clock_change { fail mistake("a clock change isn't an operation") }
 
   digits = row.cell("count")
   count = parse_count(digits) else fail mistake("\"{digits}\" isn't a number of people")
 
-  name = row.filled_cell("role")
+  name = row.cell("role")
   if name.has(';') { fail mistake("each role needs a row of its own") }
-  role = @find_role(name) else @roles.size
+  role = @role_by_term.get_or_insert(filled_term(row, "role"), @roles.size)
   if role == @roles.size { @roles.push(name) }
 
   edit listed = needs.get_or_insert(operation, [])
@@ -93,7 +95,7 @@ fn Logbook.add_need(edit self, row: Row, edit needs: Map<Text, List<Need>>) {
 
 fn parse_count(text: Str) -> Count? { Count.of(try text.to_int()) }
 
-fn is_clock_change(row: Row) -> Bool { name_key(row.cell("event")) == clock_change }
+fn is_clock_change(row: Row) -> Bool { Term.of(row.cell("event")) == clock_change }
 
 fn Logbook.add_change(edit self, row: Row) {
   (from, to) = (read_face(row.cell("start")), read_face(row.cell("end")))
@@ -120,9 +122,10 @@ fn read_face(text: Str) -> Reading {
   time.reading
 }
 
-fn read_operation(row: Row, clock: ShipClock, needs: Map<Text, List<Need>>) -> Operation {
-  name = row.filled_cell("event")
-  needed = needs.get(name_key(name)) else fail mistake("needs.csv has no roles for \"{name}\"")
+fn read_operation(row: Row, clock: ShipClock, needs: Map<Term, List<Need>>) -> Operation {
+  name = row.cell("event")
+  needed =
+    needs.get(filled_term(row, "event")) else fail mistake("needs.csv has no roles for \"{name}\"")
   start = read_date_and_time(row.cell("start")).minute(clock)
   end = read_date_and_time(row.cell("end")).minute(clock)
   span = Span.between(start, end) else fail mistake("an operation has to end after it starts")

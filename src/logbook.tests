@@ -29,6 +29,18 @@ test "mistakes in the needs" {
   ]
 }
 
+test "a role or an event is the same mistake however it's typed" {
+  rows = "MOORING,Deck hánd,1\nClockChange,a,1\ndrill,\u{200b},1\n\u{ad},a,1\n"
+  expect mistakes(mooring + rows, "") == [
+    "needs.csv:4: this operation already has a row for Deck hánd",
+    "needs.csv:5: a clock change isn't an operation",
+    "needs.csv:6: the role is blank",
+    "needs.csv:7: the operation is blank",
+  ]
+  expect mistakes(mooring, "2027-03-01 02:00,2027-03-01 03:00,\u{200b}")
+    == ["log.csv:2: the event is blank"]
+}
+
 test "mistakes in the clock changes" {
   log = """
     2027-03-02 02:00,2027-03-02 01:00,clock change

@@ -81,8 +81,8 @@ test "a limit that's longer than the sheets is left in doubt" with scenarios {
 
 test "a role that may be misspelled is listed, without its control characters" with scenarios {
   with_ship(() => {
-    write_file("ship/crew.csv", "name,roles,joined,left\nAna,mas\u{1b}ter,,\n")
-    expect_finding("Roles that no operation needs\n  mas\u{fffd}ter\n")
+    write_file("ship/crew.csv", "name,roles,joined,left\nAna,mas\u{1b}tr,,\n")
+    expect_finding("Roles that no operation needs\n  mas\u{fffd}tr\n")
   })
 }
 
