@@ -1348,3 +1348,17 @@ test "names that differ only in an accent are two people" with scenarios {
       """)
   })
 }
+
+test "a misspelled heading doesn't drop a limit's rule" with scenarios {
+  with_quiet_ship(() => {
+    write_file(
+      "ship/sheets.csv",
+      "name,date,rest\nAna,2027-03-01,00:00-04:00; 08:00-11:00; 16:00-19:00\n",
+    )
+    write_file("ship/limits.csv", "window,min_rest,max periods\n24h,10h,2\n")
+    expect_refusal([
+      "limits.csv:2: nothing under \"max periods\" would be applied. "
+        + "The headings can be window, min_rest, max_periods, shortest and note",
+    ])
+  })
+}
