@@ -20,6 +20,7 @@
 13. My copy never shows another seafarer's name or hours.
 14. Nobody covers an operation, or is blamed for one, on a guess at the hour when they joined or left.
 15. Capitals, spacing, or accents on Latin and Greek letters in a role or an event never change who is named, or anyone's figures.
+16. A value in my limits is applied or refused, unless it's a note. README.md gives the limit for stray quotes.
 
 ## Other rules
 - The period under review runs from the first sheet to the last, over the whole crew. Time aboard in it with no sheet is listed as missing, and is a finding.
@@ -44,7 +45,7 @@
 - The part of a sheet's day that's outside a tour is ignored, and a row that's wholly outside is refused.
 - If the clock is put back over midnight, each minute goes by the row for the date that the clock showed. The two dates then overlap, so tours that meet on that night need times and not bare dates. A bare date is also refused for an operation that lies between its first minute and its last, whichever date the clock showed (rules 7 and 14).
 - In a role or an event, control characters count as invisible, and one with nothing visible is blank. A letter with a stroke, such as ø, ł or đ, isn't an accented one, and punctuation counts. A role is printed as needs.csv first spells it, or crew.csv if no operation needs it.
-- Other columns and blank rows are ignored. Files are UTF-8, with commas, and can't be links that lead out of the folder.
+- Blank rows are ignored, and limits.csv may have several `note` columns. Files are UTF-8, with commas, and can't be links that lead out of the folder.
 - These are refused: a blank rest cell, periods or tours that overlap, a second row for a person's date, a repeated clock change, a repeated row in the needs, an event with no needs, a name that isn't in the crew list, and a sheets or limits file with no rows.
 - The same clock change may come twice only if the clock was put further back in between, as when a date is repeated.
 - These are refused as typos: a window of more than ten years, and sheets where nobody has one for more than 90 × 24 real hours running inside the period, even if nobody was aboard. Each such time is listed with its start and end.

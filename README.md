@@ -19,6 +19,8 @@ The folder holds five CSV files, as [example/](example) does. All times are ship
 | needs.csv | `operation,role,count` | `mooring,deckhand,2` | A mooring needs two deckhands throughout. |
 | limits.csv | `window,min_rest` | `7d,77h` | Any 7 × 24 real hours need 77 hours of rest. Two optional columns check [how rest is split](#how-rest-is-split). |
 
+Other columns are ignored, except in limits.csv. There, a value is refused if it's under any heading but `window`, `min_rest`, `max_periods`, `shortest` and `note`, or under a blank one, so that a misspelled heading can't drop a rule. Empty columns and `note` are ignored.
+
 Roles and events match whatever their case, spaces, invisible characters, and accents on Latin and Greek letters, and i, ı, I and İ are one letter. So `YAĞCI` is `Yağcı`, and `ΝΑΥΤΗΣ` is `Ναύτης`. Any other misspelling makes another role, and can get a colleague accused. **Check "Roles that no operation needs", at the end of the full report, before you hand out copies.**
 
 People's names and headings match whatever their case, but their accents and the spaces inside them count, because Hùng and Hưng are two people. So a name in Turkish or Greek capitals may not match: `YILMAZ` isn't `Yılmaz`, and `ΝΙΚΟΣ` isn't `Νίκος`. Spell it as crew.csv does.
@@ -122,7 +124,7 @@ Apart from the gaps that the log shows, the sheets are believed. If someone work
 - The report's words and results, and the exit code.
 - Finding a seafarer by name, and the words of their copy. In generated voyages, each person's copy is compared with their lines of the full report, and searched for the others' names.
 
-Generated voyages are written as files, and their findings are compared with a slow model that works in real minutes. The report is then compared with the findings. The voyages have four people and last two or ten days, with clock changes, date-line crossings, crew changes, promotions, breaks ashore, lost sheets, weekly limits, limits on how rest is split, and operations outside the period. Voyages are also compared with and without their work outside the period, and with their roles and events typed in many ways. Badly formed rows, ditto marks, repeated clock changes, operations that overlap and mistyped years are tried in many combinations. Other bad rows and the exit codes are tested by examples.
+Generated voyages are written as files, and their findings are compared with a slow model that works in real minutes. The report is then compared with the findings. The voyages have four people and last two or ten days, with clock changes, date-line crossings, crew changes, promotions, breaks ashore, lost sheets, weekly limits, limits on how rest is split, and operations outside the period. Voyages are also compared with and without their work outside the period, and with their roles and events typed in many ways. Badly formed rows, ditto marks, bare dates, the headings of limits.csv, repeated clock changes, operations that overlap and mistyped years are tried in many combinations. Other bad rows and the exit codes are tested by examples.
 
 A year of 30 people takes under a second. A month of 1,500 people in 100 roles, with a watch that never stops, takes about three, or up to twenty if the watch needs nearly everyone who's working. Days aboard with no sheet take as long as those with one, and memory goes by the length of the period, at about 17 MB a year.
 

@@ -1,4 +1,5 @@
 // Reads the five files, and works out all that the report shows.
+import unicode { name_key }
 import ./contradictions { Contradiction }
 import ./crew { Crew }
 import ./logbook { Logbook }
@@ -6,7 +7,7 @@ import ./notation { mistake, read_length }
 import ./periods { PeriodCount }
 import ./review { Review }
 import ./rolling { Limit }
-import ./rows { bad_file, each_row }
+import ./rows { Row, bad_file, each_row }
 import ./spans { Span }
 
 // The review goes a minute at a time through a window. Only a typo makes one longer than this, and
@@ -48,6 +49,7 @@ fn read_limits(text: Str) -> List<Limit> {
   var limits = List<Limit>()
   optional = ["max_periods", "shortest"]
   each_row("limits.csv", text, ["window", "min_rest"], optional, row => {
+    check_all_applied(row)
     (window, rest) = (read_length(row.cell("window")), read_length(row.cell("min_rest")))
     if rest > window { fail mistake("the rest is longer than its window") }
     if window > ten_years { fail mistake("the window is longer than ten years") }
@@ -58,6 +60,19 @@ fn read_limits(text: Str) -> List<Limit> {
 
   if limits.is_empty() { fail bad_file("limits.csv", "there are no rows") }
   limits
+}
+
+// A value under a misspelled heading would be a rule that's never checked.
+fn check_all_applied(row: Row) {
+  places = row.unread
+    .filter(heading => name_key(heading) != "note")
+    .map(heading => if heading.is_blank() { "a blank heading" } else { "\"{heading}\"" })
+  if places.is_empty() { return }
+
+  fail mistake(
+    "nothing under {places.join(" or ")} would be applied. "
+      + "The headings can be window, min_rest, max_periods, shortest and note"
+  )
 }
 
 fn read_max_periods(text: Str) -> PeriodCount? {

@@ -1360,5 +1360,11 @@ test "a misspelled heading doesn't drop a limit's rule" with scenarios {
       "limits.csv:2: nothing under \"max periods\" would be applied. "
         + "The headings can be window, min_rest, max_periods, shortest and note",
     ])
+
+    write_file("ship/limits.csv", "window,min_rest,,note,min\n24h,10h,,x,\n7d,77h,2,x,1h\n")
+    expect_refusal([
+      "limits.csv:3: nothing under a blank heading or \"min\" would be applied. "
+        + "The headings can be window, min_rest, max_periods, shortest and note",
+    ])
   })
 }

@@ -13,7 +13,11 @@ pub fn bad_file(file: Str, message: Str) -> BadInput {
   BadInput { messages: ["{file}: {message}"] }
 }
 
-pub type Row { pub readonly line: Int, cells: Map<Text, Text> }
+pub type Row {
+  pub readonly line: Int,
+  cells: Map<Text, Text>,
+  pub readonly unread: List<Text>,  // the headings of the other columns in which it has a value
+}
 
 pub fn Row.cell(self, column: Str) -> Str {
   @cells.get(column) else panic("a reader only asks for the columns that it listed")
@@ -54,7 +58,7 @@ pub fn each_row(
   positions = find_columns(columns, optional, headings) catch e { fail bad_file(file, e.message) }
   var messages = List<Text>()
   for record in records[1..] {
-    handle(record.row(positions, headings.size)) catch e {
+    handle(record.row(positions, headings)) catch e {
       messages.push("{file}:{record.line}: {e.message}")
     }
   }
@@ -74,16 +78,23 @@ fn Record.cells(self) -> List<Text> {
   @written
 }
 
-fn Record.row(self, positions: Map<Text, Size?>, width: Size) -> Row {
+fn Record.row(self, positions: Map<Text, Size?>, headings: [Text]) -> Row {
   written = @cells()
-  if written.size != width { fail mistake("{csv.ErrorKind.wrong_cell_count.message()}") }
+  if written.size != headings.size { fail mistake("{csv.ErrorKind.wrong_cell_count.message()}") }
 
   var cells = Map<Text, Text>()
   for column, position in positions {
     cells[column] = if position is some(at) { unicode.trim(written[at]) } else { "" }
   }
 
-  Row { line: @line, cells }
+  var unread = List<Text>()
+  for at, cell in written {
+    if not positions.any((_, position) => position == at) and not cell.is_blank() {
+      unread.push(unicode.trim(headings[at]))
+    }
+  }
+
+  Row { line: @line, cells, unread }
 }
 
 // Returns the rows that aren't blank. It goes on past one that's badly formed.
