@@ -1368,3 +1368,21 @@ test "a misspelled heading doesn't drop a limit's rule" with scenarios {
     ])
   })
 }
+
+test "a clock change that's logged twice, a minute apart, adds no rest" with scenarios {
+  with_ship(() => {
+    write_file(
+      "ship/sheets.csv",
+      "name,date,rest\nAna,2027-03-01,00:00-10:00\nAna,2027-03-02,00:00-08:00; 22:00-24:00\n",
+    )
+    write_file(
+      "ship/log.csv",
+      """
+        start,end,event
+        2027-03-02 02:00,2027-03-02 01:00,clock change
+        2027-03-02 02:01,2027-03-02 01:01,clock change
+        """,
+    )
+    expect_refusal(["log.csv:3: this clock change is already in the log"])
+  })
+}
