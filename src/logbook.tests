@@ -1,3 +1,4 @@
+import ./notation { reading_text }
 import ./rows { BadInput }
 
 const mooring = "operation,role,count\nmooring,master,1\nMooring,deckhand,2\n"
@@ -104,6 +105,63 @@ test "a true log is accepted, and is refused once any run of its rows is pasted 
       expect not mistakes(mooring, (rows[..end] + [crossing] + rows[end..]).join("")).is_empty()
     }
   }
+}
+
+// Takes what the clock showed before and after, in minutes from 1970.
+fn change_row(from: Int, to: Int) -> Text {
+  faces = [from, to].map(minutes => reading_text(Reading { minutes }))
+  "{faces.join(",")},clock change\n"
+}
+
+type Slip = Int where -60 < it < 60
+
+test "a change isn't counted again if its times are copied wrongly" (slips: (Slip, Slip)) {
+  shift = each(-1440, -60, -20, 20, 60, 1440)
+  log = change_row(0, shift)  // It's at midnight, so the copy may have another date.
+  (from, to) = (slips.0, shift + slips.1)
+  if (to - from).sign() == shift.sign() {
+    expect mistakes(mooring, log + change_row(from, to))
+      == ["log.csv:3: this clock change is already in the log"]
+  }
+}
+
+table Step   | minutes: Int {
+  minute     | 1
+  third      | 20
+  two_thirds | 40
+  nearly     | 59
+  hour       | 60
+  over       | 61
+  two_hours  | 120
+  day        | 1440
+}
+
+test "clock changes are refused at the first that's the same as an earlier one, and only then" (
+  steps: List<(Step, Step, Bool)>,  // how long the clock ran, how far it was moved, and if back
+) {
+  var log = "", face = 0, earlier = List<(Int, Int)>()
+  for (wait, move, is_back) in steps {
+    from = face + wait.minutes
+    face = from + if is_back { -move.minutes } else { move.minutes }
+    log.add(change_row(from, face))
+
+    var is_repeat = false, furthest_back = Int.max_value()
+    for (start, end) in reverse earlier {
+      is_same = (end < start) == is_back and -60 < from - start < 60 and -60 < face - end < 60
+      if is_same and furthest_back >= end - start { is_repeat = true }
+      furthest_back = min(furthest_back, end - start)
+    }
+
+    if is_repeat {
+      expect mistakes(mooring, log)
+        == ["log.csv:{earlier.size + 2}: this clock change is already in the log"]
+      return
+    }
+
+    earlier.push((from, face))
+  }
+
+  expect mistakes(mooring, log).is_empty()
 }
 
 table Event | written: Str | kind: Int {
