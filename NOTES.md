@@ -12,7 +12,7 @@
 5. In every window of my time aboard in the period, whichever sheets are lost, my corrected rest is a range that holds my rest as the limit counts it, however the gaps were covered and my uncertain minutes were spent, and a correction never adds rest.
 6. No shortfall in my time aboard in the period is missed, whichever minute its window starts on and whichever sheets are lost, and a doubtful one is never called certain.
 7. A record that's unclear is refused or shown as unknown, and never guessed at.
-8. A row of the log is counted once, or the input is refused. README.md gives the limit for stray quotes.
+8. A row of the log is counted once, or the input is refused. README.md gives the limits for stray quotes and clock changes.
 9. Work outside the period never adds a "may fall short" window, and no certain shortfall is lost.
 10. More rest never lowers a window's figure, and no figure is above that window's plain total.
 11. My rest periods go by real minutes alone, however the clock changed and however my sheet divides them.
@@ -47,7 +47,7 @@
 - In a role or an event, control characters count as invisible, and one with nothing visible is blank. A letter with a stroke, such as ø, ł or đ, isn't an accented one, and punctuation counts. A role is printed as needs.csv first spells it, or crew.csv if no operation needs it.
 - Blank rows are ignored, and limits.csv may have several `note` columns. Files are UTF-8, with commas, and can't be links that lead out of the folder.
 - These are refused: a blank rest cell, periods or tours that overlap, a second row for a person's date, a repeated clock change, a repeated row in the needs, an event with no needs, a name that isn't in the crew list, and a sheets or limits file with no rows.
-- The same clock change may come twice only if the clock was put further back in between, as when a date is repeated.
+- The same clock change may come twice only if one change in between put the clock further back than the earlier of the two did. Rows that were refused don't count as either.
 - These are refused as typos: a window of more than ten years, and sheets where nobody has one for more than 90 × 24 real hours running inside the period, even if nobody was aboard. Each such time is listed with its start and end.
 - Refused input gets no report. The mistaken rows of the first file that has any are listed together, though the log's operations aren't checked until its clock changes and its commas and quotes are right.
 - A ditto mark is refused at its own line, and the next line is read as a new row. A tab after the quote isn't taken for a space.

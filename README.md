@@ -31,6 +31,8 @@ When the clock is put back, it reaches some times twice. Write `01:30(1)` for th
 
 Two operations of one kind can't share a real minute, since that's usually one that was logged twice. One may start as another ends, and different kinds may overlap. If two really took place at once, give them different names, such as `port tender` and `starboard tender`, each with its rows in needs.csv.
 
+Two clock changes are the same one if they move the clock the same way, and their starts, as written, are under an hour apart, and so are their ends. The later row is refused, unless the clock was put further back in between, as when a date is repeated. Twenty minutes in each of three watches is accepted. A change that's logged again with its start or end out by an hour or more is taken for a second one, so check the timeline.
+
 Don't use `"` as a ditto mark. In CSV it opens a quoted cell, which takes in every row as far as the next quote. So in any file, a quoted cell of several lines is refused if only spaces lie between its opening quote and a comma or the end of that line. Other cells of several lines are read as one cell, so two stray quotes that begin and end some text, as in `"same` and `8"`, can still hide the rows between them.
 
 If nobody has a sheet for more than 90 days between the first sheet and the last, that's taken for a mistyped date, and refused.

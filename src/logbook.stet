@@ -19,6 +19,13 @@ pub data ClockChange { minute: Int, from: Reading, to: Reading }
 // How many minutes the clock was put forward. It's below zero if it was put back.
 pub fn ClockChange.shift(self) -> Int { @to.minutes - @from.minutes }
 
+// Two people who log one change may not agree on the minute.
+fn ClockChange.is_same_as(self, from: Reading, to: Reading) -> Bool {
+  (from.minutes - @from.minutes).abs() < 60
+    and (to.minutes - @to.minutes).abs() < 60
+    and (to.minutes - from.minutes).sign() == @shift().sign()
+}
+
 pub data Logbook {
   roles: List<Text> = [],  // as needs.csv first spells them
   role_by_term: Map<Term, Role> = Map(),
@@ -104,9 +111,11 @@ fn Logbook.add_change(edit self, row: Row) {
   }
 
   // The same change can only happen again if a longer time was repeated since, as at the date line.
-  if @changes.find_last_where(each => each.from == from and each.to == to) is some(same)
-      and not @changes[same..].any(since => since.shift() < @changes[same].shift()) {
-    fail mistake("this clock change is already in the log")
+  for at, earlier in @changes {
+    if earlier.is_same_as(from, to)
+        and not @changes[at..].any(since => since.shift() < earlier.shift()) {
+      fail mistake("this clock change is already in the log")
+    }
   }
 
   minute = @clock.change(from, to) catch OutOfOrder(_) {

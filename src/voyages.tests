@@ -328,8 +328,23 @@ pub fn Voyage.files(self) -> Files {
   files
 }
 
-// NOTES.md has a log refused if it repeats a row, and the sheets if they have none.
+// Reads back what `face_text` wrote.
+fn face_of(text: Str) -> Int? {
+  (hour, minute) = text[11..].cut(':')
+  (try text[8..10].to_int() - 1) * day + try hour.to_int() * 60 + try (try minute).to_int()
+}
+
+// README.md has a log refused if it has the same clock change twice, and NOTES.md the sheets if
+// they have no rows.
 pub fn is_refused(files: Files) -> Bool {
-  changes = files.log.lines().filter(line => line.ends_with("clock change"))
-  files.sheets.lines().size == 1 or changes is [first, second] and first == second
+  if files.sheets.lines().size == 1 { return true }
+
+  changes = files.log.lines().filter(line => line.ends_with("clock change")).map(line => {
+    line.split(',').list()[..2].map(cell => face_of(cell) else panic("a voyage wrote it"))
+  })
+
+  [first, second] = changes else return false
+  (first[0] < first[1]) == (second[0] < second[1])
+    and (first[0] - second[0]).abs() < 60
+    and (first[1] - second[1]).abs() < 60
 }
