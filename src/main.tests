@@ -1386,3 +1386,18 @@ test "a clock change that's logged twice, a minute apart, adds no rest" with sce
     expect_refusal(["log.csv:3: this clock change is already in the log"])
   })
 }
+
+test "a blank roles cell doesn't get a colleague accused" with scenarios {
+  with_ship(() => {
+    write_file("ship/crew.csv", "name,roles,joined,left\nBo,deckhand,,\nCy,,,\n")
+    write_file(
+      "ship/sheets.csv",
+      "name,date,rest\nBo,2027-03-01,00:00-10:00\nCy,2027-03-01,12:00-24:00\n",
+    )
+    write_file("ship/log.csv", "start,end,event\n2027-03-01 02:00,2027-03-01 04:00,mooring\n")
+    write_file("ship/needs.csv", "operation,role,count\nmooring,deckhand,1\n")
+    expect_refusal([
+      "crew.csv:3: no role is listed. If no operation needs this person, give their job, such as cook",
+    ])
+  })
+}
