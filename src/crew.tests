@@ -141,3 +141,31 @@ test "a bare date is refused just if the person may or may not have been aboard 
     }
   }
 }
+
+table Piece | written: Str | is_role: Bool {
+  needed    | "master"     | true
+  unneeded  | "cook"       | true
+  separator | ";"          | false
+  space     | " "          | false
+  no_break  | "\u{a0}"     | false
+  no_width  | "\u{200b}"   | false
+  direction | "\u{200e}"   | false
+}
+
+test "each tour has a role that counts or is listed as unneeded, or its row is refused" (
+  pieces: List<Piece>,
+  is_second_tour: Bool,
+) {
+  first = if is_second_tour { "Ana" } else { "Bo" }
+  cell = pieces.map(piece => "{piece.written}").join("")
+  rows = "{first},officer,,2027-02-01\nAna,{cell},2027-03-01,"
+  crew = crew_of(rows, "Ana,2027-03-01,none") catch BadInput(e) {
+    expect not pieces.any(piece => piece.is_role)
+    expect e.messages is [only] and only.starts_with("crew.csv:3: ")
+    return
+  }
+
+  tours = crew.members.flat_map(seafarer => seafarer.tours)
+  expect not tours[1].roles.is_empty() or not crew.unused_roles.is_empty()
+  expect pieces.any(piece => piece.is_role)
+}
