@@ -12,7 +12,7 @@ The folder holds five CSV files, as [example/](example) does. All times are ship
 
 | File | Columns | A row | It means |
 |-|-|-|-|
-| crew.csv | `name,roles,joined,left` | `Bo Lind,officer; fire party,,` | Bo is qualified for two roles. `joined` and `left` are a date, a date and time, or blank for aboard throughout. Add a row for each tour or promotion. |
+| crew.csv | `name,roles,joined,left` | `Bo Lind,officer; fire party,,` | Bo is qualified for two roles. A row with no role is refused, so give someone whom no operation needs their job, such as `cook`. `joined` and `left` are a date, a date and time, or blank for aboard throughout. Add a row for each tour or promotion. |
 | sheets.csv | `name,date,rest` | `Bo Lind,2027-03-01,00:00-08:00; 20:00-24:00` | Bo declares this rest, and work for the remainder of that date. Write `none` for no rest. |
 | log.csv | `start,end,event` | `2027-03-01 09:00,2027-03-01 10:30,mooring` | An operation took place. |
 | | | `2027-03-06 02:00,2027-03-06 01:00,clock change` | At 02:00 the clock was set to 01:00. List clock changes in the order in which they happened. |
@@ -126,7 +126,7 @@ Apart from the gaps that the log shows, the sheets are believed. If someone work
 - The report's words and results, and the exit code.
 - Finding a seafarer by name, and the words of their copy. In generated voyages, each person's copy is compared with their lines of the full report, and searched for the others' names.
 
-Generated voyages are written as files, and their findings are compared with a slow model that works in real minutes. The report is then compared with the findings. The voyages have four people and last two or ten days, with clock changes, date-line crossings, crew changes, promotions, breaks ashore, lost sheets, weekly limits, limits on how rest is split, and operations outside the period. Voyages are also compared with and without their work outside the period, and with their roles and events typed in many ways. Badly formed rows, ditto marks, bare dates, the headings of limits.csv, repeated clock changes, operations that overlap and mistyped years are tried in many combinations. Other bad rows and the exit codes are tested by examples.
+Generated voyages are written as files, and their findings are compared with a slow model that works in real minutes. The report is then compared with the findings. The voyages have four people and last two or ten days, with clock changes, date-line crossings, crew changes, promotions, breaks ashore, lost sheets, weekly limits, limits on how rest is split, and operations outside the period. Voyages are also compared with and without their work outside the period, and with their roles and events typed in many ways. Badly formed rows, ditto marks, bare dates, blank roles, the headings of limits.csv, repeated clock changes, operations that overlap and mistyped years are tried in many combinations. Other bad rows and the exit codes are tested by examples.
 
 A year of 30 people takes under a second. A month of 1,500 people in 100 roles, with a watch that never stops, takes about three, or up to twenty if the watch needs nearly everyone who's working. Days aboard with no sheet take as long as those with one, and memory goes by the length of the period, at about 17 MB a year.
 

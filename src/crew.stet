@@ -55,11 +55,10 @@ pub fn read(crew_csv: Str, sheets_csv: Str, log: Logbook) -> Crew {
   each_row("crew.csv", crew_csv, ["name", "roles", "joined", "left"], row => {
     name = row.filled_cell("name")
     var roles = List<Role>()
-    for role in row.items("roles") {
-      term = Term.of(role)
+    for (term, role) in read_roles(row) {
       if log.role_by_term.get(term) is some(known) {
         roles.push_unique(known)
-      } else if not term.is_blank() {
+      } else {
         _ = unused_roles.get_or_insert(term, role)
       }
     }
@@ -154,6 +153,20 @@ pub fn Seafarer.roles_at(self, minute: Int) -> List<Role> {
 
 pub fn Seafarer.is_recorded_working(self, minute: Int) -> Bool {
   @recorded.has(minute) and not @rest.has(minute)
+}
+
+// Returns each role, and how it's written. A spreadsheet saves a merged cell as blank, so a blank
+// isn't taken for no roles.
+fn read_roles(row: Row) -> List<(Term, Text)> {
+  roles =
+    row.items("roles").map(role => (Term.of(role), role)).filter(each => not each.0.is_blank())
+  if roles.is_empty() {
+    fail mistake(
+      "no role is listed. If no operation needs this person, give their job, such as cook"
+    )
+  }
+
+  roles
 }
 
 spec fn is_needed(roles: [Role], minute: Int, operations: [Operation]) -> Bool {

@@ -15,7 +15,7 @@ fn mistakes(crew: Str, sheets: Str, change: Str = "") -> List<Text> {
 
 // Returns the hours of rest and the hours recorded.
 fn hours(change: Str, sheets: Str) -> (Int, Int) {
-  ana = crew_of("Ana,,,", sheets, change).members[0]
+  ana = crew_of("Ana,cook,,", sheets, change).members[0]
   (ana.rest.list.sum(span => span.length()) / 60, ana.recorded.list.sum(span => span.length()) / 60)
 }
 
@@ -44,11 +44,11 @@ test "a person can leave, and come back in another role" {
 }
 
 test "mistakes in the crew list" {
-  expect mistakes("Ana,,,\nana,,2027-03-01,\nBo,,2027-03-02,2027-03-01", "") == [
+  expect mistakes("Ana,cook,,\nana,cook,2027-03-01,\nBo,cook,2027-03-02,2027-03-01", "") == [
     "crew.csv:3: Ana already has a row for some of this time",
     "crew.csv:4: a person has to leave after they join",
   ]
-  expect mistakes("Ana,,,", "") == ["sheets.csv: there are no rows"]
+  expect mistakes("Ana,cook,,", "") == ["sheets.csv: there are no rows"]
 }
 
 test "mistakes in the sheets" {
@@ -63,7 +63,7 @@ test "mistakes in the sheets" {
     Ana,2027-03-06,00:00-06:00 08:00-09:00
     Ana,2027-03-10,none
     """
-  expect mistakes("Ana,,,2027-03-09", sheets, "2027-03-01 24:00,2027-03-03 00:00") == [
+  expect mistakes("Ana,cook,,2027-03-09", sheets, "2027-03-01 24:00,2027-03-03 00:00") == [
     "sheets.csv:3: Ana already has a row for 2027-03-01",
     "sheets.csv:4: \"Bo\" isn't in crew.csv",
     "sheets.csv:5: the ship's clock skipped 2027-03-02",
@@ -76,7 +76,11 @@ test "mistakes in the sheets" {
 }
 
 test "the end of a day that's repeated isn't guessed" {
-  expect mistakes("Ana,,,", "Ana,2027-03-01,20:00(1)-24:00", "2027-03-01 24:00,2027-03-01 00:00")
+  expect mistakes(
+    "Ana,cook,,",
+    "Ana,2027-03-01,20:00(1)-24:00",
+    "2027-03-01 24:00,2027-03-01 00:00",
+  )
     == [
       "sheets.csv:2: the ship's clock reached 2027-03-01 24:00 more than once: add (1) to the time for the first, or (2) for the second",
     ]
@@ -88,19 +92,19 @@ test "a role that no operation needs is listed once, whatever its case" {
 
 test "the whole crew may be without sheets for 90 days of real time, and no longer" {
   ninety_days = "Ana,2027-01-01,none\nAna,2027-04-02,none"
-  expect mistakes("Ana,,,", ninety_days).is_empty()
-  expect mistakes("Ana,,,", ninety_days, "2027-02-01 02:00,2027-02-01 01:59").size == 1
+  expect mistakes("Ana,cook,,", ninety_days).is_empty()
+  expect mistakes("Ana,cook,,", ninety_days, "2027-02-01 02:00,2027-02-01 01:59").size == 1
 
   a_day_more = "Ana,2027-01-01,none\nAna,2027-04-03,none"
-  expect mistakes("Ana,,,", a_day_more).size == 1
-  expect mistakes("Ana,,,", a_day_more, "2027-02-01 24:00,2027-02-03 00:00").is_empty()
-  expect mistakes("Ana,,,\nBo,,,", a_day_more + "\nBo,2027-02-01,none").is_empty()
+  expect mistakes("Ana,cook,,", a_day_more).size == 1
+  expect mistakes("Ana,cook,,", a_day_more, "2027-02-01 24:00,2027-02-03 00:00").is_empty()
+  expect mistakes("Ana,cook,,\nBo,cook,,", a_day_more + "\nBo,2027-02-01,none").is_empty()
 }
 
 test "each time with no sheets is listed, even if nobody was aboard" {
   sheets = "Ana,2028-01-01,none\nAna,2027-01-01,none\nAna,2029-01-01,none"
   advice = "which is more than 90 days. Check the dates"
-  expect mistakes("Ana,,,2027-01-01 12:00\nAna,,2028-01-01,", sheets) == [
+  expect mistakes("Ana,cook,,2027-01-01 12:00\nAna,cook,2028-01-01,", sheets) == [
     "sheets.csv: nobody has a sheet from 2027-01-01 12:00 to 2028-01-01 00:00, {advice}",
     "sheets.csv: nobody has a sheet from 2028-01-02 00:00 to 2029-01-01 00:00, {advice}",
   ]

@@ -50,7 +50,10 @@ test "a place that nobody could fill is a finding" with scenarios {
 
 test "a missing sheet is a finding, and isn't called met" with scenarios {
   with_ship(() => {
-    write_file("ship/crew.csv", "name,roles,joined,left\nAna,master,,\nBo,,,\nCy,,2027-04-01,\n")
+    write_file(
+      "ship/crew.csv",
+      "name,roles,joined,left\nAna,master,,\nBo,cook,,\nCy,cook,2027-04-01,\n",
+    )
     expect_finding("Missing sheets\n  Bo  2027-03-01 00:00 to 2027-03-02 00:00 (24h)\n\n")
     expect_finding("Bo        10h in 24h  0h        0h to 24h  may fall short\n")
     expect_finding("Cy        10h in 24h  -         -          not aboard\n")
@@ -828,7 +831,7 @@ test "a limit of no periods is refused at its line" with scenarios {
 
 test "a seafarer is found by any name that their sheets could have" with scenarios {
   with_ship(() => {
-    write_file("ship/crew.csv", "name,roles,joined,left\nZoë B,,,\nZoë,master,,\n")
+    write_file("ship/crew.csv", "name,roles,joined,left\nZoë B,cook,,\nZoë,master,,\n")
     write_file("ship/sheets.csv", "name,date,rest\nzoë,2027-03-01,00:00-10:00\n")
     result = run_command("--seafarer '{each("Zoë", "ZOË", " zoë ", "Zoe\u{308}")}' ship")
     expect result.exit_code == 0

@@ -304,7 +304,12 @@ pub fn Voyage.files(self) -> Files {
 
   for person, sailor in @sailors {
     for tour in sailor.tours {
-      roles = tour.roles.map(role => "r{role}").join(";")
+      roles = if tour.roles.is_empty() {
+        "cook"
+      } else {
+        tour.roles.map(role => "r{role}").join(";")
+      }
+
       files.crew.add("p{person},{roles},{@joined_text(tour)},{@left_text(tour)}\n")
     }
 

@@ -10,7 +10,7 @@ printf 'start,end,event\n1027-01-01 00:00,9999-12-31 00:00,watch\n' > ship/log.c
 awk 'BEGIN {
   crew = "ship/crew.csv"; sheets = "ship/sheets.csv"
   print "name,roles,joined,left\nAna,master,," > crew
-  for (p = 1; p < 30; p++) printf "p%d,,,\n", p > crew
+  for (p = 1; p < 30; p++) printf "p%d,cook,,\n", p > crew
   print "name,date,rest" > sheets
 
   # A quarter is too long to go without a sheet, unless it begins with two of them.
