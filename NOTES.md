@@ -1,8 +1,8 @@
 # Notes
 
 ## Open questions
-- How should a seafarer's copy show a group that they're in? With the other names just taken out, it would read "At least 1 of this group must have worked: Bo (declared rest)", which puts the gap on Bo and breaks rule 4. No case of the ticket has such a line. For now it ends with a count, as in "Bo (declared rest) and 2 others".
-- Should a copy hide a name that the office wrote into an event or a role, such as `medevac of Bo Lind`? Its timeline has to be the full report's, so for now events and roles are printed as they were written, and README.md says to keep names out of them.
+- If the clock is put back over midnight, should a bare date be refused for an operation that lies between its first and last minutes, but on the other date? None of that date's minutes is in the operation, but whether the person was aboard for it would be a guess (rules 7 and 14). For now it's refused.
+- Are ø, ł and đ accented letters? Unicode has them as letters of their own, so for now `Sjømann` and `Sjomann` are two roles.
 
 ## Rules that must always hold
 1. Changing the ship's clock never gives me a minute of rest, and never takes one away.
@@ -17,7 +17,7 @@
 10. More rest never lowers a window's figure, and no figure is above that window's plain total.
 11. My rest periods go by real minutes alone, however the clock changed and however my sheet divides them.
 12. My copy gives the same figures, results and shortfalls for me as the full report does.
-13. My copy never shows another seafarer's name or hours.
+13. My copy never shows another seafarer's name or hours, with two limits. Events and roles are printed as they were written, even with a name in them. A contradiction keeps its times, even if one is when a colleague's rest began or ended.
 14. Nobody covers an operation, or is blamed for one, on a guess at the hour when they joined or left.
 15. Capitals, spacing, or accents on Latin and Greek letters in a role or an event never change who is named, or anyone's figures.
 16. A value in my limits is applied or refused, unless it's a note. README.md gives the limit for stray quotes.
@@ -43,8 +43,8 @@
 - `max_periods` is read as a count in needs.csv is, so `+2` and `02` mean 2. A number that doesn't fit in 64 bits is refused.
 - Exactly the limit is enough. A limit is only called met for a person who has no sheet missing. Otherwise, if every window is met anyway, the result is "sheets missing".
 - The part of a sheet's day that's outside a tour is ignored, and a row that's wholly outside is refused.
-- If the clock is put back over midnight, each minute goes by the row for the date that the clock showed. The two dates then overlap, so tours that meet on that night need times and not bare dates. A bare date is also refused for an operation that lies between its first minute and its last, whichever date the clock showed (rules 7 and 14).
-- In a role or an event, control characters count as invisible, and one with nothing visible is blank. A letter with a stroke, such as ø, ł or đ, isn't an accented one, and punctuation counts. A role is printed as needs.csv first spells it, or crew.csv if no operation needs it.
+- If the clock is put back over midnight, each minute goes by the row for the date that the clock showed. The two dates then overlap, so tours that meet on that night need times and not bare dates.
+- In a role or an event, control characters count as invisible, and one with nothing visible is blank. Punctuation counts. A role is printed as needs.csv first spells it, or crew.csv if no operation needs it.
 - Blank rows are ignored, and limits.csv may have several `note` columns. Files are UTF-8, with commas, and can't be links that lead out of the folder.
 - These are refused: a blank rest cell, periods or tours that overlap, a second row for a person's date, a repeated clock change, a repeated row in the needs, an event with no needs, a name that isn't in the crew list, and a sheets or limits file with no rows.
 - The same clock change may come twice only if one change in between put the clock further back than the earlier of the two did. Rows that were refused don't count as either.
@@ -53,5 +53,5 @@
 - A ditto mark is refused at its own line, and the next line is read as a new row. A tab after the quote isn't taken for a space.
 - A crew role that no operation needs is listed at the end, in case it's misspelled. That isn't a finding.
 - A seafarer's copy has the contradictions that name them or have them in a group. Their counts stay the whole ship's, and two that differ only in other people stay two.
-- In a copy, a group that the seafarer is in says how many others it has. "Must have worked" doesn't, and a line that doesn't list the seafarer is left out.
+- In a copy, the line of a group that the seafarer is in ends with how many others it has, as in "and 2 others". "Must have worked" doesn't, and a line that doesn't list the seafarer is left out.
 - A copy spells the name as the person's first row in crew.csv does. Bad input is refused before the name is looked up, and its messages are for the office, so they may name anyone.

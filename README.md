@@ -68,7 +68,7 @@ A group that the seafarer is in says how many others it has, so that its gap doe
 
     At least 1 of this group must have worked: Dev Rao (declared rest) and 1 other
 
-Events and roles are printed as they were written, so keep people's names out of them. Bad input is refused whoever's row it is, and those messages may name anyone.
+Events and roles are printed as they were written, so keep people's names out of them. A contradiction keeps its times, which may be when a colleague's rest began or ended. Bad input is refused whoever's row it is, and those messages may name anyone.
 
 ## How rest is split
 A limit counts all rest, however it's split, unless it has `max_periods` or `shortest`. Either column may be absent or blank. These are the usual limits:
