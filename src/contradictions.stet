@@ -106,7 +106,6 @@ pub fn find(log: Logbook, members: [Seafarer]) -> List<Contradiction> {
       if minute < reached(spans, done) { is_right_at(found, minute, log, members) }
     }
 
-    prove reached(spans, done) == span.start and is_steady(span, log, members)
     update_running(edit running, edit started, span, log)
     current: List<Contradiction> = if running.is_empty() {
       []
@@ -139,7 +138,6 @@ fn update_running(edit running: List<Size>, edit started: Int, span: Span, log: 
   claim are_running_at(running, span.start, log)
 
   while log.operations.get(started) is some(next) and next.span.start <= span.start {
-    invariant every at in running { at < started }
     invariant every at in 0..started {
       log.operations[at].span.start <= span.start
         and (log.operations[at].span.end <= span.start or running.has(at))

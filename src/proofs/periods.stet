@@ -143,7 +143,6 @@ proof fn last_minute_helps(others: [Bool], count: Int) {
   (first, last) = (runs[0], runs[runs.size - 1])
   if runs.size > 1 {
     inner = inner_runs(runs)
-    prove joined(runs + [0]) == inner + [last] + [first]
     prove joined(extended(runs, true)) == inner + [first + last + 1]
     one_more(inner + [last], first, count)
     more_count_for_more(inner, count - 1)
