@@ -1,9 +1,5 @@
 # Notes
 
-## Open questions
-- If the clock is put back over midnight, should a bare date be refused for an operation that lies between its first and last minutes, but on the other date? None of that date's minutes is in the operation, but whether the person was aboard for it would be a guess (rules 7 and 14). For now it's refused.
-- Are ø, ł and đ accented letters? Unicode has them as letters of their own, so for now `Sjømann` and `Sjomann` are two roles.
-
 ## Rules that must always hold
 1. Changing the ship's clock never gives me a minute of rest, and never takes one away.
 2. I'm never counted in two roles at once, or in a role that I'm not qualified for.
@@ -43,7 +39,7 @@
 - `max_periods` is read as a count in needs.csv is, so `+2` and `02` mean 2. A number that doesn't fit in 64 bits is refused.
 - Exactly the limit is enough. A limit is only called met for a person who has no sheet missing. Otherwise, if every window is met anyway, the result is "sheets missing".
 - The part of a sheet's day that's outside a tour is ignored, and a row that's wholly outside is refused.
-- If the clock is put back over midnight, each minute goes by the row for the date that the clock showed. The two dates then overlap, so tours that meet on that night need times and not bare dates.
+- If the clock is put back over midnight, each minute goes by the row for the date that the clock showed. The two dates then overlap, so tours that meet on that night need times and not bare dates. A bare date is also refused for an operation in the other date's minutes that lie between its own first and last.
 - In a role or an event, control characters count as invisible, and one with nothing visible is blank. Punctuation counts. A role is printed as needs.csv first spells it, or crew.csv if no operation needs it.
 - Blank rows are ignored, and limits.csv may have several `note` columns. Files are UTF-8, with commas, and can't be links that lead out of the folder.
 - These are refused: a blank rest cell, periods or tours that overlap, a second row for a person's date, a repeated clock change, a repeated row in the needs, an event with no needs, a name that isn't in the crew list, and a sheets or limits file with no rows.

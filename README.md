@@ -21,7 +21,7 @@ The folder holds five CSV files, as [example/](example) does. All times are ship
 
 Other columns are ignored, except in limits.csv. There, a value is refused if it's under any heading but `window`, `min_rest`, `max_periods`, `shortest` and `note`, or under a blank one, so that a misspelled heading can't drop a rule. Empty columns and `note` are ignored.
 
-Roles and events match whatever their case, spaces, invisible characters, and accents on Latin and Greek letters, and i, ı, I and İ are one letter. So `YAĞCI` is `Yağcı`, and `ΝΑΥΤΗΣ` is `Ναύτης`. Any other misspelling makes another role, and can get a colleague accused. **Check "Roles that no operation needs", at the end of the full report, before you hand out copies.**
+Roles and events match whatever their case, spaces, invisible characters, and accents on Latin and Greek letters, and i, ı, I and İ are one letter. So `YAĞCI` is `Yağcı`, and `ΝΑΥΤΗΣ` is `Ναύτης`. But ø, ł and đ are letters of their own, so `Sjømann` isn't `Sjomann`. Any other misspelling makes another role, and can get a colleague accused. **Check "Roles that no operation needs", at the end of the full report, before you hand out copies.**
 
 People's names and headings match whatever their case, but their accents and the spaces inside them count, because Hùng and Hưng are two people. So a name in Turkish or Greek capitals may not match: `YILMAZ` isn't `Yılmaz`, and `ΝΙΚΟΣ` isn't `Νίκος`. Spell it as crew.csv does.
 
