@@ -106,7 +106,8 @@ fn evidence_on(person: Person, found: [Contradiction]) -> Evidence {
 }
 
 // A window is counted three times: for the declared rest, and for the bottom and top of its range.
-type Basis = declared | sure | possible
+// The least takes only sure rest for rest, and the most takes everything but sure work.
+type Basis = declared | least | most
 
 // One person and one limit, in real minutes. A window goes by the minute at which it starts.
 data Case { seafarer: read Seafarer, evidence: read Evidence, limit: Limit, period: Span }
@@ -156,8 +157,8 @@ spec fn Case.is_reviewed(self, start: Int) -> Bool {
 spec fn Case.is_rest(self, at: Int, basis: Basis) -> Bool {
   match basis {
     :declared => covers(@seafarer.rest.list, at)
-    :sure => surely_rested(@seafarer, @evidence, at)
-    :possible => not (@is_known(at, with_log: true) and surely_worked(@seafarer, @evidence, at))
+    :least => surely_rested(@seafarer, @evidence, at)
+    :most => not (@is_known(at, with_log: true) and surely_worked(@seafarer, @evidence, at))
   }
 }
 
@@ -172,9 +173,9 @@ spec fn Case.figure(self, start: Int, basis: Basis) -> Int {
 
 spec fn Case.declared(self, start: Int) -> Int { @figure(start, :declared) }
 
-spec fn Case.least(self, start: Int) -> Int { @figure(start, :sure) }
+spec fn Case.least(self, start: Int) -> Int { @figure(start, :least) }
 
-spec fn Case.most(self, start: Int) -> Int { @figure(start, :possible) }
+spec fn Case.most(self, start: Int) -> Int { @figure(start, :most) }
 
 // However each uncertain minute was really spent, the rest that the limit counts is within the
 // range. And a correction never puts the bottom above what was declared.
@@ -190,12 +191,12 @@ pub proof fn range_holds_the_truth(case: Case, start: Int, rested: fn(Int) -> Bo
   claim case.least(start) <= case.limit.figure(start, rested) <= case.most(start)
   claim case.least(start) <= case.declared(start)
 
-  rolling.more_rest_is_no_worse(case.limit, start, at => case.is_rest(at, :sure), rested)
-  rolling.more_rest_is_no_worse(case.limit, start, rested, at => case.is_rest(at, :possible))
+  rolling.more_rest_is_no_worse(case.limit, start, at => case.is_rest(at, :least), rested)
+  rolling.more_rest_is_no_worse(case.limit, start, rested, at => case.is_rest(at, :most))
   rolling.more_rest_is_no_worse(
     case.limit,
     start,
-    at => case.is_rest(at, :sure),
+    at => case.is_rest(at, :least),
     at => case.is_rest(at, :declared),
   )
 }
@@ -244,7 +245,7 @@ spec fn Case.is_flagged(self, start: Int, review: LimitReview) -> Bool {
 }
 
 // Each of the lowest totals is that of some window.
-spec fn Case.reaches(self, lowest: Lowest?) -> Bool {
+spec fn Case.attains(self, lowest: Lowest?) -> Bool {
   if lowest is some(low) {
     (any start: Int { @is_reviewed(start) and @declared(start) == low.declared })
       and (any start: Int { @is_reviewed(start) and @least(start) == low.least })
@@ -266,7 +267,7 @@ fn review_limit(case: Case) -> LimitReview {
   }
 
   claim every shortfall in result.shortfalls { case.is_true(shortfall) }
-  claim case.reaches(result.lowest)
+  claim case.attains(result.lowest)
 
   // Whichever sheets are lost, each window of the time aboard in the period is answered for, and
   // each minute of a shorter tour is in a window that is.
@@ -327,8 +328,8 @@ fn review_limit(case: Case) -> LimitReview {
   review
 }
 
-// The time in which the log's work counts.
-fn Case.reach(self) -> Span {
+// Work that's known only from the log counts as far as one window's length from the period.
+fn Case.logged_work_bounds(self) -> Span {
   Span { start: @period.start - @limit.window, end: @period.end + @limit.window }
 }
 
@@ -337,7 +338,9 @@ fn Case.stretches(self, with_log: Bool) -> List<Span> {
   claim are_stretches(self, result, with_log)
 
   var known = @seafarer.recorded.list + @seafarer.aboard().within(@period)
-  if with_log { known.append(@evidence.must_have_worked.within(@reach())) }
+  if with_log {
+    known.append(@evidence.must_have_worked.within(@logged_work_bounds()))
+  }
 
   stretches = Spans.bridging(known, @limit.window).list
   proof bridging_gives_stretches(self, known, stretches, with_log)
@@ -412,8 +415,8 @@ fn Case.totals_from(self, starts: Span) -> List<Totals> {
   }
 
   declared = @figures_from(starts, :declared)
-  least = @figures_from(starts, :sure)
-  most = @figures_from(starts, :possible)
+  least = @figures_from(starts, :least)
+  most = @figures_from(starts, :most)
   for at, edit totals in windows {
     totals = Totals { ..totals, declared: declared[at], least: least[at], most: most[at] }
   }
@@ -440,7 +443,7 @@ fn Case.periods_behind(self, verdict: Verdict, start: Int) -> List<Int>? {
 
   if @limit.max_periods is none { return none }
   window = Span { start, end: start + @limit.window }
-  uncounted = @uncounted(window, if verdict == :falls_short { :possible } else { :sure })
+  uncounted = @uncounted(window, if verdict == :falls_short { :most } else { :least })
   periods.lengths_in(window, uncounted.holes(window))
 }
 
@@ -473,9 +476,9 @@ fn Case.unrested(self, bounds: Span, basis: Basis) -> List<Span> {
   named = @evidence.must_have_worked
   match basis {
     :declared => rest.holes(bounds)
-    :sure => rest.holes(bounds) + named.within(bounds) + @evidence.may_have_worked.within(bounds)
-    :possible => {
-      near = bounds.overlap(@reach()) else return []
+    :least => rest.holes(bounds) + named.within(bounds) + @evidence.may_have_worked.within(bounds)
+    :most => {
+      near = bounds.overlap(@logged_work_bounds()) else return []
       @seafarer.recorded.within(near).flat_map(span => rest.holes(span)) + named.within(near)
     }
   }
@@ -522,32 +525,32 @@ spec fn describes(minute: Minute, seafarer: Seafarer, evidence: Evidence, at: In
     and minute.is_work == surely_worked(seafarer, evidence, at)
 }
 
-fn minutes_in(stretch: Span, seafarer: Seafarer, evidence: Evidence) -> List<Minute> {
-  claim result.size == stretch.end - stretch.start
-  claim every at, minute in result { describes(minute, seafarer, evidence, stretch.start + at) }
+fn minutes_in(bounds: Span, seafarer: Seafarer, evidence: Evidence) -> List<Minute> {
+  claim result.size == bounds.end - bounds.start
+  claim every at, minute in result { describes(minute, seafarer, evidence, bounds.start + at) }
 
-  var minutes = List.filled(stretch.length(), Minute.unrecorded)
-  mark(edit minutes, stretch, seafarer.recorded, _ => :work)
-  mark(edit minutes, stretch, seafarer.rest, _ => :rest)
-  mark(edit minutes, stretch, evidence.may_have_worked, minute => minute.doubted())
-  mark(edit minutes, stretch, evidence.must_have_worked, minute => minute.disproved())
+  var minutes = List.filled(bounds.length(), Minute.unrecorded)
+  mark(edit minutes, bounds, seafarer.recorded, _ => :work)
+  mark(edit minutes, bounds, seafarer.rest, _ => :rest)
+  mark(edit minutes, bounds, evidence.may_have_worked, minute => minute.doubted())
+  mark(edit minutes, bounds, evidence.must_have_worked, minute => minute.disproved())
   minutes
 }
 
-fn mark<T: Plain + Equal>(edit minutes: List<T>, stretch: Span, spans: Spans, change: fn(T) -> T) {
-  require minutes.size == stretch.length()
+fn mark<T: Plain + Equal>(edit minutes: List<T>, bounds: Span, spans: Spans, change: fn(T) -> T) {
+  require minutes.size == bounds.length()
   claim minutes.size == old minutes.size
   claim every at, was in old minutes {
-    minutes[at] == if covers(spans.list, stretch.start + at) { change(was) } else { was }
+    minutes[at] == if covers(spans.list, bounds.start + at) { change(was) } else { was }
   }
 
-  parts = spans.within(stretch)
+  parts = spans.within(bounds)
   for done, span in parts {
     invariant every i, was in old minutes {
-      minutes[i] == if covers(parts[..done], stretch.start + i) { change(was) } else { was }
+      minutes[i] == if covers(parts[..done], bounds.start + i) { change(was) } else { was }
     }
 
-    for at in span.start - stretch.start..span.end - stretch.start {
+    for at in span.start - bounds.start..span.end - bounds.start {
       minutes[at] = change(minutes[at])
     }
   }
@@ -555,13 +558,13 @@ fn mark<T: Plain + Equal>(edit minutes: List<T>, stretch: Span, spans: Spans, ch
 
 // Takes in the windows that start at each minute from `start` on.
 fn LimitReview.add(edit self, start: Int, windows: [Totals], case: Case) {
-  proved require case.has_sheets_in_period() and @limit == case.limit and case.reaches(@lowest)
+  proved require case.has_sheets_in_period() and @limit == case.limit and case.attains(@lowest)
   proved require every at, totals in windows {
     case.is_reviewed(start + at) and case.has_totals(start + at, totals)
   }
 
   proved require every shortfall in @shortfalls { case.is_true(shortfall) }
-  claim case.reaches(@lowest)
+  claim case.attains(@lowest)
   claim @limit == case.limit and every shortfall in @shortfalls { case.is_true(shortfall) }
   claim every at: Int {
     if start <= at < start + windows.size or case.is_answered(at, old self) {

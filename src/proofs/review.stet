@@ -141,11 +141,11 @@ proof fn plain_totals_are_figures(case: Case, start: Int, totals: Totals) {
 
   window = range_list(start, start + case.limit.window)
   plain_figure(case, start, :declared)
-  plain_figure(case, start, :sure)
-  plain_figure(case, start, :possible)
+  plain_figure(case, start, :least)
+  plain_figure(case, start, :most)
   prove totals.declared == window.count(at => case.is_rest(at, :declared))
-  prove totals.least == window.count(at => case.is_rest(at, :sure))
-  prove totals.most == window.count(at => case.is_rest(at, :possible))
+  prove totals.least == window.count(at => case.is_rest(at, :least))
+  prove totals.most == window.count(at => case.is_rest(at, :most))
 }
 
 proof fn plain_figure(case: Case, start: Int, basis: Basis) {
@@ -206,7 +206,7 @@ proof fn short_rests_are_bridged(
 proof fn no_more_inside(case: Case, start: Int, inside: Int) {
   require inside - case.limit.window < start < inside + case.limit.window
   require every at in start..start + case.limit.window {
-    case.counts(at, :possible) or inside <= at < inside + case.limit.window
+    case.counts(at, :most) or inside <= at < inside + case.limit.window
   }
 
   claim case.most(inside) <= case.most(start)
@@ -214,13 +214,13 @@ proof fn no_more_inside(case: Case, start: Int, inside: Int) {
   // The two windows share a part, and each has one of its own.
   (first, second) = (min(start, inside), max(start, inside))
   window = case.limit.window
-  passed = case.counted(first, second, :possible)
-  kept = case.counted(second, first + window, :possible)
-  added = case.counted(first + window, second + window, :possible)
+  passed = case.counted(first, second, :most)
+  kept = case.counted(second, first + window, :most)
+  added = case.counted(first + window, second + window, :most)
 
   periods.moving_on(passed, kept, added, case.limit.max_periods else window)
-  figure_is_real(case, first, passed + kept, :possible)
-  figure_is_real(case, second, kept + added, :possible)
+  figure_is_real(case, first, passed + kept, :most)
+  figure_is_real(case, second, kept + added, :most)
 }
 
 proof fn overwork_is_flagged(case: Case, stretches: [Span], review: LimitReview, start: Int) {
@@ -236,10 +236,10 @@ proof fn overwork_is_flagged(case: Case, stretches: [Span], review: LimitReview,
   // What doesn't count is known work, or a rest between two minutes of it, shorter than a window.
   window = case.limit.window
   prove every at in start..start + window {
-    if not case.counts(at, :possible) { covers(stretches, at) }
+    if not case.counts(at, :most) { covers(stretches, at) }
   }
 
-  if range_list(start, start + window).first_where(at => not case.counts(at, :possible))
+  if range_list(start, start + window).first_where(at => not case.counts(at, :most))
       is some(known) {
     if stretches.first_where(each => each.start <= known < each.end) is some(stretch) {
       inside = max(stretch.start, min(start, stretch.end - window))
@@ -247,7 +247,7 @@ proof fn overwork_is_flagged(case: Case, stretches: [Span], review: LimitReview,
       least_is_at_most(case, inside)
     }
   } else {
-    counted = case.counted(start, start + window, :possible)
+    counted = case.counted(start, start + window, :most)
     periods.unbroken_rest_counts(counted, case.limit.max_periods else window)
   }
 }
@@ -258,7 +258,7 @@ proof fn least_is_at_most(case: Case, start: Int) {
   rolling.more_rest_is_no_worse(
     case.limit,
     start,
-    at => case.is_rest(at, :sure),
-    at => case.is_rest(at, :possible),
+    at => case.is_rest(at, :least),
+    at => case.is_rest(at, :most),
   )
 }
