@@ -178,7 +178,8 @@ spec fn Case.least(self, start: Int) -> Int { @figure(start, :least) }
 spec fn Case.most(self, start: Int) -> Int { @figure(start, :most) }
 
 // However each uncertain minute was really spent, the rest that the limit counts is within the
-// range. And a correction never puts the bottom above what was declared.
+// range. A correction never puts the bottom above what was declared. If all rest counts, only time
+// with no sheet can put the top above it.
 pub proof fn range_holds_the_truth(case: Case, start: Int, rested: fn(Int) -> Bool) {
   require every at in start - case.limit.window..start + 2 * case.limit.window {
     rested(at) or not surely_rested(case.seafarer, case.evidence, at)
@@ -190,6 +191,9 @@ pub proof fn range_holds_the_truth(case: Case, start: Int, rested: fn(Int) -> Bo
 
   claim case.least(start) <= case.limit.figure(start, rested) <= case.most(start)
   claim case.least(start) <= case.declared(start)
+  claim if case.limit.is_plain() {
+    case.most(start) <= case.declared(start) + case.without_sheet(start)
+  }
 
   rolling.more_rest_is_no_worse(case.limit, start, at => case.is_rest(at, :least), rested)
   rolling.more_rest_is_no_worse(case.limit, start, rested, at => case.is_rest(at, :most))
@@ -199,6 +203,11 @@ pub proof fn range_holds_the_truth(case: Case, start: Int, rested: fn(Int) -> Bo
     at => case.is_rest(at, :least),
     at => case.is_rest(at, :declared),
   )
+  if case.limit.is_plain() {
+    plain_figure(case, start, :declared)
+    plain_figure(case, start, :most)
+    only_lost_sheets_add_rest(case, start, start + case.limit.window)
+  }
 }
 
 spec fn Case.without_sheet(self, start: Int) -> Int {

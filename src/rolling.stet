@@ -132,22 +132,6 @@ pub spec fn are_totals_of(totals: Totals, minutes: [Minute], window: Int) -> Boo
     and totals.without_sheet == window - minutes.count(minute => minute.has_sheet)
 }
 
-// However each uncertain minute was really spent, the rest is within the range. And rest that's
-// certain was declared, so a correction never adds any.
-pub proof fn range_holds_the_truth(totals: Totals, minutes: [Minute], rested: [Bool]) {
-  require minutes.size <= rested.size, are_totals_of(totals, minutes, rested.size)
-  require every at, minute in minutes {
-    if minute.is_rest { rested[at] }
-  }
-
-  require every at, minute in minutes {
-    if minute.is_work { not rested[at] }
-  }
-
-  claim totals.least <= rested.count(is_resting => is_resting) <= totals.most
-  claim totals.least <= totals.declared and totals.most <= totals.declared + totals.without_sheet
-}
-
 // Returns the totals of the windows that start at the first `count` minutes. The part of a window
 // that's past the last minute is unrecorded.
 pub fn rolling_totals(minutes: [Minute], window: Size, count: Int) -> List<Totals> {

@@ -156,6 +156,16 @@ proof fn plain_figure(case: Case, start: Int, basis: Basis) {
   rolling.plain_total_is_the_most(case.limit, start, at => case.is_rest(at, basis))
 }
 
+proof fn only_lost_sheets_add_rest(case: Case, start: Int, end: Int) {
+  require start <= end
+  decreases end - start
+  claim range_list(start, end).count(at => case.is_rest(at, :most))
+      + range_list(start, end).count(at => covers(case.seafarer.recorded.list, at))
+    <= range_list(start, end).count(at => case.is_rest(at, :declared)) + end - start
+
+  if start < end { only_lost_sheets_add_rest(case, start, end - 1) }
+}
+
 // ## Why the figures of a limit that isn't plain are those of real time
 
 spec fn Case.counted(self, start: Int, end: Int, basis: Basis) -> [Bool] {
