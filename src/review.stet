@@ -3,9 +3,9 @@ part proofs/review
 
 import ./contradictions { Contradiction }
 import ./crew { Seafarer }
+import ./evidence { Evidence, surely_rested, surely_worked }
 import ./periods
 import ./rolling { Limit, Minute, Totals, Verdict, are_totals_of, window_at }
-import ./roster { Person }
 import ./spans { Span, Spans, are_apart, bridges, covers }
 
 // Each window that starts from `first_start` to `last_start` has this verdict.
@@ -32,15 +32,12 @@ pub data Review {
   limits: List<LimitReview>,
 }
 
-// What the log says of a person who wasn't recorded as working.
-data Evidence { must_have_worked: Spans, may_have_worked: Spans }
-
 // Returns a review for each member, of the time from the first sheet to the last.
 pub fn review_all(members: [Seafarer], found: [Contradiction], limits: [Limit]) -> List<Review> {
   period = period_of(members)
   var reviews = List<Review>()
   for person, seafarer in members {
-    evidence = evidence_on(person, found)
+    evidence = Evidence.on(person, found)
     reviews.push(Review {
       missing: missing_sheets(seafarer, period),
       limits: limits.map(limit => review_limit(Case { seafarer, evidence, limit, period })),
@@ -73,36 +70,6 @@ fn missing_sheets(seafarer: Seafarer, period: Span) -> List<Span> {
   }
 
   seafarer.aboard().within(period).flat_map(span => seafarer.recorded.holes(span))
-}
-
-fn evidence_on(person: Person, found: [Contradiction]) -> Evidence {
-  claim every minute: Int {
-    covers(result.must_have_worked.list, minute)
-      == any each in found { each.span.has(minute) and each.gap.named.has(person) }
-  }
-
-  claim every minute: Int {
-    covers(result.may_have_worked.list, minute)
-      == any each in found { each.span.has(minute) and each.gap.group.has(person) }
-  }
-
-  var must = List<Span>(), may = List<Span>()
-  for at, contradiction in found {
-    invariant every minute: Int {
-      covers(must, minute)
-        == any each in found[..at] { each.span.has(minute) and each.gap.named.has(person) }
-    }
-
-    invariant every minute: Int {
-      covers(may, minute)
-        == any each in found[..at] { each.span.has(minute) and each.gap.group.has(person) }
-    }
-
-    if contradiction.gap.named.has(person) { must.push(contradiction.span) }
-    if contradiction.gap.group.has(person) { may.push(contradiction.span) }
-  }
-
-  Evidence { must_have_worked: Spans.of(must), may_have_worked: Spans.of(may) }
 }
 
 // A window is counted three times: for the declared rest, and for the bottom and top of its range.
@@ -512,19 +479,6 @@ fn Case.plain_totals_from(self, starts: Span) -> List<Totals> {
   }
 
   windows
-}
-
-// Declared rest stands unless a gap names the person, or has them in its group.
-spec fn surely_rested(seafarer: Seafarer, evidence: Evidence, at: Int) -> Bool {
-  covers(seafarer.rest.list, at)
-    and not covers(evidence.must_have_worked.list, at)
-    and not covers(evidence.may_have_worked.list, at)
-}
-
-// Being in a group is never taken as proof of work, and nor is having no sheet.
-spec fn surely_worked(seafarer: Seafarer, evidence: Evidence, at: Int) -> Bool {
-  (covers(seafarer.recorded.list, at) and not covers(seafarer.rest.list, at))
-    or covers(evidence.must_have_worked.list, at)
 }
 
 spec fn describes(minute: Minute, seafarer: Seafarer, evidence: Evidence, at: Int) -> Bool {
