@@ -1,14 +1,15 @@
-// Why the windows that are cut from the stretches have the totals of real time.
 part of review
+
+// ## Why the windows that are cut from the stretches are the right ones
 
 spec fn are_stretches(case: Case, stretches: [Span], with_log: Bool) -> Bool {
   are_apart(stretches, case.limit.window)
     and (every at: Int {
       if covers(stretches, at) { case.period.start - case.limit.window <= at }
     })
-    and (every at: Int { covers(stretches, at) == case.is_in_stretch(at, with_log) })
+    and (every at: Int { covers(stretches, at) == is_in_stretch(case, at, with_log) })
     and (every at: Int {
-      starts_in(stretches, case.limit.window, at) == case.fits_stretch(at, with_log)
+      starts_in(stretches, case.limit.window, at) == fits_stretch(case, at, with_log)
     })
     and every at: Int {
       if case.is_known(at, with_log) { covers(stretches, at) }
@@ -24,11 +25,11 @@ spec fn starts_in(stretches: [Span], window: Int, start: Int) -> Bool {
 proof fn is_in_a_window(case: Case, stretches: [Span], review: LimitReview, at: Int) {
   require are_stretches(case, stretches, with_log: false), case.is_aboard(at)
   require every start: Int {
-    if case.is_reviewed(start) { case.is_answered(start, review) }
+    if is_reviewed(case, start) { is_answered(case, start, review) }
   }
 
   claim any start: Int {
-    start <= at < start + case.limit.window and case.is_answered(start, review)
+    start <= at < start + case.limit.window and is_answered(case, start, review)
   }
 
   if stretches.first_where(each => each.start <= at < each.end) is some(stretch) {
@@ -47,7 +48,7 @@ proof fn bridging_gives_stretches(case: Case, known: [Span], stretches: [Span], 
   claim are_stretches(case, stretches, with_log)
 
   prove every at: Int {
-    bridges(known, case.limit.window, at) == case.is_in_stretch(at, with_log)
+    bridges(known, case.limit.window, at) == is_in_stretch(case, at, with_log)
   } by {
     prove every a in known {
       case.is_known(a.end - 1, with_log) and case.is_known(a.start, with_log)
@@ -55,193 +56,18 @@ proof fn bridging_gives_stretches(case: Case, known: [Span], stretches: [Span], 
   }
 }
 
-// A window's minutes are counted in the list, and any that are past its end count for nothing.
-proof fn same_count(
-  minutes: [Minute],
-  start: Int,
-  end: Int,
-  f: fn(Minute) -> Bool,
-  g: fn(Int) -> Bool,
-) {
-  require start + minutes.size <= end
-  require every at, minute in minutes { f(minute) == g(start + at) }
-  require every at in start + minutes.size..end { not g(at) }
-  decreases end - start
-  claim minutes.count(f) == range_list(start, end).count(g)
-
-  if start + minutes.size < end {
-    same_count(minutes, start, end - 1, f, g)
-  } else if minutes.size > 0 {
-    same_count(minutes[..minutes.size - 1], start, end - 1, f, g)
-  }
-}
-
-spec fn Case.has_plain_totals(self, start: Int, totals: Totals) -> Bool {
-  window = range_list(start, start + @limit.window)
-  totals.declared == window.count(at => covers(@seafarer.rest.list, at))
-    and totals.least == window.count(at => surely_rested(@seafarer, @evidence, at))
-    and totals.most
-      == @limit.window - window.count(
-        at => @is_known(at, with_log: true) and surely_worked(@seafarer, @evidence, at)
-      )
-    and totals.without_sheet == @without_sheet(start)
-}
-
-proof fn totals_are_real(case: Case, first: Int, minutes: [Minute], offset: Int, totals: Totals) {
-  require case.period.start - case.limit.window <= first
-  require first + minutes.size <= case.period.end + case.limit.window
-  require every at, minute in minutes {
-    describes(minute, case.seafarer, case.evidence, first + at)
-  }
-
-  require every at in first + minutes.size..first + offset + case.limit.window {
-    not case.is_known(at, with_log: true)
-  }
-
-  require 0 <= offset <= minutes.size
-  require are_totals_of(totals, window_at(minutes, offset, case.limit.window), case.limit.window)
-  claim case.has_plain_totals(first + offset, totals)
-
-  seen = window_at(minutes, offset, case.limit.window)
-  start = first + offset
-  end = start + case.limit.window
-  same_count(
-    seen,
-    start,
-    end,
-    minute => minute.has_sheet,
-    at => covers(case.seafarer.recorded.list, at),
-  )
-  same_count(
-    seen,
-    start,
-    end,
-    minute => minute.is_declared,
-    at => covers(case.seafarer.rest.list, at),
-  )
-  same_count(
-    seen,
-    start,
-    end,
-    minute => minute.is_rest,
-    at => surely_rested(case.seafarer, case.evidence, at),
-  )
-  same_count(
-    seen,
-    start,
-    end,
-    minute => minute.is_work,
-    at => case.is_known(at, with_log: true) and surely_worked(case.seafarer, case.evidence, at),
-  )
-}
-
-proof fn plain_totals_are_figures(case: Case, start: Int, totals: Totals) {
-  require case.limit.is_plain(), case.has_plain_totals(start, totals)
-  claim case.has_totals(start, totals)
-
-  window = range_list(start, start + case.limit.window)
-  plain_figure(case, start, :declared)
-  plain_figure(case, start, :least)
-  plain_figure(case, start, :most)
-  prove totals.declared == window.count(at => case.is_rest(at, :declared))
-  prove totals.least == window.count(at => case.is_rest(at, :least))
-  prove totals.most == window.count(at => case.is_rest(at, :most))
-}
-
-proof fn plain_figure(case: Case, start: Int, basis: Basis) {
-  require case.limit.is_plain()
-  claim case.figure(start, basis)
-    == range_list(start, start + case.limit.window).count(at => case.is_rest(at, basis))
-
-  rolling.plain_total_is_the_most(case.limit, start, at => case.is_rest(at, basis))
-}
-
-proof fn only_lost_sheets_add_rest(case: Case, start: Int, end: Int) {
-  require start <= end
-  decreases end - start
-  claim range_list(start, end).count(at => case.is_rest(at, :most))
-      + range_list(start, end).count(at => covers(case.seafarer.recorded.list, at))
-    <= range_list(start, end).count(at => case.is_rest(at, :declared)) + end - start
-
-  if start < end { only_lost_sheets_add_rest(case, start, end - 1) }
-}
-
-// ## Why the figures of a limit that isn't plain are those of real time
-
-spec fn Case.counted(self, start: Int, end: Int, basis: Basis) -> [Bool] {
-  claim result.size == max(end - start, 0)
-  claim every at, is_counted in result { is_counted == @counts(start + at, basis) }
-
-  @limit.counted(start, end, at => @is_rest(at, basis))
-}
-
-proof fn figure_is_real(case: Case, start: Int, counted: [Bool], basis: Basis) {
-  require counted.size == case.limit.window
-  require every at, is_counted in counted { is_counted == case.counts(start + at, basis) }
-  claim periods.figure_of(counted, case.limit.max_periods else case.limit.window)
-    == case.figure(start, basis)
-}
-
-proof fn short_rests_are_bridged(
-  case: Case,
-  unrested: [Span],
-  around: Span,
-  at: Int,
-  basis: Basis,
-) {
-  require around.start + (case.limit.shortest else 1)
-    <= at
-    < around.end - (case.limit.shortest else 1)
-  require every minute: Int {
-    covers(unrested, minute)
-      == (around.start <= minute < around.end and not case.is_rest(minute, basis))
-  }
-
-  claim bridges(unrested, case.limit.shortest else 1, at) != case.counts(at, basis)
-
-  shortest = case.limit.shortest else 1
-  prove every a in unrested {
-    every b in unrested {
-      if a.start <= at < b.end and b.start - a.end < shortest { not case.counts(at, basis) }
-    }
-  } by {
-    prove covers(unrested, min(at, a.end - 1)) or at < a.start
-    prove covers(unrested, max(at, b.start)) or at >= b.end
-  }
-}
-
 // ## Why no certain shortfall is lost
 // A window that runs off a stretch holds no known work that the nearest one inside it doesn't.
-
-proof fn no_more_inside(case: Case, start: Int, inside: Int) {
-  require inside - case.limit.window < start < inside + case.limit.window
-  require every at in start..start + case.limit.window {
-    case.counts(at, :most) or inside <= at < inside + case.limit.window
-  }
-
-  claim case.most(inside) <= case.most(start)
-
-  // The two windows share a part, and each has one of its own.
-  (first, second) = (min(start, inside), max(start, inside))
-  window = case.limit.window
-  passed = case.counted(first, second, :most)
-  kept = case.counted(second, first + window, :most)
-  added = case.counted(first + window, second + window, :most)
-
-  periods.moving_on(passed, kept, added, case.limit.max_periods else window)
-  figure_is_real(case, first, passed + kept, :most)
-  figure_is_real(case, second, kept + added, :most)
-}
 
 proof fn overwork_is_flagged(case: Case, stretches: [Span], review: LimitReview, start: Int) {
   require are_stretches(case, stretches, with_log: true), case.most(start) < case.limit.rest
   require every at: Int {
-    if case.is_reviewed(at) { case.is_answered(at, review) }
+    if is_reviewed(case, at) { is_answered(case, at, review) }
   }
 
-  require every shortfall in review.shortfalls { case.is_true(shortfall) }
+  require every shortfall in review.shortfalls { is_true(case, shortfall) }
   require -(1 << 63) <= start < 1 << 63
-  claim case.is_flagged(start, review)
+  claim is_flagged(case, start, review)
 
   // What doesn't count is known work, or a rest between two minutes of it, shorter than a window.
   window = case.limit.window
@@ -253,22 +79,11 @@ proof fn overwork_is_flagged(case: Case, stretches: [Span], review: LimitReview,
       is some(known) {
     if stretches.first_where(each => each.start <= known < each.end) is some(stretch) {
       inside = max(stretch.start, min(start, stretch.end - window))
-      no_more_inside(case, start, inside)
-      least_is_at_most(case, inside)
+      counting.no_more_inside(case, start, inside)
+      counting.least_is_at_most(case, inside)
     }
   } else {
     counted = case.counted(start, start + window, :most)
     periods.unbroken_rest_counts(counted, case.limit.max_periods else window)
   }
-}
-
-proof fn least_is_at_most(case: Case, start: Int) {
-  claim case.least(start) <= case.most(start)
-
-  rolling.more_rest_is_no_worse(
-    case.limit,
-    start,
-    at => case.is_rest(at, :least),
-    at => case.is_rest(at, :most),
-  )
 }
