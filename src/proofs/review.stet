@@ -1,26 +1,6 @@
 part of review
 
-// ## Why the windows that are cut from the stretches are the right ones
-
-spec fn are_stretches(case: Case, stretches: [Span], with_log: Bool) -> Bool {
-  are_apart(stretches, case.limit.window)
-    and (every at: Int {
-      if covers(stretches, at) { case.period.start - case.limit.window <= at }
-    })
-    and (every at: Int { covers(stretches, at) == is_in_stretch(case, at, with_log) })
-    and (every at: Int {
-      starts_in(stretches, case.limit.window, at) == fits_stretch(case, at, with_log)
-    })
-    and every at: Int {
-      if case.is_known(at, with_log) { covers(stretches, at) }
-    }
-}
-
-spec fn starts_in(stretches: [Span], window: Int, start: Int) -> Bool {
-  any stretch in stretches {
-    stretch.start <= start <= max(stretch.end - window, stretch.start)
-  }
-}
+// ## Why each minute aboard is in a window
 
 proof fn is_in_a_window(case: Case, stretches: [Span], review: LimitReview, at: Int) {
   require are_stretches(case, stretches, with_log: false), case.is_aboard(at)
@@ -35,24 +15,6 @@ proof fn is_in_a_window(case: Case, stretches: [Span], review: LimitReview, at: 
   if stretches.first_where(each => each.start <= at < each.end) is some(stretch) {
     start = max(stretch.start, at - case.limit.window + 1)
     prove starts_in(stretches, case.limit.window, start)
-  }
-}
-
-proof fn bridging_gives_stretches(case: Case, known: [Span], stretches: [Span], with_log: Bool) {
-  require every at: Int { covers(known, at) == case.is_known(at, with_log) }
-  require every at: Int {
-    covers(stretches, at) == bridges(known, case.limit.window, at)
-  }
-
-  require are_apart(stretches, case.limit.window), case.has_sheets_in_period()
-  claim are_stretches(case, stretches, with_log)
-
-  prove every at: Int {
-    bridges(known, case.limit.window, at) == is_in_stretch(case, at, with_log)
-  } by {
-    prove every a in known {
-      case.is_known(a.end - 1, with_log) and case.is_known(a.start, with_log)
-    }
   }
 }
 
