@@ -111,28 +111,120 @@ pub fn Case.logged_work_bounds(self) -> Span {
 }
 
 // Returns the totals of the window at each of these starts, as the limit counts them.
+//
+// There are two ways to count. Going by rest periods is right for any limit, but takes a pass for
+// each figure, through every minute of every window. If all rest counts, one pass of plain sums
+// gives the same answer in less time, and can stop at the last minute that's known.
 pub fn Case.totals_from(self, starts: Span) -> List<Totals> {
   proved require @has_sheets_in_period() and starts.start >= @period.start - @limit.window
   claim result.size == starts.end - starts.start
   claim every at, totals in result { @has_totals(starts.start + at, totals) }
 
-  var windows = @plain_totals_from(starts)
-  if @limit.is_plain() {
-    prove every at, totals in windows { @has_totals(starts.start + at, totals) } by {
-      plain_totals_are_figures(self, starts.start + at, totals)
+  if @limit.is_plain() { @plain_totals_from(starts) } else { @split_totals_from(starts) }
+}
+
+// Returns all the minutes of the windows at these starts.
+fn Case.spanned_by(self, starts: Span) -> Span {
+  Span { start: starts.start, end: starts.end - 1 + @limit.window }
+}
+
+fn mark<T: Plain + Equal>(edit minutes: List<T>, bounds: Span, spans: Spans, change: fn(T) -> T) {
+  require minutes.size == bounds.length()
+  claim minutes.size == old minutes.size
+  claim every at, was in old minutes {
+    minutes[at] == if covers(spans.list, bounds.start + at) { change(was) } else { was }
+  }
+
+  parts = spans.within(bounds)
+  for done, span in parts {
+    invariant every i, was in old minutes {
+      minutes[i] == if covers(parts[..done], bounds.start + i) { change(was) } else { was }
     }
 
-    return windows
+    for at in span.start - bounds.start..span.end - bounds.start {
+      minutes[at] = change(minutes[at])
+    }
   }
+}
+
+// ## Counting all rest, however it's split
+
+fn Case.plain_totals_from(self, starts: Span) -> List<Totals> {
+  proved require @limit.is_plain()
+  proved require @has_sheets_in_period() and starts.start >= @period.start - @limit.window
+  claim result.size == starts.end - starts.start
+  claim every at, totals in result { @has_totals(starts.start + at, totals) }
+
+  // A long window may run far past the last minute that's known.
+  later =
+    @evidence.must_have_worked.within(Span { start: @period.end, end: @period.end + @limit.window })
+  known_until = later.last()?.end else @period.end
+  seen = Span { start: starts.start, end: min(@spanned_by(starts).end, known_until) }
+  minutes = minutes_in(seen, @seafarer, @evidence)
+  windows = rolling.rolling_totals(minutes, @limit.window, starts.length())
+
+  prove every at, totals in windows { @has_totals(starts.start + at, totals) } by {
+    totals_are_real(self, starts.start, minutes, at, totals)
+    plain_totals_are_figures(self, starts.start + at, totals)
+  }
+
+  windows
+}
+
+spec fn describes(minute: Minute, seafarer: Seafarer, evidence: Evidence, at: Int) -> Bool {
+  minute.has_sheet == covers(seafarer.recorded.list, at)
+    and minute.is_declared == covers(seafarer.rest.list, at)
+    and minute.is_rest == surely_rested(seafarer, evidence, at)
+    and minute.is_work == surely_worked(seafarer, evidence, at)
+}
+
+fn minutes_in(bounds: Span, seafarer: Seafarer, evidence: Evidence) -> List<Minute> {
+  claim result.size == bounds.end - bounds.start
+  claim every at, minute in result { describes(minute, seafarer, evidence, bounds.start + at) }
+
+  var minutes = List.filled(bounds.length(), Minute.unrecorded)
+  mark(edit minutes, bounds, seafarer.recorded, _ => :work)
+  mark(edit minutes, bounds, seafarer.rest, _ => :rest)
+  mark(edit minutes, bounds, evidence.may_have_worked, minute => minute.doubted())
+  mark(edit minutes, bounds, evidence.must_have_worked, minute => minute.disproved())
+  minutes
+}
+
+// ## Counting by rest periods
+
+fn Case.split_totals_from(self, starts: Span) -> List<Totals> {
+  proved require @has_sheets_in_period()
+  claim result.size == starts.end - starts.start
+  claim every at, totals in result { @has_totals(starts.start + at, totals) }
 
   declared = @figures_from(starts, :declared)
   least = @figures_from(starts, :least)
   most = @figures_from(starts, :most)
-  for at, edit totals in windows {
-    totals = Totals { ..totals, declared: declared[at], least: least[at], most: most[at] }
+  with_sheet = @with_sheet_from(starts)
+  List.filled_by(starts.length(), at => Totals {
+    declared: declared[at],
+    least: least[at],
+    most: most[at],
+    without_sheet: @limit.window - with_sheet[at],
+  })
+}
+
+// Returns how many minutes have a sheet, in the window at each of these starts.
+fn Case.with_sheet_from(self, starts: Span) -> List<Int> {
+  claim result.size == starts.end - starts.start
+  claim every at, count in result { @limit.window - count == @without_sheet(starts.start + at) }
+
+  seen = @spanned_by(starts)
+  var has_sheet = List.filled(seen.length(), false)
+  mark(edit has_sheet, seen, @seafarer.recorded, _ => true)
+  counts = rolling.rolling_counts(has_sheet, @limit.window)
+  prove every at, count in counts {
+    @limit.window - count == @without_sheet(starts.start + at)
+  } by {
+    sheets_are_counted(self, starts.start + at, has_sheet[at..at + @limit.window])
   }
 
-  windows
+  counts
 }
 
 fn Case.figures_from(self, starts: Span, basis: Basis) -> List<Int> {
@@ -140,7 +232,7 @@ fn Case.figures_from(self, starts: Span, basis: Basis) -> List<Int> {
   claim result.size == starts.end - starts.start
   claim every at, figure in result { figure == @figure(starts.start + at, basis) }
 
-  seen = Span { start: starts.start, end: starts.end - 1 + @limit.window }
+  seen = @spanned_by(starts)
   var counted = List.filled(seen.length(), true)
   mark(edit counted, seen, @uncounted(seen, basis), _ => false)
 
@@ -191,65 +283,6 @@ fn Case.unrested(self, bounds: Span, basis: Basis) -> List<Span> {
     :most => {
       near = bounds.overlap(@logged_work_bounds()) else return []
       @seafarer.recorded.within(near).flat_map(span => rest.holes(span)) + named.within(near)
-    }
-  }
-}
-
-// Returns the totals of all the rest in the window at each of these starts, however it's split.
-fn Case.plain_totals_from(self, starts: Span) -> List<Totals> {
-  proved require @has_sheets_in_period() and starts.start >= @period.start - @limit.window
-  claim result.size == starts.end - starts.start
-  claim every at, totals in result { @has_plain_totals(starts.start + at, totals) }
-
-  // A long window may run far past the last minute that's known.
-  later =
-    @evidence.must_have_worked.within(Span { start: @period.end, end: @period.end + @limit.window })
-  known_until = later.last()?.end else @period.end
-  seen = Span { start: starts.start, end: min(starts.end - 1 + @limit.window, known_until) }
-  minutes = minutes_in(seen, @seafarer, @evidence)
-  windows = rolling.rolling_totals(minutes, @limit.window, starts.length())
-
-  prove every at, totals in windows { @has_plain_totals(starts.start + at, totals) } by {
-    totals_are_real(self, starts.start, minutes, at, totals)
-  }
-
-  windows
-}
-
-spec fn describes(minute: Minute, seafarer: Seafarer, evidence: Evidence, at: Int) -> Bool {
-  minute.has_sheet == covers(seafarer.recorded.list, at)
-    and minute.is_declared == covers(seafarer.rest.list, at)
-    and minute.is_rest == surely_rested(seafarer, evidence, at)
-    and minute.is_work == surely_worked(seafarer, evidence, at)
-}
-
-fn minutes_in(bounds: Span, seafarer: Seafarer, evidence: Evidence) -> List<Minute> {
-  claim result.size == bounds.end - bounds.start
-  claim every at, minute in result { describes(minute, seafarer, evidence, bounds.start + at) }
-
-  var minutes = List.filled(bounds.length(), Minute.unrecorded)
-  mark(edit minutes, bounds, seafarer.recorded, _ => :work)
-  mark(edit minutes, bounds, seafarer.rest, _ => :rest)
-  mark(edit minutes, bounds, evidence.may_have_worked, minute => minute.doubted())
-  mark(edit minutes, bounds, evidence.must_have_worked, minute => minute.disproved())
-  minutes
-}
-
-fn mark<T: Plain + Equal>(edit minutes: List<T>, bounds: Span, spans: Spans, change: fn(T) -> T) {
-  require minutes.size == bounds.length()
-  claim minutes.size == old minutes.size
-  claim every at, was in old minutes {
-    minutes[at] == if covers(spans.list, bounds.start + at) { change(was) } else { was }
-  }
-
-  parts = spans.within(bounds)
-  for done, span in parts {
-    invariant every i, was in old minutes {
-      minutes[i] == if covers(parts[..done], bounds.start + i) { change(was) } else { was }
-    }
-
-    for at in span.start - bounds.start..span.end - bounds.start {
-      minutes[at] = change(minutes[at])
     }
   }
 }

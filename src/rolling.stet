@@ -165,6 +165,25 @@ pub fn rolling_totals(minutes: [Minute], window: Size, count: Int) -> List<Total
   all
 }
 
+// Returns how many of the minutes are true, in each window that fits in them.
+pub fn rolling_counts(minutes: [Bool], window: Size) -> List<Int> {
+  require 1 <= window <= minutes.size
+  claim result.size == minutes.size - window + 1
+  claim every start, count in result { count == minutes[start..start + window].count(each => each) }
+
+  var count = minutes[..window].count(each => each)
+  var all: List<Int> = [count]
+  for passed in 0..minutes.size - window {
+    invariant all.size == passed + 1
+    invariant count == minutes[passed..passed + window].count(each => each)
+
+    count += Int(minutes[passed + window]) - Int(minutes[passed])
+    all.push(count)
+  }
+
+  all
+}
+
 // The windows from `first` to `last`, which all have the same verdict. `worst` is the earliest of
 // those with the least rest.
 pub data Run { verdict: Verdict, first: Size, last: Size, worst: Size }

@@ -15,6 +15,11 @@ test "each window's totals are those of its own minutes" (minutes: [Minute], win
   }
 }
 
+test "each window's count is that of its own minutes" (minutes: [Bool; 12], window: Length) {
+  expect rolling_counts(minutes, window)
+    == List.filled_by(13 - window, start => minutes[start..start + window].count(each => each))
+}
+
 fn runs_in(minutes: [Minute]) -> List<Run> {
   shortfalls(rolling_totals(minutes, 3, max(minutes.size - 2, 1)), Limit { window: 3, rest: 2 })
 }
