@@ -1,6 +1,7 @@
 // Compares the audits of generated voyages with a slow model. The model works on the real minutes,
 // so it only agrees if the clock changes made no difference.
 import ./review { LimitReview, Shortfall }
+import ./ships { Ship }
 import ./slow_audit { Finding, Record }
 import ./spellings { respelled }
 import ./voyages { Draw, Operation, Sailor, Voyage, is_refused, origin }
@@ -150,18 +151,17 @@ test "work outside the period adds no doubt, and takes no certainty away" (draw:
 test "mistyped years get a report or a refusal, however they're combined" {
   (sheet_year, window) = (each(1027, 2027, 2927), each("24h", "30d", "9000y"))
   (start_year, end_year) = (each(1027, 2027), each(2027, 9999))
-  files = Files {
-    crew: "name,roles,joined,left\nAna,master,,\n",
-    sheets: "name,date,rest\nAna,2027-03-01,none\nAna,{sheet_year}-03-02,none\n",
-    log: "start,end,event\n{start_year}-03-01 10:00,{end_year}-03-01 11:00,watch\n",
-    needs: "operation,role,count\nwatch,master,1\n",
-    limits: "window,min_rest\n{window},10h\n",
+  ship = Ship {
+    sheets: "Ana,2027-03-01,none\nAna,{sheet_year}-03-02,none",
+    log: "{start_year}-03-01 10:00,{end_year}-03-01 11:00,watch",
+    needs: "watch,master,1",
+    limits: "{window},10h",
   }
 
   if sheet_year != 2027 or window == "9000y" {
-    expect Audit.of(files) fails rows.BadInput { .. }
+    expect ship.audit() fails rows.BadInput { .. }
   } else {
-    expect not Audit.of(files).is_clear()
+    expect not ship.audit().is_clear()
   }
 }
 

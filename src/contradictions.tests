@@ -1,18 +1,12 @@
-import ./crew
-import ./logbook
+import ./ships { Ship }
+
+fn contradictions_of(crew: Str, log: Str, sheets: Str) -> List<Contradiction> {
+  Ship { crew, sheets, log, needs: "mooring,deckhand,1\ndrill,deckhand,1" }.audit().contradictions
+}
 
 // Ana and Bo are deckhands. Returns each contradiction's hours, named people and group.
-fn found_in(log_rows: Str, sheets: Str, bo_left: Str = "") -> List<Text> {
-  log = logbook.read(
-    "operation,role,count\nmooring,deckhand,1\ndrill,deckhand,1\n",
-    "start,end,event\n{log_rows}",
-  )
-  members = crew.read(
-    "name,roles,joined,left\nAna,deckhand,,\nBo,deckhand,,{bo_left}\n",
-    "name,date,rest\n{sheets}",
-    log,
-  ).members
-  find(log, members).map(each => {
+fn found_in(log: Str, sheets: Str, bo_left: Str = "") -> List<Text> {
+  contradictions_of("Ana,deckhand,,\nBo,deckhand,,{bo_left}", log, sheets).map(each => {
     "{each.span.start / 60}-{each.span.end / 60} named {each.gap.named} group {each.gap.group}"
   })
 }
@@ -40,26 +34,15 @@ test "someone with no sheet could have covered, but not after they left" {
 }
 
 test "a gap that goes on past an unrelated change is one contradiction" {
-  log = logbook.read("operation,role,count\nmooring,deckhand,1", "start,end,event\n{mooring}")
-  members = crew.read(
-    "name,roles,joined,left\nAna,deckhand,,\nBo,cook,,",
-    "name,date,rest\nAna,1970-01-01,00:00-08:00\nBo,1970-01-01,03:00-04:00",
-    log,
-  ).members
-  expect find(log, members).map(each => each.span) == [Span { start: 120, end: 360 }]
+  sheets = "Ana,1970-01-01,00:00-08:00\nBo,1970-01-01,03:00-04:00"
+  expect contradictions_of("Ana,deckhand,,\nBo,cook,,", mooring, sheets).map(each => each.span)
+    == [Span { start: 120, end: 360 }]
 }
 
 test "an operation that takes over the same gap is short too" {
-  log = logbook.read(
-    "operation,role,count\nmooring,deckhand,1\ndrill,deckhand,1",
-    "start,end,event\n{mooring}1970-01-01 06:00,1970-01-01 07:00,drill",
-  )
-  members = crew.read(
-    "name,roles,joined,left\nAna,deckhand,,",
-    "name,date,rest\nAna,1970-01-01,00:00-08:00",
-    log,
-  ).members
-  [first, second] = find(log, members) else panic("there's one for each operation")
+  log = mooring + "1970-01-01 06:00,1970-01-01 07:00,drill"
+  [first, second] = contradictions_of("Ana,deckhand,,", log, "Ana,1970-01-01,00:00-08:00")
+    else panic("there's one for each operation")
   expect first.span == Span { start: 120, end: 360 } and first.operations == [0]
   expect second.span == Span { start: 360, end: 420 } and second.operations == [1]
 }

@@ -1,11 +1,9 @@
 import ./rows { BadInput }
+import ./ships { Ship }
 
 fn crew_of(crew: Str, sheets: Str, change: Str = "") -> Crew {
-  log = logbook.read(
-    "operation,role,count\nmooring,master,1\nmooring,officer,1\n",
-    "start,end,event\n" + if change.is_empty() { "" } else { "{change},clock change\n" },
-  )
-  read("name,roles,joined,left\n{crew}", "name,date,rest\n{sheets}", log)
+  log = if change.is_empty() { "" } else { "{change},clock change" }
+  Ship { crew, sheets, log, needs: "mooring,master,1\nmooring,officer,1" }.read().1
 }
 
 fn mistakes(crew: Str, sheets: Str, change: Str = "") -> List<Text> {
@@ -122,9 +120,13 @@ table Night       | change: Str                         | first: Int | last: Int
 
 test "a bare date is refused just if the person may or may not have been aboard when needed" {
   night = each(Night.all)
-  changed = "start,end,event\n{night.change},clock change\n"
-  needs = "operation,role,count\nmooring,master,1\nmooring,officer,1\ndrill,deckhand,1\n"
-  clock = logbook.read(needs, changed).clock
+  changed = Ship {
+    sheets: "Ana,1970-01-01,none",
+    log: "{night.change},clock change\n",
+    needs: "mooring,master,1\nmooring,officer,1\ndrill,deckhand,1",
+  }
+
+  clock = changed.read().0.clock
   (roles, is_needed) = each(("master", true), ("deckhand; officer", true), ("deckhand", false))
   (turns, is_bare) = each(
     ("1970-01-02,", true),
@@ -136,12 +138,11 @@ test "a bare date is refused just if the person may or may not have been aboard 
   // There's a mooring in the minute before each hour, and then in the minute after it.
   for minute in List.filled_by(53, at => 22 + at).flat_map(hour => [hour * 60 - 1, hour * 60]) {
     mooring = "{minute_text(clock, minute)},{minute_text(clock, minute + 1)},mooring\n"
-    crew = "name,roles,joined,left\nAna,master,,\nBo,{roles},{turns}\n"
-    log = logbook.read(needs, changed + mooring)
+    ship = Ship { ..changed, crew: "Ana,master,,\nBo,{roles},{turns}", log: changed.log + mooring }
     if is_needed and is_bare and night.first * 60 <= minute < night.last * 60 {
-      expect read(crew, "name,date,rest\nAna,1970-01-01,none", log) fails BadInput { .. }
+      expect ship.read() fails BadInput { .. }
     } else {
-      expect read(crew, "name,date,rest\nAna,1970-01-01,none", log).members.size == 2
+      expect ship.read().1.members.size == 2
     }
   }
 }

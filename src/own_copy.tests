@@ -1,6 +1,6 @@
 // Compares each seafarer's copy with the lines that the office would cut out of the full report.
-import ./audit { Files }
 import ./report
+import ./ships { Ship }
 import ./voyages { Draw, Voyage, is_refused }
 
 // Returns the lines under a title, as they're printed.
@@ -85,15 +85,14 @@ test "a copy doesn't put a group's gap on its owner" {
       "At least 2 of this group must have worked: Cy (no sheet) and 2 others",
     ),
   )
-  full = Audit.of(Files {
-    crew: "name,roles,joined,left\nAna,master,,\n{crew}",
-    sheets: "name,date,rest\nAna,2027-03-01,00:00-10:00\nBo,2027-03-01,00:00-10:00\n",
-    log: "start,end,event\n2027-03-01 02:00,2027-03-01 03:00,mooring\n",
-    needs: "operation,role,count\nmooring,master,1\nmooring,hand,{needed}\n",
-    limits: "window,min_rest\n24h,10h\n",
-  })
+  ship = Ship {
+    crew: "Ana,master,,\n{crew}",
+    sheets: "Ana,2027-03-01,00:00-10:00\nBo,2027-03-01,00:00-10:00",
+    log: "2027-03-01 02:00,2027-03-01 03:00,mooring",
+    needs: "mooring,master,1\nmooring,hand,{needed}",
+  }
 
-  expect lines_under(report.text(of(full, 2)), "Contradictions") == [
+  expect lines_under(report.text(of(ship.audit(), 2)), "Contradictions") == [
     "  2027-03-01 02:00 to 2027-03-01 03:00 (1h): mooring",
     "    Needed as hand: {needed}. Qualified and recorded as working: 0.",
     "    {line}",

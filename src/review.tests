@@ -1,25 +1,23 @@
-import ./contradictions
-import ./crew
-import ./logbook
 import ./rows
+import ./ships { Ship }
 
 // The limit is 10 hours in any `window_hours`.
-fn reviews_of(log_rows: Str, sheets: Str, window_hours: Size = 24) -> List<Review> {
-  reviews_against(Limit { window: window_hours * 60, rest: 600 }, log_rows, sheets)
+fn reviews_of(log: Str, sheets: Str, window_hours: Size = 24) -> List<Review> {
+  reviews_against("{window_hours}h,10h,,", log, sheets)
 }
 
 // Ana is the only master, and Bo and Cy are deckhands.
-fn reviews_against(limit: Limit, log_rows: Str, sheets: Str) -> List<Review> {
-  log = logbook.read(
-    "operation,role,count\npilotage,master,1\nmooring,deckhand,1\n",
-    "start,end,event\n{log_rows}",
-  )
-  members = crew.read(
-    "name,roles,joined,left\nAna,master,,\nBo,deckhand,,\nCy,deckhand,,\n",
-    "name,date,rest\n{sheets}",
+fn reviews_against(limit: Str, log: Str, sheets: Str) -> List<Review> {
+  ship = Ship {
+    crew: "Ana,master,,\nBo,deckhand,,\nCy,deckhand,,",
+    sheets,
     log,
-  ).members
-  review_all(members, contradictions.find(log, members), [limit])
+    needs: "pilotage,master,1\nmooring,deckhand,1",
+    limits_header: "window,min_rest,max_periods,shortest",
+    limits: limit,
+  }
+
+  ship.audit().reviews
 }
 
 fn Review.verdicts(self) -> List<Verdict> { @limits[0].shortfalls.map(each => each.verdict) }
@@ -90,7 +88,7 @@ test "a short stretch keeps its window when work outside the period joins on to 
   ]
 }
 
-const one_period = Limit { window: 24 * 60, rest: 360, max_periods: 1 }
+const one_period = "24h,6h,1,"
 
 test "one minute of work breaks a rest period, and one of doubt may have" {
   log = "1970-01-01 05:00,1970-01-01 05:01,pilotage\n1970-01-01 05:00,1970-01-01 05:01,mooring"
@@ -110,7 +108,7 @@ test "a rest period goes on through midnight, a clock change and entries that to
     == [(22 * 60 + 1, 25 * 60)]
 }
 
-const whole_hours = Limit { window: 24 * 60, rest: 600, shortest: 60 }
+const whole_hours = "24h,10h,,1h"
 
 test "a rest of exactly the shortest length counts, and one that's a minute less doesn't" {
   ana = reviews_against(whole_hours, "", "Ana,1970-01-01,01:00-02:00;03:00-03:59")[0]
@@ -128,7 +126,7 @@ test "a short rest at either end of the sheets may have been longer" {
 }
 
 test "work that's more than a window from the period doesn't end a rest" {
-  limit = Limit { window: 120, rest: 120, shortest: 60 }
+  limit = "2h,2h,,1h"
   log = "1970-01-02 00:00,1970-01-02 01:30,pilotage\n1970-01-02 02:00,1970-01-02 03:00,pilotage"
   sheets = "Ana,1970-01-01,00:00-24:00"
   expect reviews_against(limit, log, sheets)[0].limits[0].lowest?.most == 30
