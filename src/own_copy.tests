@@ -1,29 +1,8 @@
 // Compares each seafarer's copy with the lines that the office would cut out of the full report.
 import ./report
+import ./sections { entries_under, lines_under, rows_under }
 import ./ships { Ship }
 import ./voyages { Draw, Voyage, is_refused }
-
-// Returns the lines under a title, as they're printed.
-fn lines_under(text: Str, title: Str) -> List<Text> {
-  part = text.split_text("\n\n").first_where(each => each.starts_with(title)) else return []
-  part.lines()[1..].map(line => "{line}").filter(line => line != "  None.")
-}
-
-// A copy's columns may be narrower.
-fn rows_under(text: Str, title: Str) -> List<Text> {
-  lines_under(text, title).map(line => line.words().list().join(" "))
-}
-
-// An entry is a line, and those below it that are indented further.
-fn entries_under(text: Str, title: Str) -> List<List<Text>> {
-  var entries = List<List<Text>>()
-  for line in lines_under(text, title) {
-    if not line.starts_with("    ") { entries.push([]) }
-    entries[entries.size - 1].push(line)
-  }
-
-  entries
-}
 
 fn cut_out_others(line: Str, name: Str) -> Text? {
   (start, some(names)) = line.cut_text(" have worked: ") else return line
@@ -46,6 +25,7 @@ fn expect_cut_from(full: Str, own: Str, name: Str) {
     .map(lines => lines.filter_map(line => cut_out_others(line, name)))
   expect entries_under(own, "Contradictions") == contradictions
 
+  // A copy's columns may be narrower.
   for title in titles[3..] {
     expect rows_under(own, title)
       == rows_under(full, title).filter(row => row.starts_with(name) or row.starts_with("Seafarer"))

@@ -1,12 +1,7 @@
 // audit.tests checks the audits of generated voyages. This checks that the report says the same, at
 // the times that the voyage's own clock showed.
+import ./sections { rows_under }
 import ./voyages { Draw, Voyage, is_refused, origin }
-
-// Returns the lines under a title, with one space between their words.
-fn lines_under(report: Str, title: Str) -> List<Text> {
-  part = report.split_text("\n\n").first_where(each => each.starts_with(title)) else return []
-  part.lines()[1..].map(line => line.words().list().join(" ")).filter(line => line != "None.")
-}
 
 fn Voyage.at(self, minute: Int) -> Text { @printed_time(minute - origin) }
 
@@ -135,15 +130,15 @@ test "a report says what its audit found, in ship's time" (draw: Draw) {
   audit = Audit.of(files)
   report = text(audit)
   expect report.starts_with("Period\n  {voyage.during(audit.period)}\n")
-  expect_timeline(lines_under(report, "Timeline"), audit, voyage)
-  expect_contradictions(lines_under(report, "Contradictions"), audit, voyage)
-  expect_lowest(lines_under(report, "Lowest rest")[1..], audit)
-  expect_shortfalls(lines_under(report, "Shortfalls"), audit, voyage)
+  expect_timeline(rows_under(report, "Timeline"), audit, voyage)
+  expect_contradictions(rows_under(report, "Contradictions"), audit, voyage)
+  expect_lowest(rows_under(report, "Lowest rest")[1..], audit)
+  expect_shortfalls(rows_under(report, "Shortfalls"), audit, voyage)
 
   var missing = List<Text>()
   for person, review in audit.reviews {
     missing.append(review.missing.map(span => "p{person} {voyage.during(span)}"))
   }
 
-  expect lines_under(report, "Missing sheets") == missing
+  expect rows_under(report, "Missing sheets") == missing
 }
