@@ -4,7 +4,7 @@ import ./review { LimitReview, Shortfall }
 import ./ships { Ship }
 import ./slow_audit { Finding, Record }
 import ./spellings { respelled }
-import ./voyages { Draw, Operation, Sailor, Voyage, is_refused, origin }
+import ./voyages { Draw, Operation, Sailor, Voyage, origin }
 
 fn Audit.findings(self, horizon: Int) -> List<Finding> {
   var all = List.filled(horizon, Finding {})
@@ -53,7 +53,7 @@ fn expect_answers(review: LimitReview, sailor: Sailor, record: Record, voyage: V
 
 fn expect_agreement(voyage: Voyage) {
   files = voyage.files()
-  if is_refused(files) {
+  if voyage.is_refused() {
     expect Audit.of(files) fails rows.BadInput { .. }
     return
   }
@@ -107,9 +107,10 @@ test "two crowded days agree with a slow model" (draw: Draw) {
 test "ten days agree with a slow model" (draw: Draw) { expect_agreement(Voyage.of(draw, 10)) }
 
 test "how roles and events are typed changes nobody's findings or figures" (draw: Draw, seed: u32) {
-  files = Voyage.of(draw, 2).files()
-  if is_refused(files) { return }
+  voyage = Voyage.of(draw, 2)
+  if voyage.is_refused() { return }
 
+  files = voyage.files()
   (plain, typed) = (Audit.of(files), Audit.of(respelled(files, seed)))
   expect typed.contradictions == plain.contradictions
   expect typed.reviews == plain.reviews
@@ -126,7 +127,7 @@ fn is_within(part: Shortfall, review: LimitReview) -> Bool {
 
 test "work outside the period adds no doubt, and takes no certainty away" (draw: Draw) {
   voyage = Voyage.of(draw, 2)
-  if is_refused(voyage.files()) { return }
+  if voyage.is_refused() { return }
 
   (start, end) = slow_audit.period(voyage)
   operations = voyage.operations

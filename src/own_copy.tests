@@ -2,7 +2,7 @@
 import ./report
 import ./sections { entries_under, lines_under, rows_under }
 import ./ships { Ship }
-import ./voyages { Draw, Voyage, is_refused }
+import ./voyages { Draw, Voyage }
 
 fn cut_out_others(line: Str, name: Str) -> Text? {
   (start, some(names)) = line.cut_text(" have worked: ") else return line
@@ -36,10 +36,10 @@ fn expect_cut_from(full: Str, own: Str, name: Str) {
 }
 
 test "a copy is the seafarer's part of the full report, and names nobody else" (draw: Draw) {
-  files = Voyage.of(draw, 2).files()
-  if is_refused(files) { return }
+  voyage = Voyage.of(draw, 2)
+  if voyage.is_refused() { return }
 
-  full = Audit.of(files)
+  full = Audit.of(voyage.files())
   names = full.crew.members.map(seafarer => seafarer.name)
   for person, name in names {
     own = of(full, person)

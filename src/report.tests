@@ -1,7 +1,7 @@
 // audit.tests checks the audits of generated voyages. This checks that the report says the same, at
 // the times that the voyage's own clock showed.
 import ./sections { rows_under }
-import ./voyages { Draw, Voyage, is_refused, origin }
+import ./voyages { Draw, Voyage, origin }
 
 fn Voyage.at(self, minute: Int) -> Text { @printed_time(minute - origin) }
 
@@ -124,10 +124,9 @@ fn expect_shortfalls(take lines: List<Text>, audit: Audit, voyage: Voyage) {
 
 test "a report says what its audit found, in ship's time" (draw: Draw) {
   voyage = Voyage.of(draw, 2)
-  files = voyage.files()
-  if is_refused(files) { return }
+  if voyage.is_refused() { return }
 
-  audit = Audit.of(files)
+  audit = Audit.of(voyage.files())
   report = text(audit)
   expect report.starts_with("Period\n  {voyage.during(audit.period)}\n")
   expect_timeline(rows_under(report, "Timeline"), audit, voyage)

@@ -293,6 +293,17 @@ fn Limit.row(self) -> Text {
   "{@window}m,{@rest}m,{max_periods},{shortest}\n"
 }
 
+// Returns what the clock showed before and after each change.
+fn Voyage.clock_changes(self) -> List<(Int, Int)> {
+  var changes = List<(Int, Int)>()
+  for minute in 1..@horizon {
+    (from, to) = (@faces[minute - 1] + 1, @faces[minute])
+    if from != to { changes.push((from, to)) }
+  }
+
+  changes
+}
+
 pub fn Voyage.files(self) -> Files {
   var files = Files {
     crew: "name,roles,joined,left\n",
@@ -323,33 +334,20 @@ pub fn Voyage.files(self) -> Files {
     }
   }
 
-  for minute in 1..@horizon {
-    (from, to) = (@faces[minute - 1] + 1, @faces[minute])
-    if from != to {
-      files.log.add("{face_text(from)},{face_text(to)},clock change\n")
-    }
+  for (from, to) in @clock_changes() {
+    files.log.add("{face_text(from)},{face_text(to)},clock change\n")
   }
 
   files
 }
 
-// Reads back what `face_text` wrote.
-fn face_of(text: Str) -> Int? {
-  (hour, minute) = text[11..].cut(':')
-  (try text[8..10].to_int() - 1) * day + try hour.to_int() * 60 + try (try minute).to_int()
-}
-
 // README.md has a log refused if it has the same clock change twice, and NOTES.md the sheets if
 // they have no rows.
-pub fn is_refused(files: Files) -> Bool {
-  if files.sheets.lines().size == 1 { return true }
+pub fn Voyage.is_refused(self) -> Bool {
+  if @sailors.all(sailor => sailor.sheet.all(entry => entry == :no_sheet)) { return true }
 
-  changes = files.log.lines().filter(line => line.ends_with("clock change")).map(line => {
-    line.split(',').list()[..2].map(cell => face_of(cell) else panic("a voyage wrote it"))
-  })
-
-  [first, second] = changes else return false
-  (first[0] < first[1]) == (second[0] < second[1])
-    and (first[0] - second[0]).abs() < 60
-    and (first[1] - second[1]).abs() < 60
+  [first, second] = @clock_changes() else return false
+  (first.0 < first.1) == (second.0 < second.1)
+    and (first.0 - second.0).abs() < 60
+    and (first.1 - second.1).abs() < 60
 }
