@@ -23,9 +23,9 @@ pub fn only(qualified: [List<Size>], is_present: fn(Int) -> Bool) -> List<List<S
 pub type Need = Size where it <= 2
 
 // Which of three roles a person is qualified for.
-pub data Ticket { roles: [Bool; 3] }
+pub data Qualifications { roles: [Bool; 3] }
 
-pub fn Ticket.list(self) -> List<Size> {
+pub fn Qualifications.list(self) -> List<Size> {
   var roles = List<Size>()
   for role, is_held in @roles {
     if is_held { roles.push(role) }

@@ -1,4 +1,4 @@
-import ./brute_force { Need, Ticket, most_places, only }
+import ./brute_force { Need, Qualifications, most_places, only }
 
 test "the only qualified person is named" {
   expect find_gaps([1], [[0], []], [false, true]) == [
@@ -33,7 +33,7 @@ test "unrelated roles get separate gaps, and a place that nobody could fill is c
   ]
 }
 
-test "it agrees with trying every roster" (counts: [Need; 3], crew: [(Ticket, Bool); 6]) {
+test "it agrees with trying every roster" (counts: [Need; 3], crew: [(Qualifications, Bool); 6]) {
   needs: List<Size> = counts.map(count => count)
   qualified = crew.map(member => member.0.list())
   is_working = crew.map(member => member.1)
@@ -70,7 +70,7 @@ fn fewest_from(group: [Person], needs: [Size], qualified: [List<Role>]) -> Int {
   min(with_first, fewest_from(group[1..], needs, others))
 }
 
-test "each gap's own counts are right" (counts: [Need; 3], crew: [(Ticket, Bool); 6]) {
+test "each gap's own counts are right" (counts: [Need; 3], crew: [(Qualifications, Bool); 6]) {
   needs: List<Size> = counts.map(count => count)
   qualified = crew.map(member => member.0.list())
   is_working = crew.map(member => member.1)

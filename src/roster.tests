@@ -1,4 +1,4 @@
-import ./brute_force { Need, Ticket, most_places, only }
+import ./brute_force { Need, Qualifications, most_places, only }
 
 test "one person can't fill two roles" {
   expect fullest([1, 1], [[0, 1]]) == Roster { posts: [0], is_essential: [true] }
@@ -16,9 +16,9 @@ test "nobody is essential if a chain of swaps could free each of them" {
   expect fullest([1, 1], [[0], [0, 1], [1]]).is_essential == [false, false, false]
 }
 
-test "it agrees with trying every roster" (counts: [Need; 3], tickets: [Ticket; 6]) {
+test "it agrees with trying every roster" (counts: [Need; 3], crew: [Qualifications; 6]) {
   needs: List<Size> = counts.map(count => count)
-  qualified = tickets.map(ticket => ticket.list())
+  qualified = crew.map(member => member.list())
   roster = fullest(needs, qualified)
   most = most_places(needs, qualified)
   expect roster.posts.count(post => post is not none) == most

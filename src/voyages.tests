@@ -1,7 +1,7 @@
 // Makes up a voyage in real minutes, and writes its files as a ship with a changing clock would.
 // It calls none of the program's code.
 import ./audit { Files }
-import ./brute_force { Need, Ticket }
+import ./brute_force { Need, Qualifications }
 
 pub const day = 24 * 60
 
@@ -35,10 +35,10 @@ table Shift    | minutes: Int {
 data Turn { time: Time, is_bare_date: Bool }
 
 // A first tour ends, and a second begins at once or after a time ashore.
-data Return { left: Turn, ashore: Time?, ticket: Ticket }
+data Return { left: Turn, ashore: Time?, qualifications: Qualifications }
 
 data Hand {
-  ticket: Ticket,
+  qualifications: Qualifications,
   joined: Turn?,
   left: Turn?,
   second_tour: Return?,
@@ -169,7 +169,7 @@ fn Voyage.tours(self, hand: Hand) -> List<Tour> {
   start = hand.joined.map(turn => @real(turn)) else 0
   left = hand.left.map(turn => @real(turn)) else @horizon
   end = if left > start { left } else { @horizon }
-  first = Tour { start, end, roles: hand.ticket.list() }
+  first = Tour { start, end, roles: hand.qualifications.list() }
   second = hand.second_tour else return [first]
 
   gone = @real(second.left)
@@ -177,7 +177,7 @@ fn Voyage.tours(self, hand: Hand) -> List<Tour> {
   if gone <= start or back >= end { return [first] }
 
   // The rows of a crew list needn't be in order.
-  [Tour { start: back, end, roles: second.ticket.list() }, Tour { ..first, end: gone }]
+  [Tour { start: back, end, roles: second.qualifications.list() }, Tour { ..first, end: gone }]
 }
 
 // There's a sheet for each date that the clock showed between the departure and the arrival.
