@@ -1,8 +1,51 @@
-// These tests run the real main on a simulated machine.
+// Runs the real main on a simulated machine. The tests of each topic are in end_to_end/.
 import server/scenarios { CommandResult, run_command, write_file }
+import ./end_to_end/outputs { refusal }
+import ./ships { Ship }
+
+with scenarios
 
 const example = embed "../example/"
 const example_report: Str = embed "../test/example.out"
+
+// Puts the ship's files in the folder "ship" of a new machine, and runs the command there.
+pub fn run(ship: Ship, arguments: Str = "ship") -> CommandResult {
+  files = ship.files()
+  var result = CommandResult {}
+  scenarios.run(main, autostart: false, () => {
+    write_file("ship/crew.csv", files.crew)
+    write_file("ship/sheets.csv", files.sheets)
+    write_file("ship/log.csv", files.log)
+    write_file("ship/needs.csv", files.needs)
+    write_file("ship/limits.csv", files.limits)
+    result = run_command(arguments)
+  })
+
+  result
+}
+
+test "the example" {
+  scenarios.run(main, autostart: false, () => {
+    for (name, bytes) in example { write_file("ship/{name}", bytes) }
+    expect run_command("ship") == CommandResult { exit_code: 1, stdout: example_report }
+  })
+}
+
+test "sheets that are in order exit with 0" {
+  result = run(Ship {})
+  expect result.exit_code == 0
+  expect result.stdout.contains("Ana       10h in 24h  10h       10h        met\n")
+}
+
+test "input that can't be used exits with 2, and prints no report" {
+  expect run(Ship { limits: "10h,24h\n24,10h" }) == refusal([
+    "limits.csv:2: the rest is longer than its window",
+    "limits.csv:3: \"24\" isn't a length in whole minutes such as 10h, 10h30m or 7d",
+  ])
+
+  expect run(Ship { limits: "" }) == refusal(["limits.csv: there are no rows"])
+  expect run(Ship {}, "boat") == refusal(["\"boat/crew.csv\": no such file or folder"])
+}
 
 // The folder "ship" holds one day of a master whose sheet is in order.
 fn with_ship(scene: fn()) {
@@ -26,29 +69,14 @@ fn expect_report(exit_code: u8, lines: Str) {
   expect run_command("ship") == CommandResult { exit_code, stdout: "{lines}\n" }
 }
 
-test "the example" with scenarios {
-  with_ship(() => {
-    for (name, bytes) in example { write_file("ship/{name}", bytes) }
-    expect run_command("ship") == CommandResult { exit_code: 1, stdout: example_report }
-  })
-}
-
-test "sheets that are in order exit with 0" with scenarios {
-  with_ship(() => {
-    result = run_command("ship")
-    expect result.exit_code == 0
-    expect result.stdout.contains("Ana       10h in 24h  10h       10h        met\n")
-  })
-}
-
-test "a place that nobody could fill is a finding" with scenarios {
+test "a place that nobody could fill is a finding" {
   with_ship(() => {
     write_file("ship/needs.csv", "operation,role,count\nmooring,master,3\n")
     expect_finding("Even the whole crew would have left 2 places unfilled.")
   })
 }
 
-test "a missing sheet is a finding, and isn't called met" with scenarios {
+test "a missing sheet is a finding, and isn't called met" {
   with_ship(() => {
     write_file(
       "ship/crew.csv",
@@ -60,7 +88,7 @@ test "a missing sheet is a finding, and isn't called met" with scenarios {
   })
 }
 
-test "sheets are said to be missing where every window is met anyway" with scenarios {
+test "sheets are said to be missing where every window is met anyway" {
   with_ship(() => {
     write_file("ship/sheets.csv", two_days.replace("03-02", "03-03"))
     write_file("ship/limits.csv", "window,min_rest\n72h,20h\n")
@@ -68,48 +96,28 @@ test "sheets are said to be missing where every window is met anyway" with scena
   })
 }
 
-test "an operation on a day with no sheet says so" with scenarios {
+test "an operation on a day with no sheet says so" {
   with_ship(() => {
     write_file("ship/log.csv", "start,end,event\n2027-04-01 10:00,2027-04-01 11:00,mooring\n")
     expect_finding("Must have worked: Ana (no sheet)\n")
   })
 }
 
-test "a limit that's longer than the sheets is left in doubt" with scenarios {
+test "a limit that's longer than the sheets is left in doubt" {
   with_ship(() => {
     write_file("ship/limits.csv", "window,min_rest\n7d,77h\n")
     expect_finding("declared 10h, corrected 10h to 154h, with no sheet for 144h\n")
   })
 }
 
-test "a role that may be misspelled is listed, without its control characters" with scenarios {
+test "a role that may be misspelled is listed, without its control characters" {
   with_ship(() => {
     write_file("ship/crew.csv", "name,roles,joined,left\nAna,mas\u{1b}tr,,\n")
     expect_finding("Roles that no operation needs\n  mas\u{fffd}tr\n")
   })
 }
 
-test "input that can't be used exits with 2, and prints no report" with scenarios {
-  with_ship(() => {
-    write_file("ship/limits.csv", "window,min_rest\n10h,24h\n24,10h\n")
-    expect run_command("ship") == CommandResult {
-      exit_code: 2,
-      stderr: "rest-check: limits.csv:2: the rest is longer than its window\n"
-        + "rest-check: limits.csv:3: \"24\" isn't a length in whole minutes such as 10h, 10h30m or 7d\n",
-    }
-
-    write_file("ship/limits.csv", "window,min_rest\n")
-    expect run_command("ship")
-      == CommandResult { exit_code: 2, stderr: "rest-check: limits.csv: there are no rows\n" }
-    expect run_command("boat") == CommandResult {
-      exit_code: 2,
-      stderr: "rest-check: \"boat/crew.csv\": no such file or folder\n",
-    }
-  })
-}
-
-test "an operation with no real end, beside a sheet in the wrong century, is refused"
-    with scenarios {
+test "an operation with no real end, beside a sheet in the wrong century, is refused" {
   with_ship(() => {
     write_file("ship/log.csv", "start,end,event\n2027-03-01 10:00,9999-12-31 00:00,mooring\n")
     write_file("ship/sheets.csv", "name,date,rest\nAna,2027-03-01,none\nAna,2927-03-02,none\n")
@@ -121,7 +129,7 @@ test "an operation with no real end, beside a sheet in the wrong century, is ref
   })
 }
 
-test "a report begins with its period, which isn't a finding" with scenarios {
+test "a report begins with its period, which isn't a finding" {
   with_ship(() => {
     days = List.filled_by(7, day => "Ana,2027-03-0{day + 1},00:00-12:00\n")
     write_file("ship/sheets.csv", "name,date,rest\n" + days.join(""))
@@ -160,7 +168,7 @@ test "a report begins with its period, which isn't a finding" with scenarios {
   })
 }
 
-test "the overlap is the longest window, wherever it's listed" with scenarios {
+test "the overlap is the longest window, wherever it's listed" {
   with_ship(() => {
     write_file("ship/limits.csv", "window,min_rest\n24h,10h\n36h30m,1h\n30h,12h\n")
     expect_finding("Overlap the periods that you check by 36h30m.\n")
@@ -174,7 +182,7 @@ fn expect_refusal(messages: [Str]) {
   expect run_command("ship") == CommandResult { exit_code: 2, stderr }
 }
 
-test "ditto marks don't swallow an operation" with scenarios {
+test "ditto marks don't swallow an operation" {
   with_ship(() => {
     write_file("ship/sheets.csv", two_days)
     write_file(
@@ -192,7 +200,7 @@ test "ditto marks don't swallow an operation" with scenarios {
   })
 }
 
-test "a mooring that's logged twice, a minute apart, accuses nobody" with scenarios {
+test "a mooring that's logged twice, a minute apart, accuses nobody" {
   with_ship(() => {
     write_file("ship/crew.csv", "name,roles,joined,left\nAna,master,,\nBo,master,,\n")
     write_file(
@@ -214,7 +222,7 @@ test "a mooring that's logged twice, a minute apart, accuses nobody" with scenar
   })
 }
 
-test "a mistyped year isn't reviewed as lost days" with scenarios {
+test "a mistyped year isn't reviewed as lost days" {
   with_ship(() => {
     write_file("ship/sheets.csv", two_days.replace("2027-03-02", "2026-03-02"))
     write_file("ship/log.csv", "start,end,event\n")
@@ -225,7 +233,7 @@ test "a mistyped year isn't reviewed as lost days" with scenarios {
   })
 }
 
-test "a lost sheet widens the range" with scenarios {
+test "a lost sheet widens the range" {
   with_ship(() => {
     write_file("ship/crew.csv", "name,roles,joined,left\nAna,master,,\nBo,master,,\n")
     write_file("ship/log.csv", "start,end,event\n2027-03-02 02:00,2027-03-02 04:00,mooring\n")
@@ -269,7 +277,7 @@ test "a lost sheet widens the range" with scenarios {
   })
 }
 
-test "time aboard is reviewed after a person's last sheet, and if they have none" with scenarios {
+test "time aboard is reviewed after a person's last sheet, and if they have none" {
   with_ship(() => {
     write_file("ship/log.csv", "start,end,event\n")
     write_file(
@@ -325,7 +333,7 @@ test "time aboard is reviewed after a person's last sheet, and if they have none
   })
 }
 
-test "work outside the period is a finding, but adds no doubt" with scenarios {
+test "work outside the period is a finding, but adds no doubt" {
   with_ship(() => {
     write_file("ship/sheets.csv", two_days)
     write_file("ship/log.csv", "start,end,event\n2027-03-03 20:00,2027-03-03 22:00,mooring\n")
@@ -355,7 +363,7 @@ test "work outside the period is a finding, but adds no doubt" with scenarios {
   })
 }
 
-test "work outside the period can still make a shortfall certain" with scenarios {
+test "work outside the period can still make a shortfall certain" {
   with_ship(() => {
     write_file("ship/sheets.csv", two_days)
     write_file("ship/log.csv", "start,end,event\n2027-03-03 01:00,2027-03-03 03:00,mooring\n")
@@ -387,7 +395,7 @@ test "work outside the period can still make a shortfall certain" with scenarios
   })
 }
 
-test "max_periods is blank, or a whole number from 1 on" with scenarios {
+test "max_periods is blank, or a whole number from 1 on" {
   with_ship(() => {
     write_file(
       "ship/limits.csv",
@@ -403,7 +411,7 @@ test "max_periods is blank, or a whole number from 1 on" with scenarios {
   })
 }
 
-test "shortest is blank, or a length that fits in the window" with scenarios {
+test "shortest is blank, or a length that fits in the window" {
   with_ship(() => {
     write_file("ship/limits.csv", "window,min_rest,shortest\n24h,1h,\n24h,1h,90m\n24h,1h,1d\n")
     expect_finding("1h in 24h                              10h       10h        met\n")
@@ -419,7 +427,7 @@ test "shortest is blank, or a length that fits in the window" with scenarios {
   })
 }
 
-test "limits are one only if all four of their values agree" with scenarios {
+test "limits are one only if all four of their values agree" {
   with_ship(() => {
     rows = "24h,10h,2,1h\n1d,600m,2,60m\n24h,10h,2,\n24h,10h,,1h\n24h,10h,3,1h\n24h,10h,2,2h\n"
     write_file("ship/limits.csv", "window,min_rest,max_periods,shortest\n{rows}")
@@ -441,7 +449,7 @@ fn with_quiet_ship(scene: fn()) {
   })
 }
 
-test "enough rest in too many periods falls short" with scenarios {
+test "enough rest in too many periods falls short" {
   with_quiet_ship(() => {
     write_file(
       "ship/sheets.csv",
@@ -485,7 +493,7 @@ test "enough rest in too many periods falls short" with scenarios {
   })
 }
 
-test "a steady routine is met wherever its window starts" with scenarios {
+test "a steady routine is met wherever its window starts" {
   with_quiet_ship(() => {
     write_file(
       "ship/crew.csv",
@@ -545,7 +553,7 @@ test "a steady routine is met wherever its window starts" with scenarios {
   })
 }
 
-test "a brief call-out breaks a night's sleep, or puts it in doubt" with scenarios {
+test "a brief call-out breaks a night's sleep, or puts it in doubt" {
   with_quiet_ship(() => {
     write_file(
       "ship/crew.csv",
@@ -615,7 +623,7 @@ test "a brief call-out breaks a night's sleep, or puts it in doubt" with scenari
   })
 }
 
-test "a rest period is an hour shorter if the clock is put forward in it" with scenarios {
+test "a rest period is an hour shorter if the clock is put forward in it" {
   with_quiet_ship(() => {
     write_file(
       "ship/sheets.csv",
@@ -655,7 +663,7 @@ test "a rest period is an hour shorter if the clock is put forward in it" with s
   })
 }
 
-test "a lost sheet may have held one long rest, or none" with scenarios {
+test "a lost sheet may have held one long rest, or none" {
   with_quiet_ship(() => {
     write_file("ship/crew.csv", "name,roles,joined,left\nAna,master,,\nBo,deckhand,,\n")
     write_file(
@@ -698,7 +706,7 @@ test "a lost sheet may have held one long rest, or none" with scenarios {
   })
 }
 
-test "short breaks aren't rest, but one at the end of the sheets may have gone on" with scenarios {
+test "short breaks aren't rest, but one at the end of the sheets may have gone on" {
   with_quiet_ship(() => {
     write_file("ship/crew.csv", "name,roles,joined,left\nAna,master,,\nBo,deckhand,,\n")
     write_file(
@@ -762,7 +770,7 @@ test "short breaks aren't rest, but one at the end of the sheets may have gone o
   })
 }
 
-test "work outside the period can break a rest for certain" with scenarios {
+test "work outside the period can break a rest for certain" {
   with_quiet_ship(() => {
     write_file(
       "ship/sheets.csv",
@@ -803,7 +811,7 @@ test "work outside the period can break a rest for certain" with scenarios {
   })
 }
 
-test "a limit of no periods is refused at its line" with scenarios {
+test "a limit of no periods is refused at its line" {
   with_quiet_ship(() => {
     write_file(
       "ship/crew.csv",
@@ -829,7 +837,7 @@ test "a limit of no periods is refused at its line" with scenarios {
   })
 }
 
-test "a seafarer is found by any name that their sheets could have" with scenarios {
+test "a seafarer is found by any name that their sheets could have" {
   with_ship(() => {
     write_file("ship/crew.csv", "name,roles,joined,left\nZoë B,cook,,\nZoë,master,,\n")
     write_file("ship/sheets.csv", "name,date,rest\nzoë,2027-03-01,00:00-10:00\n")
@@ -839,7 +847,7 @@ test "a seafarer is found by any name that their sheets could have" with scenari
   })
 }
 
-test "a name that isn't wholly in the crew list is refused as it was typed" with scenarios {
+test "a name that isn't wholly in the crew list is refused as it was typed" {
   with_ship(() => {
     name = each("", "An", "master", "Ana \"Ñ\" Cruz")
     expect run_command("ship --seafarer '{name}'")
@@ -847,7 +855,7 @@ test "a name that isn't wholly in the crew list is refused as it was typed" with
   })
 }
 
-test "two seafarers at once are refused, even if they're the same" with scenarios {
+test "two seafarers at once are refused, even if they're the same" {
   with_ship(() => {
     result = run_command("ship --seafarer {each("Ana", "Bo")} --seafarer=Ana")
     expect result.exit_code == 2 and result.stdout == ""
@@ -903,7 +911,7 @@ fn with_crew_of_four(scene: fn()) {
   })
 }
 
-test "a copy has the ship's timeline, and only its owner's findings" with scenarios {
+test "a copy has the ship's timeline, and only its owner's findings" {
   with_crew_of_four(() => {
     expect_copy("Ana Cruz", 1, """
       Period
@@ -934,7 +942,7 @@ test "a copy has the ship's timeline, and only its owner's findings" with scenar
   })
 }
 
-test "a copy with no findings exits with 0, whatever was found about others" with scenarios {
+test "a copy with no findings exits with 0, whatever was found about others" {
   with_crew_of_four(() => {
     expect_copy("dee RAO", 0, """
       Period
@@ -961,7 +969,7 @@ test "a copy with no findings exits with 0, whatever was found about others" wit
   })
 }
 
-test "a copy leaves out the others who must have worked" with scenarios {
+test "a copy leaves out the others who must have worked" {
   with_crew_of_four(() => {
     write_file(
       "ship/crew.csv",
@@ -1017,7 +1025,7 @@ test "a copy leaves out the others who must have worked" with scenarios {
   })
 }
 
-test "a copy leaves out a group that its owner isn't in" with scenarios {
+test "a copy leaves out a group that its owner isn't in" {
   with_crew_of_four(() => {
     write_file(
       "ship/crew.csv",
@@ -1058,7 +1066,7 @@ test "a copy leaves out a group that its owner isn't in" with scenarios {
   })
 }
 
-test "a copy has the whole crew's period, and only its owner's missing sheets" with scenarios {
+test "a copy has the whole crew's period, and only its owner's missing sheets" {
   with_crew_of_four(() => {
     write_file("ship/crew.csv", "name,roles,joined,left\nAna,master,,\nBo,deckhand,,\n")
     write_file(
@@ -1098,7 +1106,7 @@ test "a copy has the whole crew's period, and only its owner's missing sheets" w
   })
 }
 
-test "someone who wasn't aboard gets a copy that says so" with scenarios {
+test "someone who wasn't aboard gets a copy that says so" {
   with_crew_of_four(() => {
     write_file(
       "ship/crew.csv",
@@ -1133,14 +1141,14 @@ test "someone who wasn't aboard gets a copy that says so" with scenarios {
   })
 }
 
-test "a misspelled name gets no copy" with scenarios {
+test "a misspelled name gets no copy" {
   with_crew_of_four(() => {
     expect run_command("ship --seafarer 'Ana Cruise'")
       == CommandResult { exit_code: 2, stderr: "rest-check: \"Ana Cruise\" isn't in crew.csv\n" }
   })
 }
 
-test "someone else's bad row is refused as it is for the full report" with scenarios {
+test "someone else's bad row is refused as it is for the full report" {
   with_crew_of_four(() => {
     write_file("ship/sheets.csv", sheets_for(four_names) + "Dee Rao,2027-03-03,00:00-25:00\n")
     result = run_command("ship --seafarer '{each("Ana Cruz", "Ana Cruise")}'")
@@ -1155,7 +1163,7 @@ fn hour_refusal(line: Int, date: Str, column: Str) -> Text {
     + "so give the time when they {column} as well as the date"
 }
 
-test "a relief doesn't cover a mooring on a guess at when she joined" with scenarios {
+test "a relief doesn't cover a mooring on a guess at when she joined" {
   with_ship(() => {
     write_file("ship/crew.csv", "name,roles,joined,left\nDan,master,,\nEva,master,2027-03-01,\n")
     write_file(
@@ -1173,8 +1181,7 @@ test "a relief doesn't cover a mooring on a guess at when she joined" with scena
   })
 }
 
-test "one minute of a mooring on the day that someone left is enough to need a time"
-    with scenarios {
+test "one minute of a mooring on the day that someone left is enough to need a time" {
   with_ship(() => {
     write_file("ship/crew.csv", "name,roles,joined,left\nDan,master,,2027-03-02\nEva,master,,\n")
     write_file(
@@ -1192,8 +1199,7 @@ test "one minute of a mooring on the day that someone left is enough to need a t
   })
 }
 
-test "bare dates that decide nothing, a clock put back in three steps and a note are accepted"
-    with scenarios {
+test "bare dates that decide nothing, a clock put back in three steps and a note are accepted" {
   with_ship(() => {
     write_file(
       "ship/crew.csv",
@@ -1256,7 +1262,7 @@ test "bare dates that decide nothing, a clock put back in three steps and a note
   })
 }
 
-test "capitals, accents and odd spaces in a role or an event accuse nobody" with scenarios {
+test "capitals, accents and odd spaces in a role or an event accuse nobody" {
   with_ship(() => {
     write_file(
       "ship/crew.csv",
@@ -1316,7 +1322,7 @@ test "capitals, accents and odd spaces in a role or an event accuse nobody" with
   })
 }
 
-test "names that differ only in an accent are two people" with scenarios {
+test "names that differ only in an accent are two people" {
   with_ship(() => {
     write_file(
       "ship/crew.csv",
@@ -1352,7 +1358,7 @@ test "names that differ only in an accent are two people" with scenarios {
   })
 }
 
-test "a misspelled heading doesn't drop a limit's rule" with scenarios {
+test "a misspelled heading doesn't drop a limit's rule" {
   with_quiet_ship(() => {
     write_file(
       "ship/sheets.csv",
@@ -1372,7 +1378,7 @@ test "a misspelled heading doesn't drop a limit's rule" with scenarios {
   })
 }
 
-test "a clock change that's logged twice, a minute apart, adds no rest" with scenarios {
+test "a clock change that's logged twice, a minute apart, adds no rest" {
   with_ship(() => {
     write_file(
       "ship/sheets.csv",
@@ -1390,7 +1396,7 @@ test "a clock change that's logged twice, a minute apart, adds no rest" with sce
   })
 }
 
-test "a blank roles cell doesn't get a colleague accused" with scenarios {
+test "a blank roles cell doesn't get a colleague accused" {
   with_ship(() => {
     write_file("ship/crew.csv", "name,roles,joined,left\nBo,deckhand,,\nCy,,,\n")
     write_file(

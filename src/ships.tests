@@ -14,6 +14,11 @@ pub data Ship {
   limits_header: Text = "window,min_rest",
 }
 
+// Gives each of these people a sheet for each of the first days of March, all with the same rest.
+pub fn sheets_for(names: [Str], days: Size, rest: Str = "00:00-10:00") -> Text {
+  names.flat_map(name => List.filled_by(days, day => "{name},2027-03-0{day + 1},{rest}\n")).join("")
+}
+
 pub fn Ship.files(self) -> Files {
   Files {
     crew: "name,roles,joined,left\n{@crew}",
