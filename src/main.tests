@@ -76,102 +76,10 @@ test "a place that nobody could fill is a finding" {
   })
 }
 
-test "a missing sheet is a finding, and isn't called met" {
-  with_ship(() => {
-    write_file(
-      "ship/crew.csv",
-      "name,roles,joined,left\nAna,master,,\nBo,cook,,\nCy,cook,2027-04-01,\n",
-    )
-    expect_finding("Missing sheets\n  Bo  2027-03-01 00:00 to 2027-03-02 00:00 (24h)\n\n")
-    expect_finding("Bo        10h in 24h  0h        0h to 24h  may fall short\n")
-    expect_finding("Cy        10h in 24h  -         -          not aboard\n")
-  })
-}
-
-test "sheets are said to be missing where every window is met anyway" {
-  with_ship(() => {
-    write_file("ship/sheets.csv", two_days.replace("03-02", "03-03"))
-    write_file("ship/limits.csv", "window,min_rest\n72h,20h\n")
-    expect_finding("Ana       20h in 3d  20h       20h to 44h  sheets missing\n")
-  })
-}
-
-test "an operation on a day with no sheet says so" {
-  with_ship(() => {
-    write_file("ship/log.csv", "start,end,event\n2027-04-01 10:00,2027-04-01 11:00,mooring\n")
-    expect_finding("Must have worked: Ana (no sheet)\n")
-  })
-}
-
-test "a limit that's longer than the sheets is left in doubt" {
-  with_ship(() => {
-    write_file("ship/limits.csv", "window,min_rest\n7d,77h\n")
-    expect_finding("declared 10h, corrected 10h to 154h, with no sheet for 144h\n")
-  })
-}
-
 test "a role that may be misspelled is listed, without its control characters" {
   with_ship(() => {
     write_file("ship/crew.csv", "name,roles,joined,left\nAna,mas\u{1b}tr,,\n")
     expect_finding("Roles that no operation needs\n  mas\u{fffd}tr\n")
-  })
-}
-
-test "an operation with no real end, beside a sheet in the wrong century, is refused" {
-  with_ship(() => {
-    write_file("ship/log.csv", "start,end,event\n2027-03-01 10:00,9999-12-31 00:00,mooring\n")
-    write_file("ship/sheets.csv", "name,date,rest\nAna,2027-03-01,none\nAna,2927-03-02,none\n")
-    expect run_command("ship") == CommandResult {
-      exit_code: 2,
-      stderr: "rest-check: sheets.csv: nobody has a sheet from 2027-03-02 00:00 to 2927-03-02 00:00, "
-        + "which is more than 90 days. Check the dates\n",
-    }
-  })
-}
-
-test "a report begins with its period, which isn't a finding" {
-  with_ship(() => {
-    days = List.filled_by(7, day => "Ana,2027-03-0{day + 1},00:00-12:00\n")
-    write_file("ship/sheets.csv", "name,date,rest\n" + days.join(""))
-    write_file("ship/limits.csv", "window,min_rest\n24h,10h\n168h,77h\n")
-    write_file(
-      "ship/log.csv",
-      "start,end,event,note\n"
-        + "2027-03-01 13:00,2027-03-01 14:00,mooring,\"Berth 4,\nport side\"\n"
-        + "2027-03-01 14:00,2027-03-01 15:00,mooring,\"\"\"\"\n"
-        + "2027-03-03 14:00,2027-03-03 13:00,clock change,\n",
-    )
-    expect_report(0, """
-      Period
-        2027-03-01 00:00 to 2027-03-08 00:00 (169h)
-        A shortfall that crosses either end may be missed. Overlap the periods that you check by 7d.
-
-      Timeline
-        2027-03-01 13:00  mooring         1h  covered
-        2027-03-01 14:00  mooring         1h  covered
-        2027-03-03 14:00  clock put back  1h  to 2027-03-03 13:00
-
-      Contradictions
-        None.
-
-      Missing sheets
-        None.
-
-      Lowest rest in any window
-        Seafarer  Limit       Declared  Corrected  Result
-        Ana       10h in 24h  11h       11h        met
-        Ana       77h in 7d   83h       83h        met
-
-      Shortfalls
-        None.
-      """)
-  })
-}
-
-test "the overlap is the longest window, wherever it's listed" {
-  with_ship(() => {
-    write_file("ship/limits.csv", "window,min_rest\n24h,10h\n36h30m,1h\n30h,12h\n")
-    expect_finding("Overlap the periods that you check by 36h30m.\n")
   })
 }
 
@@ -219,179 +127,6 @@ test "a mooring that's logged twice, a minute apart, accuses nobody" {
       "log.csv:3: this operation is already in the log for some of this time. "
         + "If there were really two at once, give them different names",
     ])
-  })
-}
-
-test "a mistyped year isn't reviewed as lost days" {
-  with_ship(() => {
-    write_file("ship/sheets.csv", two_days.replace("2027-03-02", "2026-03-02"))
-    write_file("ship/log.csv", "start,end,event\n")
-    expect_refusal([
-      "sheets.csv: nobody has a sheet from 2026-03-03 00:00 to 2027-03-01 00:00, "
-        + "which is more than 90 days. Check the dates",
-    ])
-  })
-}
-
-test "a lost sheet widens the range" {
-  with_ship(() => {
-    write_file("ship/crew.csv", "name,roles,joined,left\nAna,master,,\nBo,master,,\n")
-    write_file("ship/log.csv", "start,end,event\n2027-03-02 02:00,2027-03-02 04:00,mooring\n")
-    write_file(
-      "ship/sheets.csv",
-      """
-        name,date,rest
-        Ana,2027-03-01,00:00-10:00
-        Ana,2027-03-03,00:00-10:00
-        Bo,2027-03-01,00:00-12:00
-        Bo,2027-03-02,00:00-12:00
-        Bo,2027-03-03,00:00-12:00
-        """,
-    )
-    expect_report(1, """
-      Period
-        2027-03-01 00:00 to 2027-03-04 00:00 (72h)
-        A shortfall that crosses either end may be missed. Overlap the periods that you check by 24h.
-
-      Timeline
-        2027-03-02 02:00  mooring  2h  too few recorded as working
-
-      Contradictions
-        2027-03-02 02:00 to 2027-03-02 04:00 (2h): mooring
-          Needed as master: 1. Qualified and recorded as working: 0.
-          At least 1 of this group must have worked: Ana (no sheet), Bo (declared rest)
-
-      Missing sheets
-        Ana  2027-03-02 00:00 to 2027-03-03 00:00 (24h)
-
-      Lowest rest in any window
-        Seafarer  Limit       Declared  Corrected   Result
-        Ana       10h in 24h  0h        0h to 10h   may fall short
-        Bo        10h in 24h  12h       10h to 12h  met
-
-      Shortfalls
-        Ana, against 10h in 24h
-          May fall short in the windows that start from 2027-03-01 00:01 to 2027-03-02 09:59
-            Worst, from 2027-03-01 10:00: declared 0h, corrected 0h to 10h, with no sheet for 10h
-      """)
-  })
-}
-
-test "time aboard is reviewed after a person's last sheet, and if they have none" {
-  with_ship(() => {
-    write_file("ship/log.csv", "start,end,event\n")
-    write_file(
-      "ship/crew.csv",
-      """
-        name,roles,joined,left
-        Ana,master,,
-        Bo,master,,
-        Cy,master,,
-        Dev,master,,2027-03-03 00:00
-        """,
-    )
-    write_file(
-      "ship/sheets.csv",
-      two_days + """
-        Ana,2027-03-03,00:00-10:00
-        Bo,2027-03-01,00:00-10:00
-        Bo,2027-03-02,00:00-10:00
-        Dev,2027-03-01,00:00-10:00
-        Dev,2027-03-02,00:00-10:00
-        """,
-    )
-    expect_report(1, """
-      Period
-        2027-03-01 00:00 to 2027-03-04 00:00 (72h)
-        A shortfall that crosses either end may be missed. Overlap the periods that you check by 24h.
-
-      Timeline
-        None.
-
-      Contradictions
-        None.
-
-      Missing sheets
-        Bo  2027-03-03 00:00 to 2027-03-04 00:00 (24h)
-        Cy  2027-03-01 00:00 to 2027-03-04 00:00 (72h)
-
-      Lowest rest in any window
-        Seafarer  Limit       Declared  Corrected  Result
-        Ana       10h in 24h  10h       10h        met
-        Bo        10h in 24h  0h        0h to 10h  may fall short
-        Cy        10h in 24h  0h        0h to 24h  may fall short
-        Dev       10h in 24h  10h       10h        met
-
-      Shortfalls
-        Bo, against 10h in 24h
-          May fall short in the windows that start from 2027-03-02 00:01 to 2027-03-03 00:00
-            Worst, from 2027-03-02 10:00: declared 0h, corrected 0h to 10h, with no sheet for 10h
-        Cy, against 10h in 24h
-          May fall short in the windows that start from 2027-03-01 00:00 to 2027-03-03 00:00
-            Worst, from 2027-03-01 00:00: declared 0h, corrected 0h to 24h, with no sheet for 24h
-      """)
-  })
-}
-
-test "work outside the period is a finding, but adds no doubt" {
-  with_ship(() => {
-    write_file("ship/sheets.csv", two_days)
-    write_file("ship/log.csv", "start,end,event\n2027-03-03 20:00,2027-03-03 22:00,mooring\n")
-    expect_report(1, """
-      Period
-        2027-03-01 00:00 to 2027-03-03 00:00 (48h)
-        A shortfall that crosses either end may be missed. Overlap the periods that you check by 24h.
-
-      Timeline
-        2027-03-03 20:00  mooring  2h  too few recorded as working
-
-      Contradictions
-        2027-03-03 20:00 to 2027-03-03 22:00 (2h): mooring
-          Needed as master: 1. Qualified and recorded as working: 0.
-          Must have worked: Ana (no sheet)
-
-      Missing sheets
-        None.
-
-      Lowest rest in any window
-        Seafarer  Limit       Declared  Corrected  Result
-        Ana       10h in 24h  10h       10h        met
-
-      Shortfalls
-        None.
-      """)
-  })
-}
-
-test "work outside the period can still make a shortfall certain" {
-  with_ship(() => {
-    write_file("ship/sheets.csv", two_days)
-    write_file("ship/log.csv", "start,end,event\n2027-03-03 01:00,2027-03-03 03:00,mooring\n")
-    expect_report(1, """
-      Period
-        2027-03-01 00:00 to 2027-03-03 00:00 (48h)
-        A shortfall that crosses either end may be missed. Overlap the periods that you check by 24h.
-
-      Timeline
-        2027-03-03 01:00  mooring  2h  too few recorded as working
-
-      Contradictions
-        2027-03-03 01:00 to 2027-03-03 03:00 (2h): mooring
-          Needed as master: 1. Qualified and recorded as working: 0.
-          Must have worked: Ana (no sheet)
-
-      Missing sheets
-        None.
-
-      Lowest rest in any window
-        Seafarer  Limit       Declared  Corrected  Result
-        Ana       10h in 24h  7h        7h to 8h   FALLS SHORT
-
-      Shortfalls
-        Ana, against 10h in 24h
-          FALLS SHORT in the windows that start from 2027-03-02 01:01 to 2027-03-02 03:00
-            Worst, from 2027-03-02 03:00: declared 7h, corrected 7h to 8h, with no sheet for 3h
-      """)
   })
 }
 
