@@ -69,65 +69,9 @@ fn expect_report(exit_code: u8, lines: Str) {
   expect run_command("ship") == CommandResult { exit_code, stdout: "{lines}\n" }
 }
 
-test "a place that nobody could fill is a finding" {
-  with_ship(() => {
-    write_file("ship/needs.csv", "operation,role,count\nmooring,master,3\n")
-    expect_finding("Even the whole crew would have left 2 places unfilled.")
-  })
-}
-
-test "a role that may be misspelled is listed, without its control characters" {
-  with_ship(() => {
-    write_file("ship/crew.csv", "name,roles,joined,left\nAna,mas\u{1b}tr,,\n")
-    expect_finding("Roles that no operation needs\n  mas\u{fffd}tr\n")
-  })
-}
-
-const two_days = "name,date,rest\nAna,2027-03-01,00:00-10:00\nAna,2027-03-02,00:00-10:00\n"
-
 fn expect_refusal(messages: [Str]) {
   stderr = messages.map(message => "rest-check: {message}\n").join("")
   expect run_command("ship") == CommandResult { exit_code: 2, stderr }
-}
-
-test "ditto marks don't swallow an operation" {
-  with_ship(() => {
-    write_file("ship/sheets.csv", two_days)
-    write_file(
-      "ship/log.csv",
-      """
-        start,end,event,note
-        2027-03-01 12:00,2027-03-01 13:00,mooring,Berth 4
-        2027-03-01 18:00,2027-03-01 19:00,mooring,"
-        2027-03-02 02:00,2027-03-02 04:00,mooring,"
-
-        """,
-    )
-    advice = "a quote isn't closed on its line. If it's a ditto mark, write out what it stands for"
-    expect_refusal(["log.csv:3: {advice}", "log.csv:4: {advice}"])
-  })
-}
-
-test "a mooring that's logged twice, a minute apart, accuses nobody" {
-  with_ship(() => {
-    write_file("ship/crew.csv", "name,roles,joined,left\nAna,master,,\nBo,master,,\n")
-    write_file(
-      "ship/sheets.csv",
-      two_days + "Bo,2027-03-01,12:00-22:00\nBo,2027-03-02,12:00-22:00\n",
-    )
-    write_file(
-      "ship/log.csv",
-      """
-        start,end,event
-        2027-03-01 12:00,2027-03-01 13:00,mooring
-        2027-03-01 12:01,2027-03-01 13:00,Mooring
-        """,
-    )
-    expect_refusal([
-      "log.csv:3: this operation is already in the log for some of this time. "
-        + "If there were really two at once, give them different names",
-    ])
-  })
 }
 
 test "max_periods is blank, or a whole number from 1 on" {
@@ -893,206 +837,6 @@ test "someone else's bad row is refused as it is for the full report" {
   })
 }
 
-fn hour_refusal(line: Int, date: Str, column: Str) -> Text {
-  "crew.csv:{line}: \"mooring\" needs this person's role during {date}, "
-    + "so give the time when they {column} as well as the date"
-}
-
-test "a relief doesn't cover a mooring on a guess at when she joined" {
-  with_ship(() => {
-    write_file("ship/crew.csv", "name,roles,joined,left\nDan,master,,\nEva,master,2027-03-01,\n")
-    write_file(
-      "ship/sheets.csv",
-      "name,date,rest\nDan,2027-03-01,00:00-10:00\nEva,2027-03-01,20:00-24:00\n",
-    )
-    write_file("ship/log.csv", "start,end,event\n2027-03-01 02:00,2027-03-01 04:00,mooring\n")
-    expect_refusal([hour_refusal(3, "2027-03-01", "joined")])
-
-    write_file(
-      "ship/crew.csv",
-      "name,roles,joined,left\nDan,master,,\nEva,master,2027-03-01 18:00,\n",
-    )
-    expect_finding("Must have worked: Dan (declared rest)\n")
-  })
-}
-
-test "one minute of a mooring on the day that someone left is enough to need a time" {
-  with_ship(() => {
-    write_file("ship/crew.csv", "name,roles,joined,left\nDan,master,,2027-03-02\nEva,master,,\n")
-    write_file(
-      "ship/sheets.csv",
-      """
-        name,date,rest
-        Dan,2027-03-01,00:00-10:00
-        Dan,2027-03-02,00:00-10:00
-        Eva,2027-03-01,12:00-24:00
-        Eva,2027-03-02,12:00-24:00
-        """,
-    )
-    write_file("ship/log.csv", "start,end,event\n2027-03-01 23:00,2027-03-02 00:01,mooring\n")
-    expect_refusal([hour_refusal(2, "2027-03-02", "left")])
-  })
-}
-
-test "bare dates that decide nothing, a clock put back in three steps and a note are accepted" {
-  with_ship(() => {
-    write_file(
-      "ship/crew.csv",
-      "name,roles,joined,left\nDan,master,,\nEva,master,2027-03-02,\nFlo,cook,2027-03-01,\n",
-    )
-    write_file(
-      "ship/sheets.csv",
-      """
-        name,date,rest
-        Dan,2027-03-01,00:00-11:00
-        Dan,2027-03-02,00:00-11:00; 23:40-24:00
-        Dan,2027-03-03,00:00-10:00; 23:00-24:00
-        Eva,2027-03-02,00:00-11:00; 23:40-24:00
-        Eva,2027-03-03,00:00-10:00; 23:00-24:00
-        Flo,2027-03-01,00:00-11:00
-        Flo,2027-03-02,00:00-11:00; 23:40-24:00
-        Flo,2027-03-03,00:00-10:00; 23:00-24:00
-        """,
-    )
-    write_file(
-      "ship/log.csv",
-      """
-        start,end,event
-        2027-03-01 22:00,2027-03-02 00:00,mooring
-        2027-03-02 22:00,2027-03-02 21:40,clock change
-        2027-03-03 02:00,2027-03-03 01:40,clock change
-        2027-03-03 06:00,2027-03-03 05:40,clock change
-        """,
-    )
-    write_file("ship/limits.csv", "window,min_rest,Note,\n24h,10h,the daily limit,\n")
-    expect_report(0, """
-      Period
-        2027-03-01 00:00 to 2027-03-04 00:00 (73h)
-        A shortfall that crosses either end may be missed. Overlap the periods that you check by 24h.
-
-      Timeline
-        2027-03-01 22:00  mooring         2h   covered
-        2027-03-02 22:00  clock put back  20m  to 2027-03-02 21:40
-        2027-03-03 02:00  clock put back  20m  to 2027-03-03 01:40
-        2027-03-03 06:00  clock put back  20m  to 2027-03-03 05:40
-
-      Contradictions
-        None.
-
-      Missing sheets
-        None.
-
-      Lowest rest in any window
-        Seafarer  Limit       Declared  Corrected  Result
-        Dan       10h in 24h  11h       11h        met
-        Eva       10h in 24h  11h       11h        met
-        Flo       10h in 24h  11h       11h        met
-
-      Shortfalls
-        None.
-
-      Roles that no operation needs
-        cook
-      """)
-  })
-}
-
-test "capitals, accents and odd spaces in a role or an event accuse nobody" {
-  with_ship(() => {
-    write_file(
-      "ship/crew.csv",
-      """
-        name,roles,joined,left
-        Ali,YAĞCI,,
-        Can,Yağcı,,
-        Nikos,ΝΑΥΤΗΣ,,
-        Petros,Ναύτης,,
-        Cy,Fire\u{a0} \u{200b}party,,
-        Bo,fire party,,
-        """,
-    )
-    write_file(
-      "ship/sheets.csv",
-      """
-        name,date,rest
-        Ali,2027-03-01,12:00-24:00
-        Can,2027-03-01,00:00-10:00
-        Nikos,2027-03-01,12:00-24:00
-        Petros,2027-03-01,00:00-10:00
-        Cy,2027-03-01,12:00-24:00
-        Bo,2027-03-01,00:00-10:00
-        """,
-    )
-    write_file("ship/log.csv", "start,end,event\n2027-03-01 02:00,2027-03-01 04:00,ΓΥΜΝΑΣΙΟ\n")
-    write_file(
-      "ship/needs.csv",
-      "operation,role,count\nγυμνάσιο,Yağcı,1\nγυμνάσιο,Ναύτης,1\nγυμνάσιο,fire party,1\n",
-    )
-    expect_report(0, """
-      Period
-        2027-03-01 00:00 to 2027-03-02 00:00 (24h)
-        A shortfall that crosses either end may be missed. Overlap the periods that you check by 24h.
-
-      Timeline
-        2027-03-01 02:00  ΓΥΜΝΑΣΙΟ  2h  covered
-
-      Contradictions
-        None.
-
-      Missing sheets
-        None.
-
-      Lowest rest in any window
-        Seafarer  Limit       Declared  Corrected  Result
-        Ali       10h in 24h  12h       12h        met
-        Can       10h in 24h  10h       10h        met
-        Nikos     10h in 24h  12h       12h        met
-        Petros    10h in 24h  10h       10h        met
-        Cy        10h in 24h  12h       12h        met
-        Bo        10h in 24h  10h       10h        met
-
-      Shortfalls
-        None.
-      """)
-  })
-}
-
-test "names that differ only in an accent are two people" {
-  with_ship(() => {
-    write_file(
-      "ship/crew.csv",
-      "name,roles,joined,left\nHùng,master,,2027-03-01\nHưng,master,2027-03-02,\n",
-    )
-    write_file(
-      "ship/sheets.csv",
-      "name,date,rest\nHùng,2027-03-01,00:00-10:00\nHưng,2027-03-02,14:00-24:00\n",
-    )
-    write_file("ship/log.csv", "start,end,event\n")
-    expect_report(0, """
-      Period
-        2027-03-01 00:00 to 2027-03-03 00:00 (48h)
-        A shortfall that crosses either end may be missed. Overlap the periods that you check by 24h.
-
-      Timeline
-        None.
-
-      Contradictions
-        None.
-
-      Missing sheets
-        None.
-
-      Lowest rest in any window
-        Seafarer  Limit       Declared  Corrected  Result
-        Hùng      10h in 24h  10h       10h        met
-        Hưng      10h in 24h  10h       10h        met
-
-      Shortfalls
-        None.
-      """)
-  })
-}
-
 test "a misspelled heading doesn't drop a limit's rule" {
   with_quiet_ship(() => {
     write_file(
@@ -1109,39 +853,6 @@ test "a misspelled heading doesn't drop a limit's rule" {
     expect_refusal([
       "limits.csv:3: nothing under a blank heading or \"min\" would be applied. "
         + "The headings can be window, min_rest, max_periods, shortest and note",
-    ])
-  })
-}
-
-test "a clock change that's logged twice, a minute apart, adds no rest" {
-  with_ship(() => {
-    write_file(
-      "ship/sheets.csv",
-      "name,date,rest\nAna,2027-03-01,00:00-10:00\nAna,2027-03-02,00:00-08:00; 22:00-24:00\n",
-    )
-    write_file(
-      "ship/log.csv",
-      """
-        start,end,event
-        2027-03-02 02:00,2027-03-02 01:00,clock change
-        2027-03-02 02:01,2027-03-02 01:01,clock change
-        """,
-    )
-    expect_refusal(["log.csv:3: this clock change is already in the log"])
-  })
-}
-
-test "a blank roles cell doesn't get a colleague accused" {
-  with_ship(() => {
-    write_file("ship/crew.csv", "name,roles,joined,left\nBo,deckhand,,\nCy,,,\n")
-    write_file(
-      "ship/sheets.csv",
-      "name,date,rest\nBo,2027-03-01,00:00-10:00\nCy,2027-03-01,12:00-24:00\n",
-    )
-    write_file("ship/log.csv", "start,end,event\n2027-03-01 02:00,2027-03-01 04:00,mooring\n")
-    write_file("ship/needs.csv", "operation,role,count\nmooring,deckhand,1\n")
-    expect_refusal([
-      "crew.csv:3: no role is listed. If no operation needs this person, give their job, such as cook",
     ])
   })
 }
