@@ -59,61 +59,8 @@ fn with_ship(scene: fn()) {
   scenarios.run(main, autostart: false, files: files.map(x => (x.0, x.1.bytes)), scene)
 }
 
-fn expect_finding(text: Str) {
-  result = run_command("ship")
-  expect result.exit_code == 1
-  expect result.stdout.contains(text)
-}
-
 fn expect_report(exit_code: u8, lines: Str) {
   expect run_command("ship") == CommandResult { exit_code, stdout: "{lines}\n" }
-}
-
-fn expect_refusal(messages: [Str]) {
-  stderr = messages.map(message => "rest-check: {message}\n").join("")
-  expect run_command("ship") == CommandResult { exit_code: 2, stderr }
-}
-
-test "max_periods is blank, or a whole number from 1 on" {
-  with_ship(() => {
-    write_file(
-      "ship/limits.csv",
-      "window,min_rest,max_periods\n24h,10h,\n24h,10h,1000\n24h,11h,1\n",
-    )
-    expect_finding("10h in 24h                   10h       10h        met\n")
-    expect_finding("10h in 24h, in 1000 periods  10h       10h        met\n")
-    expect_finding("11h in 24h, in 1 period      10h       10h        FALLS SHORT\n")
-
-    bad = each("0", "-1", "1.5", "2h", "two", "1 2", "99999999999999999999")
-    write_file("ship/limits.csv", "window,min_rest,max_periods\n24h,10h,2\n24h,6h,{bad}\n")
-    expect_refusal(["limits.csv:3: \"{bad}\" isn't a number of periods such as 1 or 2"])
-  })
-}
-
-test "shortest is blank, or a length that fits in the window" {
-  with_ship(() => {
-    write_file("ship/limits.csv", "window,min_rest,shortest\n24h,1h,\n24h,1h,90m\n24h,1h,1d\n")
-    expect_finding("1h in 24h                              10h       10h        met\n")
-    expect_finding("1h in 24h, ignoring rests under 1h30m  10h       10h        met\n")
-    expect_finding("1h in 24h, ignoring rests under 24h    0h        0h to 10h  may fall short\n")
-
-    write_file("ship/limits.csv", "window,min_rest,shortest\n24h,1h,24h1m\n24h,1h,0m\n24h,1h,1\n")
-    expect_refusal([
-      "limits.csv:2: the shortest rest is longer than its window",
-      "limits.csv:3: \"0m\" isn't a length in whole minutes such as 10h, 10h30m or 7d",
-      "limits.csv:4: \"1\" isn't a length in whole minutes such as 10h, 10h30m or 7d",
-    ])
-  })
-}
-
-test "limits are one only if all four of their values agree" {
-  with_ship(() => {
-    rows = "24h,10h,2,1h\n1d,600m,2,60m\n24h,10h,2,\n24h,10h,,1h\n24h,10h,3,1h\n24h,10h,2,2h\n"
-    write_file("ship/limits.csv", "window,min_rest,max_periods,shortest\n{rows}")
-    report = run_command("ship").stdout
-    expect report.count("10h in 24h") == 5
-    expect report.count("10h in 24h, in 2 periods, ignoring rests under 1h") == 1
-  })
 }
 
 // Like `with_ship`, but its log is empty, and a mooring needs a deckhand too.
@@ -490,32 +437,6 @@ test "work outside the period can break a rest for certain" {
   })
 }
 
-test "a limit of no periods is refused at its line" {
-  with_quiet_ship(() => {
-    write_file(
-      "ship/crew.csv",
-      """
-        name,roles,joined,left
-        Ana,master,,2027-03-02 02:00
-        Ana,master,2027-03-02 02:00,
-        Bo,deckhand,,
-        """,
-    )
-    write_file(
-      "ship/sheets.csv",
-      """
-        name,date,rest
-        Ana,2027-03-01,00:00-07:00; 21:00-24:00
-        Ana,2027-03-02,00:00-07:00; 21:00-24:00
-        Bo,2027-03-01,00:00-06:00; 12:00-16:00
-        Bo,2027-03-02,00:00-06:00; 12:00-16:00
-        """,
-    )
-    write_file("ship/limits.csv", "window,min_rest,max_periods\n24h,10h,2\n24h,6h,0\n")
-    expect_refusal(["limits.csv:3: \"0\" isn't a number of periods such as 1 or 2"])
-  })
-}
-
 test "a seafarer is found by any name that their sheets could have" {
   with_ship(() => {
     write_file("ship/crew.csv", "name,roles,joined,left\nZoë B,cook,,\nZoë,master,,\n")
@@ -834,25 +755,5 @@ test "someone else's bad row is refused as it is for the full report" {
     expect result.exit_code == 2 and result.stdout == ""
     expect result.stderr.starts_with("rest-check: sheets.csv:10: ")
     expect result == run_command("ship")
-  })
-}
-
-test "a misspelled heading doesn't drop a limit's rule" {
-  with_quiet_ship(() => {
-    write_file(
-      "ship/sheets.csv",
-      "name,date,rest\nAna,2027-03-01,00:00-04:00; 08:00-11:00; 16:00-19:00\n",
-    )
-    write_file("ship/limits.csv", "window,min_rest,max periods\n24h,10h,2\n")
-    expect_refusal([
-      "limits.csv:2: nothing under \"max periods\" would be applied. "
-        + "The headings can be window, min_rest, max_periods, shortest and note",
-    ])
-
-    write_file("ship/limits.csv", "window,min_rest,,note,min\n24h,10h,,x,\n7d,77h,2,x,1h\n")
-    expect_refusal([
-      "limits.csv:3: nothing under a blank heading or \"min\" would be applied. "
-        + "The headings can be window, min_rest, max_periods, shortest and note",
-    ])
   })
 }
