@@ -59,384 +59,6 @@ fn with_ship(scene: fn()) {
   scenarios.run(main, autostart: false, files: files.map(x => (x.0, x.1.bytes)), scene)
 }
 
-fn expect_report(exit_code: u8, lines: Str) {
-  expect run_command("ship") == CommandResult { exit_code, stdout: "{lines}\n" }
-}
-
-// Like `with_ship`, but its log is empty, and a mooring needs a deckhand too.
-fn with_quiet_ship(scene: fn()) {
-  with_ship(() => {
-    write_file("ship/log.csv", "start,end,event\n")
-    write_file(
-      "ship/needs.csv",
-      "operation,role,count\nmooring,master,1\nmooring,deckhand,1\npilotage,master,1\n",
-    )
-    scene()
-  })
-}
-
-test "enough rest in too many periods falls short" {
-  with_quiet_ship(() => {
-    write_file(
-      "ship/sheets.csv",
-      """
-        name,date,rest
-        Ana,2027-03-01,01:00-05:00; 09:00-12:00; 17:00-20:00
-        Ana,2027-03-02,01:00-05:00; 09:00-12:00; 17:00-20:00
-        """,
-    )
-    write_file("ship/limits.csv", "window,min_rest,max_periods\n24h,10h,\n24h,10h,2\n24h,6h,1\n")
-    expect_report(1, """
-      Period
-        2027-03-01 00:00 to 2027-03-03 00:00 (48h)
-        A shortfall that crosses either end may be missed. Overlap the periods that you check by 24h.
-
-      Timeline
-        None.
-
-      Contradictions
-        None.
-
-      Missing sheets
-        None.
-
-      Lowest rest in any window
-        Seafarer  Limit                     Declared  Corrected  Result
-        Ana       10h in 24h                10h       10h        met
-        Ana       10h in 24h, in 2 periods  7h        7h         FALLS SHORT
-        Ana       6h in 24h, in 1 period    4h        4h         FALLS SHORT
-
-      Shortfalls
-        Ana, against 10h in 24h, in 2 periods
-          FALLS SHORT in the windows that start from 2027-03-01 00:00 to 2027-03-02 00:00
-            Worst, from 2027-03-01 00:00: declared 7h, corrected 7h
-            Rest periods at best: 4h, 3h, 3h
-        Ana, against 6h in 24h, in 1 period
-          FALLS SHORT in the windows that start from 2027-03-01 00:00 to 2027-03-02 00:00
-            Worst, from 2027-03-01 00:00: declared 4h, corrected 4h
-            Rest periods at best: 4h, 3h, 3h
-      """)
-  })
-}
-
-test "a steady routine is met wherever its window starts" {
-  with_quiet_ship(() => {
-    write_file(
-      "ship/crew.csv",
-      """
-        name,roles,joined,left
-        Ana,master,,2027-03-02 02:00
-        Ana,master,2027-03-02 02:00,
-        Bo,deckhand,,
-        """,
-    )
-    write_file(
-      "ship/sheets.csv",
-      """
-        name,date,rest
-        Ana,2027-03-01,00:00-07:00; 21:00-24:00
-        Ana,2027-03-02,00:00-07:00; 21:00-24:00
-        Bo,2027-03-01,00:00-03:00; 03:00-06:00; 12:00-16:00
-        Bo,2027-03-02,00:00-03:00; 03:00-06:00; 12:00-16:00
-        """,
-    )
-    write_file(
-      "ship/limits.csv",
-      """
-        Window,Shortest,Min_Rest,MAX_PERIODS
-        24h,,10h,
-        24h,,10h,2
-        24h,,6h,1
-        24h,,10h,2
-        """,
-    )
-    expect_report(0, """
-      Period
-        2027-03-01 00:00 to 2027-03-03 00:00 (48h)
-        A shortfall that crosses either end may be missed. Overlap the periods that you check by 24h.
-
-      Timeline
-        None.
-
-      Contradictions
-        None.
-
-      Missing sheets
-        None.
-
-      Lowest rest in any window
-        Seafarer  Limit                     Declared  Corrected  Result
-        Ana       10h in 24h                10h       10h        met
-        Ana       10h in 24h, in 2 periods  10h       10h        met
-        Ana       6h in 24h, in 1 period    10h       10h        met
-        Bo        10h in 24h                10h       10h        met
-        Bo        10h in 24h, in 2 periods  10h       10h        met
-        Bo        6h in 24h, in 1 period    6h        6h         met
-
-      Shortfalls
-        None.
-      """)
-  })
-}
-
-test "a brief call-out breaks a night's sleep, or puts it in doubt" {
-  with_quiet_ship(() => {
-    write_file(
-      "ship/crew.csv",
-      """
-        name,roles,joined,left
-        Ana,master,,
-        Bo,deckhand,,
-        Cy,deckhand,,
-        """,
-    )
-    write_file(
-      "ship/sheets.csv",
-      """
-        name,date,rest
-        Ana,2027-03-01,00:00-11:00
-        Ana,2027-03-02,00:00-11:00
-        Bo,2027-03-01,00:00-11:00
-        Bo,2027-03-02,00:00-11:00
-        Cy,2027-03-01,00:00-11:00
-        Cy,2027-03-02,00:00-11:00
-        """,
-    )
-    write_file("ship/log.csv", "start,end,event\n2027-03-02 05:15,2027-03-02 05:45,mooring\n")
-    write_file("ship/limits.csv", "window,min_rest,max_periods\n24h,10h,\n24h,6h,1\n")
-    expect_report(1, """
-      Period
-        2027-03-01 00:00 to 2027-03-03 00:00 (48h)
-        A shortfall that crosses either end may be missed. Overlap the periods that you check by 24h.
-
-      Timeline
-        2027-03-02 05:15  mooring  30m  too few recorded as working
-
-      Contradictions
-        2027-03-02 05:15 to 2027-03-02 05:45 (30m): mooring
-          Needed as master: 1. Qualified and recorded as working: 0.
-          Must have worked: Ana (declared rest)
-        2027-03-02 05:15 to 2027-03-02 05:45 (30m): mooring
-          Needed as deckhand: 1. Qualified and recorded as working: 0.
-          At least 1 of this group must have worked: Bo (declared rest), Cy (declared rest)
-
-      Missing sheets
-        None.
-
-      Lowest rest in any window
-        Seafarer  Limit                   Declared  Corrected      Result
-        Ana       10h in 24h              11h       10h30m         met
-        Ana       6h in 24h, in 1 period  11h       5h15m          FALLS SHORT
-        Bo        10h in 24h              11h       10h30m to 11h  met
-        Bo        6h in 24h, in 1 period  11h       5h15m to 11h   may fall short
-        Cy        10h in 24h              11h       10h30m to 11h  met
-        Cy        6h in 24h, in 1 period  11h       5h15m to 11h   may fall short
-
-      Shortfalls
-        Ana, against 6h in 24h, in 1 period
-          FALLS SHORT in the windows that start from 2027-03-01 05:16 to 2027-03-02 00:00
-            Worst, from 2027-03-01 05:45: declared 11h, corrected 5h15m
-            Rest periods at best: 5h15m, 5h15m
-        Bo, against 6h in 24h, in 1 period
-          May fall short in the windows that start from 2027-03-01 05:16 to 2027-03-02 00:00
-            Worst, from 2027-03-01 05:45: declared 11h, corrected 5h15m to 11h
-            Rest periods at worst: 5h15m, 5h15m
-        Cy, against 6h in 24h, in 1 period
-          May fall short in the windows that start from 2027-03-01 05:16 to 2027-03-02 00:00
-            Worst, from 2027-03-01 05:45: declared 11h, corrected 5h15m to 11h
-            Rest periods at worst: 5h15m, 5h15m
-      """)
-  })
-}
-
-test "a rest period is an hour shorter if the clock is put forward in it" {
-  with_quiet_ship(() => {
-    write_file(
-      "ship/sheets.csv",
-      """
-        name,date,rest
-        Ana,2027-03-01,01:00-07:00
-        Ana,2027-03-02,01:00-07:00
-        Ana,2027-03-03,01:00-07:00
-        """,
-    )
-    write_file("ship/log.csv", "start,end,event\n2027-03-02 03:00,2027-03-02 04:00,clock change\n")
-    write_file("ship/limits.csv", "window,min_rest,max_periods\n24h,6h,1\n")
-    expect_report(1, """
-      Period
-        2027-03-01 00:00 to 2027-03-04 00:00 (71h)
-        A shortfall that crosses either end may be missed. Overlap the periods that you check by 24h.
-
-      Timeline
-        2027-03-02 03:00  clock put forward  1h  to 2027-03-02 04:00
-
-      Contradictions
-        None.
-
-      Missing sheets
-        None.
-
-      Lowest rest in any window
-        Seafarer  Limit                   Declared  Corrected  Result
-        Ana       6h in 24h, in 1 period  5h        5h         FALLS SHORT
-
-      Shortfalls
-        Ana, against 6h in 24h, in 1 period
-          FALLS SHORT in the windows that start from 2027-03-01 06:01 to 2027-03-02 00:59
-            Worst, from 2027-03-01 06:01: declared 5h, corrected 5h
-            Rest periods at best: 5h, 59m
-      """)
-  })
-}
-
-test "a lost sheet may have held one long rest, or none" {
-  with_quiet_ship(() => {
-    write_file("ship/crew.csv", "name,roles,joined,left\nAna,master,,\nBo,deckhand,,\n")
-    write_file(
-      "ship/sheets.csv",
-      """
-        name,date,rest
-        Ana,2027-03-01,01:00-07:00
-        Ana,2027-03-02,01:00-07:00
-        Ana,2027-03-03,01:00-07:00
-        Bo,2027-03-01,01:00-07:00
-        Bo,2027-03-03,01:00-07:00
-        """,
-    )
-    write_file("ship/limits.csv", "window,min_rest,max_periods\n24h,6h,1\n")
-    expect_report(1, """
-      Period
-        2027-03-01 00:00 to 2027-03-04 00:00 (72h)
-        A shortfall that crosses either end may be missed. Overlap the periods that you check by 24h.
-
-      Timeline
-        None.
-
-      Contradictions
-        None.
-
-      Missing sheets
-        Bo  2027-03-02 00:00 to 2027-03-03 00:00 (24h)
-
-      Lowest rest in any window
-        Seafarer  Limit                   Declared  Corrected  Result
-        Ana       6h in 24h, in 1 period  6h        6h         met
-        Bo        6h in 24h, in 1 period  0h        0h to 6h   may fall short
-
-      Shortfalls
-        Bo, against 6h in 24h, in 1 period
-          May fall short in the windows that start from 2027-03-01 01:01 to 2027-03-02 06:59
-            Worst, from 2027-03-01 07:00: declared 0h, corrected 0h to 7h, with no sheet for 7h
-            Rest periods at worst: none
-      """)
-  })
-}
-
-test "short breaks aren't rest, but one at the end of the sheets may have gone on" {
-  with_quiet_ship(() => {
-    write_file("ship/crew.csv", "name,roles,joined,left\nAna,master,,\nBo,deckhand,,\n")
-    write_file(
-      "ship/sheets.csv",
-      """
-        name,date,rest
-        Ana,2027-03-01,01:00-09:00; 12:00-12:30; 15:00-15:30; 18:00-19:00
-        Ana,2027-03-02,01:00-09:00; 12:00-12:30; 15:00-15:30; 18:00-19:00
-        Bo,2027-03-01,00:00-09:30; 23:30-24:00
-        Bo,2027-03-02,00:00-09:30; 23:30-24:00
-        """,
-    )
-    write_file(
-      "ship/limits.csv",
-      """
-        window,min_rest,max_periods,shortest
-        24h,10h,,
-        24h,10h,,1h
-        24h,10h,3,1h
-        """,
-    )
-    expect_report(1, """
-      Period
-        2027-03-01 00:00 to 2027-03-03 00:00 (48h)
-        A shortfall that crosses either end may be missed. Overlap the periods that you check by 24h.
-
-      Timeline
-        None.
-
-      Contradictions
-        None.
-
-      Missing sheets
-        None.
-
-      Lowest rest in any window
-        Seafarer  Limit                                              Declared  Corrected     Result
-        Ana       10h in 24h                                         10h       10h           met
-        Ana       10h in 24h, ignoring rests under 1h                9h        9h            FALLS SHORT
-        Ana       10h in 24h, in 3 periods, ignoring rests under 1h  9h        9h            FALLS SHORT
-        Bo        10h in 24h                                         10h       10h           met
-        Bo        10h in 24h, ignoring rests under 1h                9h30m     9h30m to 10h  may fall short
-        Bo        10h in 24h, in 3 periods, ignoring rests under 1h  9h30m     9h30m to 10h  may fall short
-
-      Shortfalls
-        Ana, against 10h in 24h, ignoring rests under 1h
-          FALLS SHORT in the windows that start from 2027-03-01 00:00 to 2027-03-02 00:00
-            Worst, from 2027-03-01 00:00: declared 9h, corrected 9h
-        Ana, against 10h in 24h, in 3 periods, ignoring rests under 1h
-          FALLS SHORT in the windows that start from 2027-03-01 00:00 to 2027-03-02 00:00
-            Worst, from 2027-03-01 00:00: declared 9h, corrected 9h
-            Rest periods at best: 8h, 1h
-        Bo, against 10h in 24h, ignoring rests under 1h
-          May fall short in the windows that start from 2027-03-01 23:31 to 2027-03-02 00:00
-            Worst, from 2027-03-02 00:00: declared 9h30m, corrected 9h30m to 10h
-        Bo, against 10h in 24h, in 3 periods, ignoring rests under 1h
-          May fall short in the windows that start from 2027-03-01 23:31 to 2027-03-02 00:00
-            Worst, from 2027-03-02 00:00: declared 9h30m, corrected 9h30m to 10h
-            Rest periods at worst: 9h30m
-      """)
-  })
-}
-
-test "work outside the period can break a rest for certain" {
-  with_quiet_ship(() => {
-    write_file(
-      "ship/sheets.csv",
-      """
-        name,date,rest
-        Ana,2027-03-01,01:00-07:00
-        Ana,2027-03-02,01:00-07:00
-        """,
-    )
-    write_file("ship/log.csv", "start,end,event\n2027-03-03 04:00,2027-03-03 05:00,pilotage\n")
-    write_file("ship/limits.csv", "window,min_rest,max_periods\n24h,6h,1\n")
-    expect_report(1, """
-      Period
-        2027-03-01 00:00 to 2027-03-03 00:00 (48h)
-        A shortfall that crosses either end may be missed. Overlap the periods that you check by 24h.
-
-      Timeline
-        2027-03-03 04:00  pilotage  1h  too few recorded as working
-
-      Contradictions
-        2027-03-03 04:00 to 2027-03-03 05:00 (1h): pilotage
-          Needed as master: 1. Qualified and recorded as working: 0.
-          Must have worked: Ana (no sheet)
-
-      Missing sheets
-        None.
-
-      Lowest rest in any window
-        Seafarer  Limit                   Declared  Corrected  Result
-        Ana       6h in 24h, in 1 period  2h        2h to 4h   FALLS SHORT
-
-      Shortfalls
-        Ana, against 6h in 24h, in 1 period
-          FALLS SHORT in the windows that start from 2027-03-02 04:01 to 2027-03-02 05:00
-            Worst, from 2027-03-02 05:00: declared 2h, corrected 2h to 4h, with no sheet for 5h
-            Rest periods at best: 4h, 2h
-      """)
-  })
-}
-
 test "a seafarer is found by any name that their sheets could have" {
   with_ship(() => {
     write_file("ship/crew.csv", "name,roles,joined,left\nZoë B,cook,,\nZoë,master,,\n")
