@@ -127,6 +127,38 @@ test "a copy leaves out the others who must have worked" {
   })
 }
 
+test "a copy says how many others are in its owner's group" {
+  ship = Ship {
+    crew: "Bo,deckhand,,\nCy,deckhand,,\nDee,deckhand,,",
+    sheets: """
+      Bo,2027-03-01,00:00-10:00
+      Cy,2027-03-01,00:00-10:00
+      Dee,2027-03-01,00:00-10:00
+      """,
+    log: "2027-03-01 02:00,2027-03-01 04:00,mooring",
+    needs: "mooring,deckhand,2",
+  }
+
+  expect copy_for("Cy", ship) == findings(Report {
+    period: days(1),
+    timeline: "2027-03-01 02:00  mooring  2h  too few recorded as working",
+    contradictions: """
+      2027-03-01 02:00 to 2027-03-01 04:00 (2h): mooring
+        Needed as deckhand: 2. Qualified and recorded as working: 0.
+        At least 2 of this group must have worked: Cy (declared rest) and 2 others
+      """,
+    lowest_rest: """
+      Seafarer  Limit       Declared  Corrected  Result
+      Cy        10h in 24h  10h       8h to 10h  may fall short
+      """,
+    shortfalls: """
+      Cy, against 10h in 24h
+        May fall short in the window that starts at 2027-03-01 00:00
+          Worst, from 2027-03-01 00:00: declared 10h, corrected 8h to 10h
+      """,
+  })
+}
+
 test "a copy leaves out a group that its owner isn't in" {
   ship = Ship {
     crew: "Ana,master; deckhand,,\nBo,deckhand,,\nCy,deckhand,,",

@@ -84,3 +84,29 @@ test "time aboard is reviewed after a person's last sheet, and if they have none
       """,
   })
 }
+
+test "a break ashore widens the range, but isn't a missing sheet" {
+  ship = Ship {
+    crew: "Ana,master,,\nBo,master,,2027-03-02 06:00\nBo,master,2027-03-02 12:00,",
+    sheets: """
+      Ana,2027-03-01,00:00-10:00
+      Ana,2027-03-03,00:00-10:00
+      Bo,2027-03-01,00:00-10:00
+      Bo,2027-03-02,00:00-10:00
+      Bo,2027-03-03,00:00-10:00
+      """,
+    log: "",
+    limits: "72h,20h",
+  }
+
+  expect run(ship) == findings(Report {
+    period: days(3),
+    overlap: "3d",
+    missing_sheets: "Ana  2027-03-02 00:00 to 2027-03-03 00:00 (24h)",
+    lowest_rest: """
+      Seafarer  Limit      Declared  Corrected   Result
+      Ana       20h in 3d  20h       20h to 44h  sheets missing
+      Bo        20h in 3d  26h       26h to 32h  met
+      """,
+  })
+}

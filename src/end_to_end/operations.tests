@@ -2,9 +2,39 @@
 import server/scenarios
 import ../main { run }
 import ../ships { Ship, sheets_for }
-import ./outputs { expect_finding, refusal }
+import ./outputs { Report, days, expect_finding, findings, refusal }
 
 with scenarios
+
+test "a handover covers one operation, but one worker can't cover two" {
+  ship = Ship {
+    crew: "Bo,deckhand,,\nCy,deckhand,,",
+    sheets: "Bo,2027-03-01,03:00-14:00\nCy,2027-03-01,00:00-03:00; 15:00-23:00",
+    log: """
+      2027-03-01 02:00,2027-03-01 06:00,mooring
+      2027-03-01 05:00,2027-03-01 07:00,drill
+      """,
+    needs: "mooring,deckhand,1\ndrill,deckhand,1",
+  }
+
+  expect run(ship) == findings(Report {
+    period: days(1),
+    timeline: """
+      2027-03-01 02:00  mooring  4h  too few recorded as working
+      2027-03-01 05:00  drill    2h  too few recorded as working
+      """,
+    contradictions: """
+      2027-03-01 05:00 to 2027-03-01 06:00 (1h): mooring and drill
+        Needed as deckhand: 2. Qualified and recorded as working: 1.
+        Must have worked: Bo (declared rest)
+      """,
+    lowest_rest: """
+      Seafarer  Limit       Declared  Corrected  Result
+      Bo        10h in 24h  11h       10h        met
+      Cy        10h in 24h  11h       11h        met
+      """,
+  })
+}
 
 test "a place that nobody could fill is a finding" {
   result = run(Ship { needs: "mooring,master,3" })

@@ -2,7 +2,7 @@
 import server/scenarios
 import ../main { run }
 import ../ships { Ship }
-import ./outputs { Report, all_clear, days, expect_finding, refusal }
+import ./outputs { Report, all_clear, days, expect_finding, findings, refusal }
 
 with scenarios
 
@@ -40,6 +40,36 @@ test "capitals, accents and odd spaces in a role or an event accuse nobody" {
       Cy        10h in 24h  12h       12h        met
       Bo        10h in 24h  10h       10h        met
       """,
+  })
+}
+
+test "a letter with a stroke makes another role" {
+  ship = Ship {
+    crew: "Bo,Sjømann,,\nCy,Sjomann,,",
+    sheets: "Bo,2027-03-01,00:00-10:00\nCy,2027-03-01,12:00-24:00",
+    log: "2027-03-01 02:00,2027-03-01 04:00,mooring",
+    needs: "mooring,Sjømann,1",
+  }
+
+  expect run(ship) == findings(Report {
+    period: days(1),
+    timeline: "2027-03-01 02:00  mooring  2h  too few recorded as working",
+    contradictions: """
+      2027-03-01 02:00 to 2027-03-01 04:00 (2h): mooring
+        Needed as Sjømann: 1. Qualified and recorded as working: 0.
+        Must have worked: Bo (declared rest)
+      """,
+    lowest_rest: """
+      Seafarer  Limit       Declared  Corrected  Result
+      Bo        10h in 24h  10h       8h         FALLS SHORT
+      Cy        10h in 24h  12h       12h        met
+      """,
+    shortfalls: """
+      Bo, against 10h in 24h
+        FALLS SHORT in the window that starts at 2027-03-01 00:00
+          Worst, from 2027-03-01 00:00: declared 10h, corrected 8h
+      """,
+    unneeded_roles: "Sjomann",
   })
 }
 

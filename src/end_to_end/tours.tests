@@ -34,6 +34,23 @@ test "one minute of a mooring on the day that someone left is enough to need a t
   expect run(ship) == refusal([time_is_needed(2, "2027-03-02", "left")])
 }
 
+test "a bare date is refused for an operation in the other date's minutes inside it" {
+  ship = Ship {
+    crew: "Dan,master,,\nEva,master,2027-03-02,",
+    sheets: """
+      Dan,2027-03-01,08:00-20:00
+      Dan,2027-03-02,06:00-18:00
+      Eva,2027-03-02,06:00-18:00
+      """,
+    log: """
+      2027-03-02 01:00,2027-03-01 23:00,clock change
+      2027-03-01 23:15(2),2027-03-01 23:45(2),mooring
+      """,
+  }
+
+  expect run(ship) == refusal([time_is_needed(3, "2027-03-02", "joined")])
+}
+
 test "bare dates that decide nothing, a clock put back in three steps and a note are accepted" {
   ship = Ship {
     crew: "Dan,master,,\nEva,master,2027-03-02,\nFlo,cook,2027-03-01,",
