@@ -3,8 +3,9 @@ part proofs/counting
 
 import ./crew { Seafarer }
 import ./evidence { Evidence, surely_rested, surely_worked }
+import ./limits { Limit }
 import ./periods
-import ./rolling { Limit, Minute, Totals, Verdict, are_totals_of, window_at }
+import ./rolling { Minute, Totals, Verdict, are_totals_of, window_at }
 import ./spans { Span, Spans, bridges, covers }
 
 // A window is counted three times: for the declared rest, and for the bottom and top of its range.
@@ -78,9 +79,9 @@ pub proof fn range_holds_the_truth(case: Case, start: Int, rested: fn(Int) -> Bo
     case.most(start) <= case.declared(start) + case.without_sheet(start)
   }
 
-  rolling.more_rest_is_no_worse(case.limit, start, at => case.is_rest(at, :least), rested)
-  rolling.more_rest_is_no_worse(case.limit, start, rested, at => case.is_rest(at, :most))
-  rolling.more_rest_is_no_worse(
+  limits.more_rest_is_no_worse(case.limit, start, at => case.is_rest(at, :least), rested)
+  limits.more_rest_is_no_worse(case.limit, start, rested, at => case.is_rest(at, :most))
+  limits.more_rest_is_no_worse(
     case.limit,
     start,
     at => case.is_rest(at, :least),

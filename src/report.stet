@@ -3,10 +3,10 @@ import printf
 import unicode
 import ./audit { Audit }
 import ./contradictions { Contradiction }
+import ./limits { Limit }
 import ./logbook { ClockChange }
 import ./notation { length_text, minute_text, reading_text }
 import ./review { LimitReview, Review, Shortfall }
-import ./rolling { Limit }
 import ./roster { Person }
 import ./spans { Span }
 

@@ -6,8 +6,9 @@ import ./contradictions { Contradiction }
 import ./counting { Case }
 import ./crew { Seafarer }
 import ./evidence { Evidence }
+import ./limits { Limit }
 import ./periods
-import ./rolling { Limit, Totals, Verdict }
+import ./rolling { Totals, Verdict }
 import ./spans { Span, Spans, covers }
 import ./windows {
   are_stretches, fits_stretch, is_reviewed, reviewed_starts, starts_in, stretches_of,

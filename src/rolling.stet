@@ -1,5 +1,5 @@
 // Adds up one person's rest in every window of a given length, and compares it with a limit.
-import ./periods { PeriodCount, figure_of }
+import ./limits { Limit }
 
 // What's known of one minute of a person's time. The columns say whether the sheet shows rest,
 // whether it's sure that they rested, whether it's sure that they worked, and whether there's a
@@ -32,70 +32,6 @@ pub fn Minute.disproved(self) -> Minute {
     :rest | :doubtful_rest | :disproved_rest => :disproved_rest
     :unrecorded | :unrecorded_work => :unrecorded_work
   }
-}
-
-// At least `rest` minutes of rest in any `window` minutes.
-pub data Limit {
-  window: Size,
-  rest: Size,
-  max_periods: PeriodCount? = none,  // Only this many of a window's rest periods count.
-  shortest: Size? = none,            // A rest period that's shorter than this doesn't count.
-} where 0 < rest <= window and 0 < (shortest else 1) <= window
-
-// Whether all rest counts, however it's split.
-pub fn Limit.is_plain(self) -> Bool { @max_periods is none and @shortest is none }
-
-// A minute counts unless it's work, or is between two minutes of work that leave too short a rest.
-pub spec fn Limit.counts(self, at: Int, rested: fn(Int) -> Bool) -> Bool {
-  shortest = @shortest else 1
-  every before in at - shortest..=at {
-    every after in at..=before + shortest { rested(before) or rested(after) }
-  }
-}
-
-// So a rest period counts exactly if its whole length is enough, wherever a window may cut it.
-pub proof fn whole_length_decides(limit: Limit, start: Int, end: Int, rested: fn(Int) -> Bool) {
-  require not rested(start - 1), not rested(end), every at in start..end { rested(at) }
-  claim every at in start..end {
-    limit.counts(at, rested) == (end - start >= (limit.shortest else 0))
-  }
-}
-
-pub spec fn Limit.counted(self, start: Int, end: Int, rested: fn(Int) -> Bool) -> [Bool] {
-  range_list(start, end).map(at => @counts(at, rested))
-}
-
-// A window's rest as this limit counts it, given which real minutes were rest.
-pub spec fn Limit.figure(self, start: Int, rested: fn(Int) -> Bool) -> Int {
-  figure_of(@counted(start, start + @window, rested), @max_periods else @window)
-}
-
-pub proof fn more_rest_is_no_worse(
-  limit: Limit,
-  start: Int,
-  less: fn(Int) -> Bool,
-  more: fn(Int) -> Bool,
-) {
-  require every at in start - limit.window..start + 2 * limit.window { not less(at) or more(at) }
-  claim limit.figure(start, less) <= limit.figure(start, more)
-
-  end = start + limit.window
-  (a, b) = (limit.counted(start, end, less), limit.counted(start, end, more))
-  prove every at in start..end { not limit.counts(at, less) or limit.counts(at, more) }
-  prove periods.is_within(a, b)
-  periods.moving_on(a, [], b, limit.max_periods else limit.window)
-  prove a + [] == a and [] + b == b
-}
-
-// No figure is above the window's plain total, and a plain limit's is just that.
-pub proof fn plain_total_is_the_most(limit: Limit, start: Int, rested: fn(Int) -> Bool) {
-  claim limit.figure(start, rested) <= range_list(start, start + limit.window).count(rested)
-  claim if limit.is_plain() {
-    limit.figure(start, rested) == range_list(start, start + limit.window).count(rested)
-  }
-
-  end = start + limit.window
-  periods.total_is_the_most(limit.counted(start, end, rested), limit.max_periods else limit.window)
 }
 
 // The minutes of rest in one window. The corrected total is from `least` to `most`.

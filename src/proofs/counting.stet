@@ -100,7 +100,7 @@ proof fn plain_figure(case: Case, start: Int, basis: Basis) {
   claim case.figure(start, basis)
     == range_list(start, start + case.limit.window).count(at => case.is_rest(at, basis))
 
-  rolling.plain_total_is_the_most(case.limit, start, at => case.is_rest(at, basis))
+  limits.plain_total_is_the_most(case.limit, start, at => case.is_rest(at, basis))
 }
 
 proof fn only_lost_sheets_add_rest(case: Case, start: Int, end: Int) {
@@ -192,7 +192,7 @@ pub proof fn no_more_inside(case: Case, start: Int, inside: Int) {
 pub proof fn least_is_at_most(case: Case, start: Int) {
   claim case.least(start) <= case.most(start)
 
-  rolling.more_rest_is_no_worse(
+  limits.more_rest_is_no_worse(
     case.limit,
     start,
     at => case.is_rest(at, :least),
