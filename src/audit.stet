@@ -4,6 +4,7 @@ import ./crew { Crew }
 import ./limits { Limit }
 import ./logbook { Logbook }
 import ./review { Review }
+import ./sheets
 import ./spans { Span }
 
 // The text of each CSV file.
@@ -22,7 +23,8 @@ pub data Audit {
 pub fn Audit.of(files: Files) -> Audit {
   rules = limits.read(files.limits)
   log = logbook.read(files.needs, files.log)
-  listed = crew.read(files.crew, files.sheets, log)
+  var listed = crew.read(files.crew, log)
+  sheets.read(files.sheets, edit listed.members, log.clock)
   found = contradictions.find(log, listed.members)
   reviews = review.review_all(listed.members, found, rules)
   period = review.period_of(listed.members)

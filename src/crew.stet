@@ -1,18 +1,12 @@
-// Reads the crew list and the rest sheets.
-import time
+// Reads crew.csv, which says who was aboard when, and in which roles.
 import unicode { name_key }
 import ./clock { ShipClock, all_time }
 import ./logbook { Logbook, Operation }
-import ./notation {
-  minute_text, mistake, read_date, read_date_and_time, read_time_on, spans_of_day,
-}
+import ./notation { mistake, read_date, read_date_and_time, spans_of_day }
 import ./roster { Person, Role }
-import ./rows { BadInput, Row, bad_file, each_row }
+import ./rows { Row, each_row }
 import ./spans { Span, Spans, covers }
 import ./terms { Term }
-
-// A longer time in which nobody has a sheet is taken for a mistyped date, and not for lost days.
-const longest_hole_days = 90
 
 // A time aboard, and the roles that the person was qualified for during it.
 pub data Tour { span: Span, roles: List<Role> }
@@ -21,7 +15,7 @@ pub data Tour { span: Span, roles: List<Role> }
 // a bare date.
 data Turn { written: Text, earliest: Int, latest: Int } where earliest <= latest
 
-spec fn is_within(rest: [Span], recorded: [Span]) -> Bool {
+pub spec fn is_within(rest: [Span], recorded: [Span]) -> Bool {
   every minute: Int {
     if covers(rest, minute) { covers(recorded, minute) }
   }
@@ -46,13 +40,10 @@ pub data Crew {
   unused_roles: List<Text>,  // No operation needs these, so they may be misspelled.
 }
 
-// What one row of a sheet says.
-type Day { recorded: List<Span>, rest: List<Span> }
-  claim is_within(@rest, @recorded)
-
-pub fn read(crew_csv: Str, sheets_csv: Str, log: Logbook) -> Crew {
+// Nobody has any sheets yet.
+pub fn read(text: Str, log: Logbook) -> Crew {
   var members = Map<Text, Seafarer>(), unused_roles = Map<Term, Text>()
-  each_row("crew.csv", crew_csv, ["name", "roles", "joined", "left"], row => {
+  each_row("crew.csv", text, ["name", "roles", "joined", "left"], row => {
     name = row.filled_cell("name")
     var roles = List<Role>()
     for (term, role) in read_roles(row) {
@@ -69,45 +60,12 @@ pub fn read(crew_csv: Str, sheets_csv: Str, log: Logbook) -> Crew {
     members.get_or_insert(name_key(name), Seafarer { name }).add_tour(tour)
   })
 
-  var sheets = Map<Text, Map<time.Date, Day>>()
-  each_row("sheets.csv", sheets_csv, ["name", "date", "rest"], row => {
-    name = row.filled_cell("name")
-    key = name_key(name)
-    seafarer = members.get(key) else fail mistake("\"{name}\" isn't in crew.csv")
-    date = read_date(row.cell("date"))
-    edit days = sheets.get_or_insert(key, Map())
-    if days.has(date) { fail mistake("{name} already has a row for {date}") }
-    days[date] = read_day(row, date, seafarer, log.clock)
-  })
-
-  if sheets.is_empty() { fail bad_file("sheets.csv", "there are no rows") }
-
-  for key, days in sheets {
-    edit seafarer = members.get(key) else panic("only a member's sheets are kept")
-    seafarer.set_days(days.values())
-  }
-
-  listed = Crew { members: members.values(), unused_roles: unused_roles.values() }
-  check_holes(listed.members, log.clock)
-  listed
+  Crew { members: members.values(), unused_roles: unused_roles.values() }
 }
 
 pub fn Crew.find(self, name: Str) -> Person? {
   key = name_key(name)
   @members.find_where(seafarer => name_key(seafarer.name) == key)
-}
-
-fn check_holes(members: [Seafarer], clock: ShipClock) {
-  recorded = Spans.of(members.flat_map(seafarer => seafarer.recorded.list))
-  period = recorded.extent() else panic("a file with no sheets is refused")
-  holes = recorded.holes(period).filter(hole => hole.length() > longest_hole_days * 24 * 60)
-  messages = holes.map(hole => {
-    (from, to) = (minute_text(clock, hole.start), minute_text(clock, hole.end))
-    "sheets.csv: nobody has a sheet from {from} to {to}, "
-      + "which is more than {longest_hole_days} days. Check the dates"
-  })
-
-  if not messages.is_empty() { fail BadInput { messages } }
 }
 
 fn Seafarer.add_tour(edit self, take tour: Tour) {
@@ -118,9 +76,11 @@ fn Seafarer.add_tour(edit self, take tour: Tour) {
   @tours.push(tour)
 }
 
-fn Seafarer.set_days(edit self, days: [Day]) {
-  @recorded = Spans.of(days.flat_map(day => day.recorded))
-  @rest = Spans.of(days.flat_map(day => day.rest))
+pub fn Seafarer.set_sheets(edit self, recorded: [Span], rest: [Span]) {
+  proved require is_within(rest, recorded)
+
+  @recorded = Spans.of(recorded)
+  @rest = Spans.of(rest)
 }
 
 pub spec fn Seafarer.is_aboard(self, minute: Int) -> Bool {
@@ -235,45 +195,4 @@ fn read_turn(written: Str, clock: ShipClock, if_blank: Int) -> Turn {
 
   day = spans_of_day(clock, read_date(written))
   Turn { written, earliest: day[0].start, latest: day[day.size - 1].end }
-}
-
-fn read_day(row: Row, date: time.Date, seafarer: Seafarer, clock: ShipClock) -> Day {
-  day = spans_of_day(clock, date)
-  aboard = seafarer.aboard()
-  recorded = day.flat_map(part => aboard.within(part))
-  if recorded.is_empty() {
-    fail mistake("crew.csv says that {seafarer.name} wasn't aboard on {date}")
-  }
-
-  // A clock that's put back over midnight splits a day, and the part between is another row's.
-  rest = Spans.of(read_rest(row, date, day, clock))
-  Day { recorded, rest: recorded.flat_map(part => rest.within(part)) }
-}
-
-fn read_rest(row: Row, date: time.Date, day: [Span], clock: ShipClock) -> List<Span> {
-  items = row.items("rest")
-  if items.is_empty() {
-    fail mistake(
-      "the rest is blank. Write \"none\" if there was none, or leave out the row if it isn't known"
-    )
-  }
-
-  if items is [only] and name_key(only) == "none" { return [] }
-
-  var periods = List<Span>()
-  for item in items {
-    [from, to] = item.split('-').list()
-      else fail mistake("\"{item}\" isn't a period such as 00:00-06:00. Put a ; between periods")
-    start = read_time_on(date, from.trim()).minute(clock, day)
-    end = read_time_on(date, to.trim()).minute(clock, day)
-    period = Span.between(start, end)
-      else fail mistake("{item} has to end after it starts. A day's last period ends by 24:00")
-    if periods.any(other => other.overlap(period) is not none) {
-      fail mistake("{item} overlaps another period")
-    }
-
-    periods.push(period)
-  }
-
-  periods
 }

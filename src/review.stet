@@ -64,7 +64,7 @@ pub fn period_of(members: [Seafarer]) -> Span {
   }
 
   Spans.of(members.flat_map(seafarer => seafarer.recorded.list)).extent()
-    else panic("crew.read refuses a file with no sheets")
+    else panic("sheets.read refuses a file with no sheets")
 }
 
 fn missing_sheets(seafarer: Seafarer, period: Span) -> List<Span> {

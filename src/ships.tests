@@ -2,6 +2,7 @@
 import ./audit { Audit, Files }
 import ./crew { Crew }
 import ./logbook { Logbook }
+import ./sheets
 
 // Unless a test says otherwise, it's one day of a master whose sheet is in order.
 pub data Ship {
@@ -35,6 +36,7 @@ pub fn Ship.audit(self) -> Audit { Audit.of(@files()) }
 pub fn Ship.read(self) -> (Logbook, Crew) {
   files = @files()
   log = logbook.read(files.needs, files.log)
-  listed = crew.read(files.crew, files.sheets, log)
+  var listed = crew.read(files.crew, log)
+  sheets.read(files.sheets, edit listed.members, log.clock)
   (log, listed)
 }
