@@ -24,10 +24,9 @@ pub fn Audit.of(files: Files) -> Audit {
   rules = limits.read(files.limits)
   log = logbook.read(files.needs, files.log)
   var listed = crew.read(files.crew, log)
-  sheets.read(files.sheets, edit listed.members, log.clock)
+  period = sheets.read(files.sheets, edit listed.members, log.clock)
   found = contradictions.find(log, listed.members)
-  reviews = review.review_all(listed.members, found, rules)
-  period = review.period_of(listed.members)
+  reviews = review.review_all(listed.members, period, found, rules)
   short_operations = Set.of(found.flat_map(each => each.operations))
   Audit {
     log,

@@ -9,7 +9,8 @@ import ./evidence { Evidence }
 import ./limits { Limit }
 import ./periods
 import ./rolling { Totals, Verdict }
-import ./spans { Span, Spans, covers }
+import ./sheets { has_any_sheet }
+import ./spans { Span, covers }
 import ./windows {
   are_stretches, fits_stretch, is_reviewed, reviewed_starts, starts_in, stretches_of,
 }
@@ -38,9 +39,17 @@ pub data Review {
   limits: List<LimitReview>,
 }
 
-// Returns a review for each member, of the time from the first sheet to the last.
-pub fn review_all(members: [Seafarer], found: [Contradiction], limits: [Limit]) -> List<Review> {
-  period = period_of(members)
+// Returns a review for each member.
+pub fn review_all(
+  members: [Seafarer],
+  period: Span,
+  found: [Contradiction],
+  limits: [Limit],
+) -> List<Review> {
+  proved require every minute: Int {
+    if has_any_sheet(members, minute) { period.has(minute) }
+  }
+
   var reviews = List<Review>()
   for person, seafarer in members {
     evidence = Evidence.on(person, found)
@@ -51,20 +60,6 @@ pub fn review_all(members: [Seafarer], found: [Contradiction], limits: [Limit]) 
   }
 
   reviews
-}
-
-spec fn has_any_sheet(members: [Seafarer], minute: Int) -> Bool {
-  any seafarer in members { covers(seafarer.recorded.list, minute) }
-}
-
-pub fn period_of(members: [Seafarer]) -> Span {
-  claim has_any_sheet(members, result.start) and has_any_sheet(members, result.end - 1)
-  claim every minute: Int {
-    if has_any_sheet(members, minute) { result.has(minute) }
-  }
-
-  Spans.of(members.flat_map(seafarer => seafarer.recorded.list)).extent()
-    else panic("sheets.read refuses a file with no sheets")
 }
 
 fn missing_sheets(seafarer: Seafarer, period: Span) -> List<Span> {

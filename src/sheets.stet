@@ -6,7 +6,7 @@ import ./crew { Seafarer, is_within }
 import ./notation { minute_text, mistake, read_date, read_time_on, spans_of_day }
 import ./roster { Person }
 import ./rows { BadInput, Row, bad_file, each_row }
-import ./spans { Span, Spans }
+import ./spans { Span, Spans, covers }
 
 // A longer time in which nobody has a sheet is taken for a mistyped date, and not for lost days.
 const longest_hole_days = 90
@@ -15,14 +15,34 @@ const longest_hole_days = 90
 type Day { recorded: List<Span>, rest: List<Span> }
   claim is_within(@rest, @recorded)
 
-// Gives each member their sheets.
-pub fn read(text: Str, edit members: List<Seafarer>, clock: ShipClock) {
-  for person, days in read_days(text, members, clock) {
-    all = days.values()
-    members[person].set_sheets(all.flat_map(day => day.recorded), all.flat_map(day => day.rest))
+pub spec fn has_any_sheet(members: [Seafarer], minute: Int) -> Bool {
+  any seafarer in members { covers(seafarer.recorded.list, minute) }
+}
+
+// Gives each member their sheets. Returns the period, which runs from the first sheet to the last.
+pub fn read(text: Str, edit members: List<Seafarer>, clock: ShipClock) -> Span {
+  claim if succeeds {
+    has_any_sheet(members, result.start) and has_any_sheet(members, result.end - 1)
   }
 
-  check_holes(members, clock)
+  claim if succeeds {
+    every minute: Int {
+      if has_any_sheet(members, minute) { result.has(minute) }
+    }
+  }
+
+  for person, days in read_days(text, members, clock) {
+    give_days(edit members[person], days.values())
+  }
+
+  recorded = Spans.of(members.flat_map(seafarer => seafarer.recorded.list))
+  period = recorded.extent() else fail bad_file("sheets.csv", "there are no rows")
+  check_holes(recorded.holes(period), clock)
+  period
+}
+
+fn give_days(edit seafarer: Seafarer, days: [Day]) {
+  seafarer.set_sheets(days.flat_map(day => day.recorded), days.flat_map(day => day.rest))
 }
 
 fn read_days(text: Str, members: [Seafarer], clock: ShipClock) -> Map<Person, Map<time.Date, Day>> {
@@ -38,7 +58,6 @@ fn read_days(text: Str, members: [Seafarer], clock: ShipClock) -> Map<Person, Ma
     days[date] = read_day(row, date, members[person], clock)
   })
 
-  if sheets.is_empty() { fail bad_file("sheets.csv", "there are no rows") }
   sheets
 }
 
@@ -83,11 +102,10 @@ fn read_rest(row: Row, date: time.Date, day: [Span], clock: ShipClock) -> List<S
   periods
 }
 
-fn check_holes(members: [Seafarer], clock: ShipClock) {
-  recorded = Spans.of(members.flat_map(seafarer => seafarer.recorded.list))
-  period = recorded.extent() else panic("a file with no sheets is refused")
-  holes = recorded.holes(period).filter(hole => hole.length() > longest_hole_days * 24 * 60)
-  messages = holes.map(hole => {
+// Takes the parts of the period in which nobody has a sheet.
+fn check_holes(holes: [Span], clock: ShipClock) {
+  too_long = holes.filter(hole => hole.length() > longest_hole_days * 24 * 60)
+  messages = too_long.map(hole => {
     (from, to) = (minute_text(clock, hole.start), minute_text(clock, hole.end))
     "sheets.csv: nobody has a sheet from {from} to {to}, "
       + "which is more than {longest_hole_days} days. Check the dates"

@@ -37,6 +37,6 @@ pub fn Ship.read(self) -> (Logbook, Crew) {
   files = @files()
   log = logbook.read(files.needs, files.log)
   var listed = crew.read(files.crew, log)
-  sheets.read(files.sheets, edit listed.members, log.clock)
+  _ = sheets.read(files.sheets, edit listed.members, log.clock)
   (log, listed)
 }
