@@ -1,4 +1,4 @@
-// Reads the ship's log, and the roles that each kind of operation needs.
+// Reads the ship's log from log.csv, and the roles that each operation needs from needs.csv.
 import ./clock { OutOfOrder, Reading, ShipClock }
 import ./notation { mistake, read_date_and_time }
 import ./roster { Role }
@@ -6,7 +6,12 @@ import ./rows { Row, each_row }
 import ./spans { Span, Spans }
 import ./terms { Term }
 
+const log_columns: [Str] = ["start", "end", "event"]
 const clock_change = Term.of("clock change")
+
+// Two people who log one clock change may not agree on the minute, so times that are closer than
+// this are taken for the same.
+const distinct_change_minutes = 60
 
 pub type Count = u32 where it > 0
 
@@ -19,10 +24,9 @@ pub data ClockChange { minute: Int, from: Reading, to: Reading }
 // How many minutes the clock was put forward. It's below zero if it was put back.
 pub fn ClockChange.shift(self) -> Int { @to.minutes - @from.minutes }
 
-// Two people who log one change may not agree on the minute.
 fn ClockChange.is_same_as(self, from: Reading, to: Reading) -> Bool {
-  (from.minutes - @from.minutes).abs() < 60
-    and (to.minutes - @to.minutes).abs() < 60
+  (from.minutes - @from.minutes).abs() < distinct_change_minutes
+    and (to.minutes - @to.minutes).abs() < distinct_change_minutes
     and (to.minutes - from.minutes).sign() == @shift().sign()
 }
 
@@ -43,45 +47,25 @@ pub spec fn Logbook.is_in_order(self) -> Bool {
 pub fn read(needs_csv: Str, log_csv: Str) -> Logbook {
   claim if succeeds { result.is_in_order() }
 
-  var log = Logbook {}, needs = Map<Term, List<Need>>()
-  each_row("needs.csv", needs_csv, ["operation", "role", "count"], row => {
-    log.add_need(row, edit needs)
-  })
+  var log = Logbook {}
+  needs = log.read_needs(needs_csv)
 
   // An operation's times can't be placed until all of the clock's changes are known.
-  columns = ["start", "end", "event"]
-  each_row("log.csv", log_csv, columns, row => if is_clock_change(row) { log.add_change(row) })
-
-  var logged = Map<Term, Spans>()  // the time of each kind of operation, refused rows included
-  each_row("log.csv", log_csv, columns, row => if not is_clock_change(row) {
-    operation = read_operation(row, log.clock, needs)
-    edit earlier = logged.get_or_insert(Term.of(operation.name), Spans.of([]))
-    is_repeated = not earlier.within(operation.span).is_empty()
-    earlier.add(operation.span)
-
-    // A second row would double what was needed, and accuse people who really rested.
-    if is_repeated {
-      fail mistake(
-        "this operation is already in the log for some of this time. "
-          + "If there were really two at once, give them different names"
-      )
-    }
-
-    log.operations.push(operation)
-  })
-
+  log.read_changes(log_csv)
+  log.operations = read_operations(log_csv, log.clock, needs)
   log.operations.sort_by(operation => operation.span.start)
   log
 }
 
-fn filled_term(row: Row, column: Str) -> Term {
-  term = Term.of(row.cell(column))
-  if term.is_blank() { fail mistake("the {column} is blank") }
-  term
+// Lists the roles, and returns what each kind of operation needs.
+fn Logbook.read_needs(edit self, text: Str) -> Map<Term, List<Need>> {
+  var needs = Map<Term, List<Need>>()
+  each_row("needs.csv", text, ["operation", "role", "count"], row => @add_need(row, edit needs))
+  needs
 }
 
 fn Logbook.add_need(edit self, row: Row, edit needs: Map<Term, List<Need>>) {
-  operation = filled_term(row, "operation")
+  operation = row.filled_term("operation")
   if operation == clock_change { fail mistake("a clock change isn't an operation") }
 
   digits = row.cell("count")
@@ -89,7 +73,7 @@ fn Logbook.add_need(edit self, row: Row, edit needs: Map<Term, List<Need>>) {
 
   name = row.cell("role")
   if name.has(';') { fail mistake("each role needs a row of its own") }
-  role = @role_by_term.get_or_insert(filled_term(row, "role"), @roles.size)
+  role = @role_by_term.get_or_insert(row.filled_term("role"), @roles.size)
   if role == @roles.size { @roles.push(name) }
 
   edit listed = needs.get_or_insert(operation, [])
@@ -103,6 +87,10 @@ fn Logbook.add_need(edit self, row: Row, edit needs: Map<Term, List<Need>>) {
 fn parse_count(text: Str) -> Count? { Count.of(try text.to_int()) }
 
 fn is_clock_change(row: Row) -> Bool { Term.of(row.cell("event")) == clock_change }
+
+fn Logbook.read_changes(edit self, text: Str) {
+  each_row("log.csv", text, log_columns, row => if is_clock_change(row) { @add_change(row) })
+}
 
 fn Logbook.add_change(edit self, row: Row) {
   (from, to) = (read_face(row.cell("start")), read_face(row.cell("end")))
@@ -131,10 +119,35 @@ fn read_face(text: Str) -> Reading {
   time.reading
 }
 
+fn read_operations(text: Str, clock: ShipClock, needs: Map<Term, List<Need>>) -> List<Operation> {
+  var operations = List<Operation>(), logged = Map<Term, Spans>()
+  each_row("log.csv", text, log_columns, row => if not is_clock_change(row) {
+    operation = read_operation(row, clock, needs)
+    check_not_repeated(operation, edit logged)
+    operations.push(operation)
+  })
+
+  operations
+}
+
+// A second row would double what was needed, and accuse people who really rested. `logged` has the
+// time so far of each kind of operation, refused rows included.
+fn check_not_repeated(operation: Operation, edit logged: Map<Term, Spans>) {
+  edit earlier = logged.get_or_insert(Term.of(operation.name), Spans.of([]))
+  is_repeated = not earlier.within(operation.span).is_empty()
+  earlier.add(operation.span)
+  if is_repeated {
+    fail mistake(
+      "this operation is already in the log for some of this time. "
+        + "If there were really two at once, give them different names"
+    )
+  }
+}
+
 fn read_operation(row: Row, clock: ShipClock, needs: Map<Term, List<Need>>) -> Operation {
   name = row.cell("event")
   needed =
-    needs.get(filled_term(row, "event")) else fail mistake("needs.csv has no roles for \"{name}\"")
+    needs.get(row.filled_term("event")) else fail mistake("needs.csv has no roles for \"{name}\"")
   start = read_date_and_time(row.cell("start")).minute(clock)
   end = read_date_and_time(row.cell("end")).minute(clock)
   span = Span.between(start, end) else fail mistake("an operation has to end after it starts")

@@ -2,6 +2,7 @@
 import csv
 import unicode
 import ./notation { Mistake, mistake }
+import ./terms { Term }
 
 const ditto_message =
   "a quote isn't closed on its line. If it's a ditto mark, write out what it stands for"
@@ -25,9 +26,18 @@ pub fn Row.cell(self, column: Str) -> Str {
 
 pub fn Row.filled_cell(self, column: Str) -> Str {
   cell = @cell(column)
-  if cell.is_empty() { fail mistake("the {column} is blank") }
+  if cell.is_empty() { fail blank(column) }
   cell
 }
+
+// Reads a role or an event. Unlike a name, it's blank even if it has invisible characters.
+pub fn Row.filled_term(self, column: Str) -> Term {
+  term = Term.of(@cell(column))
+  if term.is_blank() { fail blank(column) }
+  term
+}
+
+fn blank(column: Str) -> Mistake { mistake("the {column} is blank") }
 
 // Returns the items of a cell such as "master; officer".
 pub fn Row.items(self, column: Str) -> List<Text> {
