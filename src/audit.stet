@@ -16,8 +16,10 @@ pub data Audit {
   limits: List<Limit>,
   period: Span,  // from the first sheet to the last
   contradictions: List<Contradiction>,
-  short_operations: Set<Size>,  // the positions in the log of those that had too few people
-  reviews: List<Review>,        // There's one for each member of the crew.
+  // The positions in the log of the operations that had too few people. A seafarer's copy has the
+  // whole ship's timeline but only some of its contradictions, so it couldn't tell from those.
+  short_operations: Set<Size>,
+  reviews: List<Review>,  // There's one for each member of the crew.
 }
 
 pub fn Audit.of(files: Files) -> Audit {

@@ -13,7 +13,7 @@ pub data Tour { span: Span, roles: List<Role> }
 
 // The real minutes at which someone may have joined or left. There's only one unless it's given as
 // a bare date.
-data Turn { written: Text, earliest: Int, latest: Int } where earliest <= latest
+data JoinOrLeave { written: Text, earliest: Int, latest: Int } where earliest <= latest
 
 pub spec fn is_within(rest: [Span], recorded: [Span]) -> Bool {
   every minute: Int {
@@ -54,8 +54,8 @@ pub fn read(text: Str, log: Logbook) -> Crew {
       }
     }
 
-    joined = read_turn(row.cell("joined"), log.clock, if_blank: all_time.start)
-    left = read_turn(row.cell("left"), log.clock, if_blank: all_time.end)
+    joined = read_join_or_leave(row.cell("joined"), log.clock, if_blank: all_time.start)
+    left = read_join_or_leave(row.cell("left"), log.clock, if_blank: all_time.end)
     tour = Tour.between(joined, left, roles, log.operations)
     members.get_or_insert(name_key(name), Seafarer { name }).add_tour(tour)
   })
@@ -135,7 +135,12 @@ spec fn is_needed(roles: [Role], minute: Int, operations: [Operation]) -> Bool {
   }
 }
 
-fn Tour.between(joined: Turn, left: Turn, roles: [Role], operations: [Operation]) -> Tour {
+fn Tour.between(
+  joined: JoinOrLeave,
+  left: JoinOrLeave,
+  roles: [Role],
+  operations: [Operation],
+) -> Tour {
   // Whenever the person really came and went, the tour is right about whether they were aboard at
   // each minute when one of their roles was needed.
   claim if succeeds {
@@ -168,7 +173,7 @@ fn Tour.between(joined: Turn, left: Turn, roles: [Role], operations: [Operation]
   Tour { span, roles }
 }
 
-fn Turn.check_hour(self, column: Str, roles: [Role], operations: [Operation]) {
+fn JoinOrLeave.check_hour(self, column: Str, roles: [Role], operations: [Operation]) {
   claim fails == any minute in @earliest..@latest { is_needed(roles, minute, operations) }
 
   day = Span.between(@earliest, @latest) else return
@@ -183,16 +188,16 @@ fn Turn.check_hour(self, column: Str, roles: [Role], operations: [Operation]) {
   )
 }
 
-fn read_turn(written: Str, clock: ShipClock, if_blank: Int) -> Turn {
+fn read_join_or_leave(written: Str, clock: ShipClock, if_blank: Int) -> JoinOrLeave {
   if written.is_empty() {
-    return Turn { written, earliest: if_blank, latest: if_blank }
+    return JoinOrLeave { written, earliest: if_blank, latest: if_blank }
   }
 
   if written.has(':') {
     minute = read_date_and_time(written).minute(clock)
-    return Turn { written, earliest: minute, latest: minute }
+    return JoinOrLeave { written, earliest: minute, latest: minute }
   }
 
   day = spans_of_day(clock, read_date(written))
-  Turn { written, earliest: day[0].start, latest: day[day.size - 1].end }
+  JoinOrLeave { written, earliest: day[0].start, latest: day[day.size - 1].end }
 }

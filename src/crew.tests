@@ -57,7 +57,7 @@ test "a bare date is refused just if the person may or may not have been aboard 
 
   clock = changed.read().0.clock
   (roles, is_needed) = each(("master", true), ("deckhand; officer", true), ("deckhand", false))
-  (turns, is_bare) = each(
+  (joined_and_left, is_bare) = each(
     ("1970-01-02,", true),
     (",1970-01-02", true),
     ("1970-01-02 12:00(1),", false),
@@ -67,7 +67,12 @@ test "a bare date is refused just if the person may or may not have been aboard 
   // There's a mooring in the minute before each hour, and then in the minute after it.
   for minute in List.filled_by(53, at => 22 + at).flat_map(hour => [hour * 60 - 1, hour * 60]) {
     mooring = "{minute_text(clock, minute)},{minute_text(clock, minute + 1)},mooring\n"
-    ship = Ship { ..changed, crew: "Ana,master,,\nBo,{roles},{turns}", log: changed.log + mooring }
+    ship = Ship {
+      ..changed,
+      crew: "Ana,master,,\nBo,{roles},{joined_and_left}",
+      log: changed.log + mooring,
+    }
+
     if is_needed and is_bare and night.first * 60 <= minute < night.last * 60 {
       expect ship.read() fails BadInput { .. }
     } else {

@@ -1,12 +1,12 @@
 // Reads the agency's limits from limits.csv, and says which rest each one counts.
 import unicode { name_key }
-import ./notation { mistake, read_length }
+import ./notation { minutes_per_day, mistake, read_length }
 import ./periods { PeriodCount, figure_of }
 import ./rows { Row, bad_file, each_row }
 
 // The review goes a minute at a time through a window. Only a typo makes one longer than this, and
 // centuries wouldn't fit in memory.
-const ten_years = 10 * 366 * 24 * 60
+const ten_years = 10 * 366 * minutes_per_day
 
 // At least `rest` minutes of rest in any `window` minutes.
 pub data Limit {

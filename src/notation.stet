@@ -3,7 +3,7 @@ import time
 import ./clock { Reading, ShipClock, all_time, is_rising }
 import ./spans { Span }
 
-const minutes_per_day = 24 * 60
+pub const minutes_per_day = 24 * 60
 const last_day = 2_932_896  // This is the day number of 9999-12-31.
 
 // Something that's wrong with the input, in words for the person who has to mend it.

@@ -5,7 +5,7 @@ import ./audit { Audit }
 import ./contradictions { Contradiction }
 import ./limits { Limit }
 import ./logbook { ClockChange }
-import ./notation { length_text, minute_text, reading_text }
+import ./notation { length_text, minute_text, minutes_per_day, reading_text }
 import ./review { LimitReview, Review, Shortfall }
 import ./roster { Person }
 import ./spans { Span }
@@ -53,8 +53,8 @@ fn range_text(least: Int, most: Int) -> Text {
 }
 
 fn window_text(window: Int) -> Text {
-  is_in_days = window > 24 * 60 and window % (24 * 60) == 0
-  if is_in_days { "{window / (24 * 60)}d" } else { length_text(window) }
+  is_in_days = window > minutes_per_day and window % minutes_per_day == 0
+  if is_in_days { "{window / minutes_per_day}d" } else { length_text(window) }
 }
 
 fn limit_text(limit: Limit) -> Text {

@@ -15,7 +15,6 @@ pub fn bad_file(file: Str, message: Str) -> BadInput {
 }
 
 pub type Row {
-  pub readonly line: Int,
   cells: Map<Text, Text>,
   pub readonly unread: List<Text>,  // the headings of the other columns in which it has a value
 }
@@ -104,7 +103,7 @@ fn Record.row(self, positions: Map<Text, Size?>, headings: [Text]) -> Row {
     }
   }
 
-  Row { line: @line, cells, unread }
+  Row { cells, unread }
 }
 
 // Returns the rows that aren't blank. It goes on past one that's badly formed.

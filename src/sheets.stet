@@ -3,7 +3,7 @@ import time
 import unicode { name_key }
 import ./clock { ShipClock }
 import ./crew { Seafarer, is_within }
-import ./notation { minute_text, mistake, read_date, read_time_on, spans_of_day }
+import ./notation { minute_text, minutes_per_day, mistake, read_date, read_time_on, spans_of_day }
 import ./roster { Person }
 import ./rows { BadInput, Row, bad_file, each_row }
 import ./spans { Span, Spans, covers }
@@ -104,7 +104,7 @@ fn read_rest(row: Row, date: time.Date, day: [Span], clock: ShipClock) -> List<S
 
 // Takes the parts of the period in which nobody has a sheet.
 fn check_holes(holes: [Span], clock: ShipClock) {
-  too_long = holes.filter(hole => hole.length() > longest_hole_days * 24 * 60)
+  too_long = holes.filter(hole => hole.length() > longest_hole_days * minutes_per_day)
   messages = too_long.map(hole => {
     (from, to) = (minute_text(clock, hole.start), minute_text(clock, hole.end))
     "sheets.csv: nobody has a sheet from {from} to {to}, "

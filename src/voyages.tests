@@ -32,15 +32,15 @@ table Shift    | minutes: Int {
 }
 
 // When someone joins or leaves. It may be moved back to the start of its date.
-data Turn { time: Time, is_bare_date: Bool }
+data JoinOrLeave { time: Time, is_bare_date: Bool }
 
 // A first tour ends, and a second begins at once or after a time ashore.
-data Return { left: Turn, ashore: Time?, qualifications: Qualifications }
+data Return { left: JoinOrLeave, ashore: Time?, qualifications: Qualifications }
 
 data Hand {
   qualifications: Qualifications,
-  joined: Turn?,
-  left: Turn?,
+  joined: JoinOrLeave?,
+  left: JoinOrLeave?,
   second_tour: Return?,
   rests: [Stint; 6],        // These come round again every 48 real hours.
   lost_sheets: [Time?; 2],  // There's no row for the date that the clock showed at such a time.
@@ -160,14 +160,14 @@ fn Voyage.end_of(self, date: Int) -> Int? {
   1 + try @faces.find_last_where(face => face / day == date)
 }
 
-fn Voyage.real(self, turn: Turn) -> Int {
-  if not turn.is_bare_date { return turn.time.real(@length) }
-  @start_of(@date(turn.time.real(@length))) else panic("the clock showed that date")
+fn Voyage.real(self, when: JoinOrLeave) -> Int {
+  if not when.is_bare_date { return when.time.real(@length) }
+  @start_of(@date(when.time.real(@length))) else panic("the clock showed that date")
 }
 
 fn Voyage.tours(self, hand: Hand) -> List<Tour> {
-  start = hand.joined.map(turn => @real(turn)) else 0
-  left = hand.left.map(turn => @real(turn)) else @horizon
+  start = hand.joined.map(when => @real(when)) else 0
+  left = hand.left.map(when => @real(when)) else @horizon
   end = if left > start { left } else { @horizon }
   first = Tour { start, end, roles: hand.qualifications.list() }
   second = hand.second_tour else return [first]
