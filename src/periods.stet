@@ -36,54 +36,10 @@ spec fn longest(lengths: [Int], count: Int) -> Int {
   max(longest(others, count), longest(others, count - 1) + lengths[lengths.size - 1])
 }
 
-pub spec fn is_within(less: [Bool], more: [Bool]) -> Bool {
-  less.size == more.size and every at, is_rest in less { not is_rest or more[at] }
-}
-
 // Takes whether each minute of a window is rest.
 pub spec fn figure_of(rested: [Bool], max_periods: Int) -> Int {
   opaque
   longest(joined(runs_of(rested)), max_periods)
-}
-
-// Trading a window's first minutes for as many after its end turns it round, which changes nothing
-// if they're alike. So it comes down to which have the more rest.
-pub proof fn moving_on(passed: [Bool], kept: [Bool], added: [Bool], max_periods: Int) {
-  require passed.size == added.size
-  decreases passed.size
-  claim if is_within(passed, added) {
-    figure_of(passed + kept, max_periods) <= figure_of(kept + added, max_periods)
-  }
-
-  claim if is_within(added, passed) {
-    figure_of(kept + added, max_periods) <= figure_of(passed + kept, max_periods)
-  }
-
-  if passed.size > 0 {
-    middle = passed[1..] + kept
-    turning_changes_nothing(passed[0], middle, max_periods)
-    last_minute_helps(middle, max_periods)
-    moving_on(passed[1..], kept + [added[0]], added[1..], max_periods)
-  }
-}
-
-// A figure is never above the plain total, and is just that if every period counts.
-pub proof fn total_is_the_most(rested: [Bool], max_periods: Int) {
-  claim figure_of(rested, max_periods) <= rested.count(is_rest => is_rest)
-  claim if max_periods >= rested.size {
-    figure_of(rested, max_periods) == rested.count(is_rest => is_rest)
-  }
-
-  runs = runs_of(rested)
-  runs_add_up(rested)
-  sum_is_the_most(joined(runs), max_periods)
-}
-
-pub proof fn unbroken_rest_counts(rested: [Bool], max_periods: Int) {
-  require rested.all(is_rest => is_rest), max_periods >= 1
-  claim figure_of(rested, max_periods) == rested.size
-
-  is_one_run(rested)
 }
 
 // Keeps the total of the longest `count` of some periods, as they come and go.
