@@ -29,7 +29,7 @@ pub fn Row.filled_cell(self, column: Str) -> Str {
   cell
 }
 
-// Reads a role or an event. Unlike a name, it's blank even if it has invisible characters.
+// Reads a role or an event. Unlike a name, it's blank if all its characters are invisible.
 pub fn Row.filled_term(self, column: Str) -> Term {
   term = Term.of(@cell(column))
   if term.is_blank() { fail blank(column) }
