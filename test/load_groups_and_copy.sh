@@ -1,51 +1,43 @@
 #!/bin/sh
-# Runs the built program on a year of a cargo ship, and on a month of a cruise ship.
+# Hundreds of gaps that a whole group could have covered mustn't get anyone named, on a year of a
+# cargo ship or a month of a cruise ship. Then --seafarer has to cut one person's copy out of the
+# cruise ship's report.
 set -e
+. "$(dirname "$0")/ships.sh"
 
-# Writes a folder for this many people, months and people per role.
-# Everyone rests for 12 hours a day, the clock changes daily, and there are two operations a day.
-write_ship() {
-  mkdir "$1"
-  printf 'window,min_rest\n24h,10h\n7d,77h\n' > "$1/limits.csv"
-  awk -v ship="$1" -v people="$2" -v months="$3" -v count="$4" 'BEGIN {
-    crew = ship "/crew.csv"; sheets = ship "/sheets.csv"; logbook = ship "/log.csv"; needs = ship "/needs.csv"
-    print "name,roles,joined,left" > crew
-    print "name,date,rest" > sheets
-    print "start,end,event" > logbook
-    print "operation,role,count" > needs
-    for (role = 0; role < 10; role++) printf "drill,r%d,%d\n", role, count > needs
-    for (p = 0; p < people; p++) printf "p%d,r%d;r%d,,\n", p, p % 10, (p + 1) % 10 > crew
-    split("31 28 31 30 31 30 31 31 30 31 30 31", days)
-    for (month = 1; month <= months; month++) for (day = 1; day <= days[month]; day++) {
-      date = sprintf("2027-%02d-%02d", month, day)
-      printf "%s 02:00,%s %s,clock change\n", date, date, (day % 2 ? "03:00" : "01:00") > logbook
-      printf "%s 05:00,%s 08:00,drill\n%s 17:00,%s 20:00,drill\n", date, date, date, date > logbook
-      for (p = 0; p < people; p++)
-        printf "p%d,%s,00:00-06:%02d;18:%02d-24:00\n", p, date, p % 60, p % 60 > sheets
-    }
+# Everyone rests for 12 hours a day, the clock changes daily, and there are two drills a day.
+voyage='
+  limit("24h", "10h"); limit("7d", "77h")
+  for (role = 0; role < 10; role++) need("drill", "r" role, per_role)
+  for (p = 0; p < people; p++) person("p" p, "r" p % 10 ";r" (p + 1) % 10)
+  for (day = 1; day <= days; day++) {
+    date = date_of(day)
+    event(date " 02:00", date (day_of_month(date) % 2 ? " 03:00" : " 01:00"), "clock change")
+    event(date " 05:00", date " 08:00", "drill")
+    event(date " 17:00", date " 20:00", "drill")
+    for (p = 0; p < people; p++) sheet("p" p, date, half_day_from(18 * 60 + p % 60))
   }'
-}
 
+# check_ship FOLDER PEOPLE
 check_ship() {
-  code=0
-  "$PROGRAM" "$1" > "$1.out" || code=$?
+  run_within 60 "$1"
   test "$code" = 1
 
   # Anyone could have covered, so nobody is named, and each person's daily rest is in doubt.
-  test "$(grep -c 'Must have worked\|FALLS SHORT' "$1.out")" = 0
-  test "$(grep -c '10h in 24h .* may fall short$' "$1.out")" = "$2"
+  expect_lines 0 'Must have worked\|FALLS SHORT'
+  expect_lines "$2" '10h in 24h .* may fall short$'
 }
 
-write_ship cargo 30 12 2
+write_ship cargo 'people = 30; days = 365; per_role = 2' "$voyage"
 check_ship cargo 30
-write_ship cruise 1000 1 40
+write_ship cruise 'people = 1000; days = 31; per_role = 40' "$voyage"
 check_ship cruise 1000
+mv out full
 
 # A copy has one person's rows of the full report, and only counts the others in their groups.
 # The option comes first, so that the name mustn't be taken for the folder that may be read.
-code=0
-"$PROGRAM" --seafarer P737 cruise > copy.out || code=$?
+run_within 60 --seafarer P737 cruise
 test "$code" = 1
-test "$(grep -ow 'p[0-9][0-9]*' copy.out | sort -u)" = p737
-test "$(grep '^  p737 ' copy.out | tr -s ' ')" = "$(grep '^  p737 ' cruise.out | tr -s ' ')"
-test "$(grep -c 'p737 (declared rest) and [0-9,]* others$' copy.out)" = "$(grep -c 'p737 (' cruise.out)"
+test "$(grep -ow 'p[0-9][0-9]*' out | sort -u)" = p737
+test "$(grep '^  p737 ' out | tr -s ' ')" = "$(grep '^  p737 ' full | tr -s ' ')"
+expect_lines "$(grep -c 'p737 (' full)" 'p737 (declared rest) and [0-9,]* others$'
