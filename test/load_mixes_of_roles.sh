@@ -1,7 +1,8 @@
 #!/bin/sh
 # No mix of roles, places and operations may make a large ship slow to check. Each ship here has
 # 1,500 people and two days of sheets that are kept to the minute, so the workers change every
-# minute. It gets 6 seconds of processor time, which is over four times what the slowest needs.
+# minute. It gets 6 seconds of processor time, and the slowest needs nearly 4. That takes the
+# optimized build of `stet test --thorough --scripts`.
 set -e
 . "$(dirname "$0")/ships.sh"
 

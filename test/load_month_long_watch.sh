@@ -1,7 +1,7 @@
 #!/bin/sh
 # Staffing has to stay quick when it's worked out afresh for every minute of a month. This liner has
 # 1,500 people in 100 roles, whose sheets are kept to the minute, and a watch that never stops. It
-# needs about 3 seconds of processor time.
+# needs about 5 seconds of processor time.
 set -e
 . "$(dirname "$0")/ships.sh"
 

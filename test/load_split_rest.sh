@@ -1,6 +1,6 @@
 #!/bin/sh
 # Limits that look at how rest is split have to stay quick, however many periods a window has. Each
-# ship here is a year of 30 people. They need about 3 seconds of processor time in all.
+# ship here is a year of 30 people. They need about 4 seconds of processor time in all.
 set -e
 . "$(dirname "$0")/ships.sh"
 
