@@ -1,14 +1,82 @@
 # rest-check
 
-Compares seafarers' rest sheets with the ship's log. It puts both on one timeline of real minutes, lists the times when too few qualified people were recorded as working, and recalculates each person's rolling rest against the agency's limits.
+rest-check tells a crewing agency whether its seafarers really got the rest that their sheets show. It puts the rest sheets and the ship's log on one timeline of real minutes, so that a clock change neither adds rest nor takes it away. It lists the times when too few qualified people were recorded as working, corrects each person's rest for them, and checks every rolling window against the agency's limits.
+
+## Try it
+Build the program, and run it on the week of a small ship in [example/](example):
 
     stet build
     tmp/main example
 
-It exits with 0 if all is clear, 1 if the report has findings, 2 if the input can't be used, and 3 if output was lost.
+It prints this report:
 
-## Input
-The folder holds five CSV files, as [example/](example) does. All times are ship's time.
+    Period
+      2027-03-01 00:00 to 2027-03-08 00:00 (168h)
+      A shortfall that crosses either end may be missed. Overlap the periods that you check by 7d.
+
+    Timeline
+      2027-03-01 09:00     mooring            1h30m  covered
+      2027-03-03 02:00     clock put forward  1h     to 2027-03-03 03:00
+      2027-03-04 10:00     fire drill         1h     covered
+      2027-03-06 01:30(1)  mooring            2h30m  too few recorded as working
+      2027-03-06 02:00     clock put back     1h     to 2027-03-06 01:00
+
+    Contradictions
+      2027-03-06 01:30(1) to 2027-03-06 03:00 (2h30m): mooring
+        Needed as master: 1. Qualified and recorded as working: 0.
+        Must have worked: Ana Cruz (declared rest)
+      2027-03-06 01:30(1) to 2027-03-06 03:00 (2h30m): mooring
+        Needed as deckhand: 2. Qualified and recorded as working: 1.
+        At least 1 of this group must have worked: Dev Rao (declared rest), Eli Tan (declared rest)
+
+    Missing sheets
+      None.
+
+    Lowest rest in any window
+      Seafarer  Limit       Declared  Corrected      Result
+      Ana Cruz  10h in 24h  10h       7h30m          FALLS SHORT
+      Ana Cruz  77h in 7d   82h       79h30m         met
+      Bo Lind   10h in 24h  11h       11h            met
+      Bo Lind   77h in 7d   87h30m    87h30m         met
+      Cy Okoro  10h in 24h  13h       13h            met
+      Cy Okoro  77h in 7d   98h       98h            met
+      Dev Rao   10h in 24h  10h       7h30m to 10h   may fall short
+      Dev Rao   77h in 7d   82h       79h30m to 82h  met
+      Eli Tan   10h in 24h  11h       9h30m to 11h   may fall short
+      Eli Tan   77h in 7d   84h       81h30m to 84h  met
+
+    Shortfalls
+      Ana Cruz, against 10h in 24h
+        FALLS SHORT in the windows that start from 2027-03-05 01:31 to 2027-03-06 01:59(1)
+          Worst, from 2027-03-05 04:00: declared 10h, corrected 7h30m
+      Dev Rao, against 10h in 24h
+        May fall short in the windows that start from 2027-03-05 01:31 to 2027-03-06 01:59(1)
+          Worst, from 2027-03-05 04:00: declared 10h, corrected 7h30m to 10h
+      Eli Tan, against 10h in 24h
+        May fall short in the windows that start from 2027-03-05 03:31 to 2027-03-05 06:29
+          Worst, from 2027-03-05 04:00: declared 12h, corrected 9h30m to 12h
+        May fall short in the windows that start from 2027-03-05 18:31 to 2027-03-06 01:59(1)
+          Worst, from 2027-03-05 19:00: declared 12h, corrected 9h30m to 12h
+
+The mooring on 6 March needed more people than the sheets show at work. Ana is the only master, so she loses that rest. Either Dev or Eli could have been the second deckhand, so neither is named, and each gets a range. The clock was put back that night, so `01:30(1)` means the first time that it showed 01:30.
+
+## Reading the report
+Each person has one result for each limit.
+
+- **FALLS SHORT** means that in some window, even the top of the range is under the limit.
+- **May fall short** means that only the bottom of the range is under it.
+- **Sheets missing** means that every window is met, although some of the person's time aboard has no sheet. Such time may have been all rest or none, so it widens the range.
+- **Met** means that every window has at least the limit's rest, and no sheet is missing.
+- **Not aboard** means that the person has no window to check.
+
+The period runs from the whole crew's first sheet to its last. Work that the log shows outside it is listed as a contradiction, and can make a shortfall certain, but never adds a "may fall short".
+
+If someone has a role that no operation needs, the report ends by listing it, in case it's misspelled. **Check that list before you hand out copies.**
+
+Contradictions, missing sheets and shortfalls are the report's findings. The program exits with 0 if there are none, 1 if there are some, 2 if the input can't be used, and 3 if output was lost.
+
+## Checking your own ship
+Put these five CSV files in a folder, and run the program on it. All times are ship's time. [The finer points](#finer-points-of-the-input) and [the program's limits](#what-it-cant-do) are further down.
 
 | File | Columns | A row | It means |
 |-|-|-|-|
@@ -19,56 +87,18 @@ The folder holds five CSV files, as [example/](example) does. All times are ship
 | needs.csv | `operation,role,count` | `mooring,deckhand,2` | A mooring needs two deckhands throughout. |
 | limits.csv | `window,min_rest` | `7d,77h` | Any 7 × 24 real hours need 77 hours of rest. Two optional columns check [how rest is split](#how-rest-is-split). |
 
-Other columns are ignored, except in limits.csv. There, a value is refused if it's under any heading but `window`, `min_rest`, `max_periods`, `shortest` and `note`, or under a blank one, so that a misspelled heading can't drop a rule. Empty columns and `note` are ignored.
-
-Roles and events match whatever their case, spaces, invisible characters, and accents on Latin and Greek letters, and i, ı, I and İ are one letter. So `YAĞCI` is `Yağcı`, and `ΝΑΥΤΗΣ` is `Ναύτης`. But ø, ł and đ are letters of their own, so `Sjømann` isn't `Sjomann`. Any other misspelling makes another role, and can get a colleague accused. **Check "Roles that no operation needs", at the end of the full report, before you hand out copies.**
-
-People's names and headings match whatever their case, but their accents and the spaces inside them count, because Hùng and Hưng are two people. So a name in Turkish or Greek capitals may not match: `YILMAZ` isn't `Yılmaz`, and `ΝΙΚΟΣ` isn't `Νίκος`. Spell it as crew.csv does.
-
-A bare date in `joined` or `left` means the whole of that day, so its hours count as work unless they're declared as rest. It's refused if any minute of it is in an operation that needs one of that row's roles. Give the time as well, as in `2027-03-01 18:00`.
-
-When the clock is put back, it reaches some times twice. Write `01:30(1)` for the first and `01:30(2)` for the second. That includes the times at both ends, so a 25-hour day whose clock went back at midnight ends at `24:00(2)`. A date that's repeated at the date line has one row, for all 48 hours. An unmarked time that could mean either is refused, and so is one that the clock skipped.
-
-Two operations of one kind can't share a real minute, since that's usually one that was logged twice. One may start as another ends, and different kinds may overlap. If two really took place at once, give them different names, such as `port tender` and `starboard tender`, each with its rows in needs.csv.
-
-Two clock changes are the same one if they move the clock the same way, and their starts, as written, are under an hour apart, and so are their ends. The later row is refused, unless the clock was put further back in between, as when a date is repeated. Twenty minutes in each of three watches is accepted. A change that's logged again with its start or end out by an hour or more is taken for a second one, so check the timeline.
-
-Don't use `"` as a ditto mark. In CSV it opens a quoted cell, which takes in every row as far as the next quote. So in any file, a quoted cell of several lines is refused if only spaces lie between its opening quote and a comma or the end of that line. Other cells of several lines are read as one cell, so two stray quotes that begin and end some text, as in `"same` and `8"`, can still hide the rows between them.
-
-If nobody has a sheet for more than 90 days between the first sheet and the last, that's taken for a mistyped date, and refused.
-
-## The report
-It has the period that it covers, the timeline, the contradictions, any missing sheets, each person's lowest rest, and the shortfalls. These are parts of [the example's](test/example.out):
-
-    2027-03-06 01:30(1) to 2027-03-06 03:00 (2h30m): mooring
-      Needed as master: 1. Qualified and recorded as working: 0.
-      Must have worked: Ana Cruz (declared rest)
-    2027-03-06 01:30(1) to 2027-03-06 03:00 (2h30m): mooring
-      Needed as deckhand: 2. Qualified and recorded as working: 1.
-      At least 1 of this group must have worked: Dev Rao (declared rest), Eli Tan (declared rest)
-
-    Seafarer  Limit       Declared  Corrected      Result
-    Ana Cruz  10h in 24h  10h       7h30m          FALLS SHORT
-    Dev Rao   10h in 24h  10h       7h30m to 10h   may fall short
-
-Ana is the only master, so she loses that rest. Either Dev or Eli could have been the second deckhand, so neither is named, and each gets a range. **FALLS SHORT** means that even the top of the range is under the limit, and **may fall short** that only the bottom is.
-
-The period runs from the first sheet to the last, so check that it's the one that you meant: a last day that everyone left out isn't in it. If you check a month at a time, overlap the months by your longest window, as the report says, so that a shortfall across the two is found.
-
-Time aboard with no sheet may have been all rest or none, so it widens the range. **Sheets missing** means that every window is met even so. Work that the log shows outside the period is listed as a contradiction, and can make a shortfall certain, but never adds a "may fall short".
-
 ## A seafarer's own copy
+This command prints the report for one person to answer for:
+
     tmp/main example --seafarer "Dev Rao"
 
-This prints the report for one person to answer for. The name matches [as it does in the sheets](#input). A name that isn't in crew.csv is refused, and so is the option given twice.
+The name matches [as it does in the sheets](#spelling). A name that isn't in crew.csv is refused, and so is the option given twice.
 
 The period and the timeline are the ship's. The contradictions are those that list this seafarer, without the other names, and the missing sheets, lowest rest and shortfalls are theirs alone. The roles that no operation needs are left out. It exits with 1 if the copy has a contradiction, a missing sheet or a shortfall, and otherwise with 0, whatever was found about others.
 
 A group that the seafarer is in says how many others it has, so that its gap doesn't read as theirs:
 
     At least 1 of this group must have worked: Dev Rao (declared rest) and 1 other
-
-Events and roles are printed as they were written, so keep people's names out of them. A contradiction keeps its times, which may be when a colleague's rest began or ended. Bad input is refused whoever's row it is, and those messages may name anyone.
 
 ## How rest is split
 A limit counts all rest, however it's split, unless it has `max_periods` or `shortest`. Either column may be absent or blank. These are the usual limits:
@@ -98,10 +128,71 @@ If a limit has `max_periods`, each worst window is shown with all of its rest pe
         Worst, from 2027-03-01 00:00: declared 7h, corrected 7h
         Rest periods at best: 4h, 3h, 3h
 
-## What's proved
-The proofs cover the calculations. Reading the files and wording the report are [only tested](#whats-only-tested). The proofs say that an answer is right if there is one, and not that every run will finish.
+## Finer points of the input
+### Columns
+Other columns are ignored, except in limits.csv. There, a value is refused if it's under any heading but `window`, `min_rest`, `max_periods`, `shortest` and `note`, or under a blank one, so that a misspelled heading can't drop a rule. Empty columns and `note` are ignored.
 
-Apart from the gaps that the log shows, the sheets are believed. If someone worked during their declared rest, and the log didn't need them, nothing here finds it.
+### Spelling
+Roles and events match whatever their case, spaces, invisible characters, and accents on Latin and Greek letters, and i, ı, I and İ are one letter. So `YAĞCI` is `Yağcı`, and `ΝΑΥΤΗΣ` is `Ναύτης`.
+
+People's names and headings match whatever their case, but their accents and the spaces inside them count, because Hùng and Hưng are two people.
+
+### Joining and leaving
+A bare date in `joined` or `left` means the whole of that day, so its hours count as work unless they're declared as rest. It's refused if any minute of it is in an operation that needs one of that row's roles. Give the time as well, as in `2027-03-01 18:00`.
+
+### Clock changes
+When the clock is put back, it reaches some times twice. Write `01:30(1)` for the first and `01:30(2)` for the second. That includes the times at both ends, so a 25-hour day whose clock went back at midnight ends at `24:00(2)`. A date that's repeated at the date line has one row, for all 48 hours. An unmarked time that could mean either is refused, and so is one that the clock skipped.
+
+Two clock changes are the same one if they move the clock the same way, and their starts, as written, are under an hour apart, and so are their ends. The later row is refused, unless the clock was put further back in between, as when a date is repeated. Twenty minutes in each of three watches is accepted.
+
+### Operations
+Two operations of one kind can't share a real minute, since that's usually one that was logged twice. One may start as another ends, and different kinds may overlap. If two really took place at once, give them different names, such as `port tender` and `starboard tender`, each with its rows in needs.csv.
+
+### Quotes
+Don't use `"` as a ditto mark. In CSV it opens a quoted cell, which takes in every row as far as the next quote. So in any file, a quoted cell of several lines is refused if only spaces lie between its opening quote and a comma or the end of that line.
+
+## What it can't do
+### It can miss a shortfall
+- Apart from the gaps that the log shows, the sheets are believed. If someone worked during their declared rest, and the log didn't need them, nothing here finds it.
+- A shortfall that crosses either end of the period may be missed. If you check a month at a time, overlap the months by your longest window, as the report says. Check that the period is the one that you meant, since a last day that everyone left out isn't in it.
+- A folder holds one ship, and each person needs a name of their own. Two ships' crews would cover for each other, and two people with one name are taken for one if their tours don't overlap.
+- A sheet's hours outside a tour are ignored, so a wrong `left` can hide a shortfall.
+- A clock change with a mistyped year or month may show only in the timeline. So may one that's logged again with its start or end out by an hour or more, since it's taken for a second change.
+- A misspelled role in needs.csv shows as an unfilled place in the full report, and in nobody's copy.
+- A quoted cell may have several lines. So two stray quotes that begin and end some text, as in `"same` and `8"`, can hide the rows between them, in any file.
+
+### It can accuse the wrong person
+- A role in crew.csv that's misspelled in any way but [those above](#spelling) is another role, so a colleague can be named for work that its holder did. The only sign is under "Roles that no operation needs", which a copy leaves out.
+- ø, ł and đ are letters of their own, so `Sjømann` isn't `Sjomann`.
+
+### A copy can show something of others
+- Events and roles are printed as they were written, so keep people's names out of them.
+- A contradiction keeps its times, which may be when a colleague's rest began or ended.
+- Bad input is refused whoever's row it is, and those messages may name anyone.
+
+### It refuses some input that may be right
+- If nobody has a sheet for more than 90 days between the first sheet and the last, that's taken for a mistyped date.
+- A window of more than ten years is taken for a typing mistake.
+- A name in Turkish or Greek capitals may not match: `YILMAZ` isn't `Yılmaz`, and `ΝΙΚΟΣ` isn't `Νίκος`. Spell it as crew.csv does.
+
+### Large ships take time
+These are measurements of `stet build`'s program, on one core of a shared server. Unless a row says otherwise, its limits are 10h in 24h and 77h in 7d.
+
+| Ship | Seconds | Memory |
+|-|-|-|
+| A year of 30 people, with two drills a day | 0.9 | 50 MB |
+| A year of 30 people, with [the three usual limits](#how-rest-is-split) | 2.6 | 41 MB |
+| A year of 1,500 people, with the three usual limits | 115 | 264 MB |
+| Ten years of 30 people, with hardly any sheets | 7 | 164 MB |
+| A week of 30 people, with one limit of ten years that has `max_periods` | 4 | 98 MB |
+| A month of 1,500 people in 100 roles, with a watch of 100 that never stops | 6 | 22 MB |
+| The same month with a watch of 700, which is nearly everyone who's working | 28 | 78 MB |
+| That watch of 700, where each person also holds the next rank | 70 | 126 MB |
+
+Days aboard with no sheet take as long as those with one, and memory grows with the length of the period. A limit on how rest is split goes through every minute of its window, even past the sheets.
+
+## What's proved
+The proofs cover the calculations. Reading the files and wording the report are [only tested](#whats-only-tested). The proofs say that an answer is right if there is one, and not that every run will finish. They take the input as it's given, so [the limits above](#what-it-cant-do) still apply.
 
 - **The clock.** A change leaves earlier times alone, and the clock runs on from its new time. Each real minute is counted once, in the day that the clock showed. A time is taken as the one real minute that it could mean, and is refused only if there's none or several. A mark such as (2) counts the times that the clock got there, both in the input and in the report.
 - **Joining and leaving.** At whichever hour of a bare date someone really came or went, their tour is right about whether they were aboard at each minute when one of its roles was needed. A date on which none of them was needed is taken as the whole day. Finding a date's first and last minutes is only tested.
@@ -119,6 +210,8 @@ Apart from the gaps that the log shows, the sheets are believed. If someone work
 - **A seafarer's copy.** Their figures, shortfalls and missing sheets are the same as in the full report, and so are the period and the timeline. It has just the contradictions that list them, in order, with the same times and counts. It lists nobody else, and has nobody else's figures, though an event or a role is kept as it was written, even if it has a name in it. The copy is clear exactly if its owner has no contradiction, missing sheet or shortfall.
 
 ## What's only tested
+These jobs have tests, but no proof:
+
 - Reading the files and their dates, matching names and roles, counting each row of the log once, refusing bad rows and long times with no sheets, and turning a tour, an operation or a sheet's periods into real minutes. Beyond the rule on joining and leaving, it's proved only that a person's tours don't overlap, and that their rest is within their sheets.
 - Which roles a gap lists, and its counts, such as "at least 2 of this group". These are compared with trying every roster.
 - Which operations the timeline marks as "covered", and which as "too few recorded as working".
@@ -128,6 +221,16 @@ Apart from the gaps that the log shows, the sheets are believed. If someone work
 
 Generated voyages are written as files, and their findings are compared with a slow model that works in real minutes. The report is then compared with the findings. The voyages have four people and last two or ten days, with clock changes, date-line crossings, crew changes, promotions, breaks ashore, lost sheets, weekly limits, limits on how rest is split, and operations outside the period. Voyages are also compared with and without their work outside the period, and with their roles and events typed in many ways. Badly formed rows, ditto marks, bare dates, blank roles, the headings of limits.csv, repeated clock changes, operations that overlap and mistyped years are tried in many combinations. Other bad rows and the exit codes are tested by examples.
 
-A year of 30 people takes under a second. A month of 1,500 people in 100 roles, with a watch that never stops, takes about three, or up to twenty if the watch needs nearly everyone who's working. Days aboard with no sheet take as long as those with one, and memory goes by the length of the period, at about 17 MB a year.
+## Finding your way in the code
+Start at `Audit.of` in src/audit.stet, which takes these steps in order.
 
-With the three usual limits above, a year of 30 people takes about two seconds, and 30 MB a year. Such a limit goes through every minute of its window, even past the sheets, so one of ten years takes a tenth of a second a person.
+1. limits.stet, logbook.stet, crew.stet and sheets.stet read the files, and clock.stet turns ship's time into real minutes.
+2. contradictions.stet walks along the timeline, and asks gaps.stet and roster.stet who must have worked at each moment.
+3. review.stet collects each person's shortfalls. It has evidence.stet pick out what the log says of them, windows.stet choose their windows, and counting.stet count their rest.
+
+Then own_copy.stet may cut the audit down to one person, and report.stet words it.
+
+Claims stand beside the code that they're about, and the lemmas that prove them are in src/proofs/. A module's tests are beside it, and those of the whole command are in src/end_to_end/, by topic. The scripts in test/ run the built program on the example and on large ships. These commands check everything:
+
+    stet prove --thorough
+    stet test --thorough --scripts
