@@ -19,35 +19,33 @@
 16. A value in my limits is applied or refused, unless it's a note. README.md gives the limit for stray quotes.
 
 ## Other rules
-- The period under review runs from the first sheet to the last, over the whole crew. Time aboard in it with no sheet is listed as missing, and is a finding.
-- Every report begins with the period, and a warning to overlap periods by the longest window. That isn't a finding.
+### Staffing
 - People may hand over at any minute of an operation, so nobody is named whom a handover would clear.
 - An operation that even the whole crew couldn't staff is taken to have been staffed as fully as it could be. Whoever that needs loses the rest, and the places left over are reported as unfilled.
-- Someone who's aboard with no sheet isn't recorded as working, but could have covered. They can be named or be in a group. Someone who isn't aboard can't.
-- Declared rest is only put in doubt if that person's work would have let more places be filled. The range doesn't allow for work that the log didn't need.
-- An operation outside the period is still checked, against people who have no sheet for it, and a contradiction there is a finding.
-- Two operations of one kind that share a real minute are refused at the later row, even if the earlier one was refused too.
-- Operations of different kinds that overlap are staffed together, and a gap lists each one that needed its roles.
+- Someone who's aboard with no sheet, even outside the period, isn't recorded as working, but could have covered. They can be named or be in a group. Someone who isn't aboard can't.
 - Roles share a gap if one person is qualified for both. "At least 2 of this group" doesn't mean that any two would do.
-- A person's stretches are all of their time aboard in the period, with or without a sheet. Windows start at every minute and stay inside a stretch. These are always reviewed.
-- A break ashore that's shorter than the window is part of the stretch. It may have been all rest or none. A longer break ends the stretch.
-- A stretch that's shorter than the window gets one window, whose remainder is unknown. So a few days of sheets usually "may fall short" of a weekly limit.
-- Work that the log proves outside the period, up to one window's length from it, is work in every window that counts. It also lengthens the stretches, or makes new ones, by the same rules. The further windows that this brings in count only if they FALL SHORT. Otherwise they affect neither the lowest totals nor the shortfalls.
-- Work that's further from the period than that doesn't end a rest either, so it can't make one too short to count.
-- A limit's `max_periods` and `shortest` change how a window's rest is counted, as README.md gives it. The declared, bottom and top figures then take the place of the totals in every other rule. "With no sheet for" is still the window's plain time with no sheet.
-- Limits that agree in all four values are one, however the lengths are written. A blank isn't the same as any value, so `shortest` of `1m` makes a limit of its own.
-- `max_periods` is read as a count in needs.csv is, so `+2` and `02` mean 2. A number that doesn't fit in 64 bits is refused.
-- Exactly the limit is enough. A limit is only called met for a person who has no sheet missing. Otherwise, if every window is met anyway, the result is "sheets missing".
-- The part of a sheet's day that's outside a tour is ignored, and a row that's wholly outside is refused.
-- If the clock is put back over midnight, each minute goes by the row for the date that the clock showed. The two dates then overlap, so tours that meet on that night need times and not bare dates. A bare date is also refused for an operation in the other date's minutes that lie between its own first and last.
+
+### Windows
+- A person's stretches are their time aboard in the period, with or without a sheet. A break ashore that's shorter than the window is part of a stretch, and may have been all rest or none. A longer break ends the stretch.
+- Windows start at every minute and stay inside a stretch. A stretch that's shorter than the window gets one window, whose remainder is unknown, so a few days of sheets usually "may fall short" of a weekly limit.
+- Work that the log proves up to one window's length outside the period lengthens the stretches, or makes new ones, by the same rules. The further windows that this brings in count only if they FALL SHORT, and otherwise affect neither the lowest figures nor the shortfalls. Work that's further out doesn't even end a rest.
+- "With no sheet for" is the window's plain time with no sheet, however the limit counts rest.
+
+### Reading the input
+- Files are UTF-8, with commas, and can't be links that lead out of the folder. Blank rows are ignored, and limits.csv may have several `note` columns.
+- Limits that agree in all four values are one, however they're written. A blank isn't the same as any value, so `shortest` of `1m` makes a limit of its own.
+- In `max_periods` and in needs.csv's counts, `+2` and `02` mean 2. A `max_periods` that doesn't fit in 64 bits is refused.
 - In a role or an event, control characters count as invisible, and one with nothing visible is blank. Punctuation counts. A role is printed as needs.csv first spells it, or crew.csv if no operation needs it.
-- Blank rows are ignored, and limits.csv may have several `note` columns. Files are UTF-8, with commas, and can't be links that lead out of the folder.
-- These are refused: a blank rest cell, periods or tours that overlap, a second row for a person's date, a repeated clock change, a repeated row in the needs, an event with no needs, a name that isn't in the crew list, and a sheets or limits file with no rows.
-- The same clock change may come twice only if one change in between put the clock further back than the earlier of the two did. Rows that were refused don't count as either.
-- These are refused as typos: a window of more than ten years, and sheets where nobody has one for more than 90 × 24 real hours running inside the period, even if nobody was aboard. Each such time is listed with its start and end.
+- If the clock is put back over midnight, each minute goes by the row for the date that the clock showed. The two dates then overlap, so tours that meet on that night need times. A bare date runs from its first minute to its last, and is refused even for an operation in the other date's minutes between them.
+
+### Refusals
+- These are refused too: a blank rest cell, periods or tours that overlap, a second row for a person's date, a sheet that's wholly outside the person's tours, a name that isn't in the crew list, a repeated row in the needs, an event with no needs, and a sheets or limits file with no rows.
 - Refused input gets no report. The mistaken rows of the first file that has any are listed together, though the log's operations aren't checked until its clock changes and its commas and quotes are right.
+- Of two operations of one kind that share a minute, the later row is refused, even if the earlier one was refused too.
+- The same clock change may come twice only if a single change in between put the clock further back than the earlier of the two did. Rows that were refused don't count as either.
+- The 90 days without a sheet are 90 × 24 real hours, and count even if nobody was aboard. Each longer time is listed with its start and end.
 - A ditto mark is refused at its own line, and the next line is read as a new row. A tab after the quote isn't taken for a space.
-- A crew role that no operation needs is listed at the end, in case it's misspelled. That isn't a finding.
-- A seafarer's copy has the contradictions that name them or have them in a group. Their counts stay the whole ship's, and two that differ only in other people stay two.
-- In a copy, the line of a group that the seafarer is in ends with how many others it has, as in "and 2 others". "Must have worked" doesn't, and a line that doesn't list the seafarer is left out.
-- A copy spells the name as the person's first row in crew.csv does. Bad input is refused before the name is looked up, and its messages are for the office, so they may name anyone.
+
+### A seafarer's copy
+- A contradiction's counts stay the whole ship's, and two that differ only in other people stay two. "Must have worked" doesn't say how many others it had, and a line that doesn't list the seafarer is left out.
+- The name is spelled as in the person's first row of crew.csv. It isn't looked up until the input has been accepted.

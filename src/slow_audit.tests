@@ -1,5 +1,5 @@
-// What SPEC.md and NOTES.md say of a voyage, worked out a minute at a time. It never looks at the
-// ship's clock, and calls none of the program's code.
+// What SPEC.md, README.md and NOTES.md say of a voyage, worked out a minute at a time. It never
+// looks at the ship's clock, and calls none of the program's code.
 import ./brute_force { most_places, only }
 import ./review { Lowest, Shortfall }
 import ./rolling { Totals, Verdict }
