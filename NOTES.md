@@ -42,7 +42,7 @@
 - These are refused too: a blank rest cell, periods or tours that overlap, a second row for a person's date, a sheet that's wholly outside the person's tours, a name that isn't in the crew list, a repeated row in the needs, an event with no needs, and a sheets or limits file with no rows.
 - Refused input gets no report. The mistaken rows of the first file that has any are listed together, though the log's operations aren't checked until its clock changes and its commas and quotes are right.
 - Of two operations of one kind that share a minute, the later row is refused, even if the earlier one was refused too.
-- The same clock change may come twice only if a single change in between put the clock further back than the earlier of the two did. Rows that were refused don't count as either.
+- The same clock change may come twice only if some change in between, by itself, put the clock further back than the earlier of the two did. Rows that were refused don't count as either.
 - The 90 days without a sheet are 90 × 24 real hours, and count even if nobody was aboard. Each longer time is listed with its start and end.
 - A ditto mark is refused at its own line, and the next line is read as a new row. A tab after the quote isn't taken for a space.
 
