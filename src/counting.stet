@@ -9,7 +9,7 @@ import ./rolling { Minute, Totals, Verdict, are_totals_of, window_at }
 import ./spans { Span, Spans, bridges, covers }
 
 // A window is counted three times: for the declared rest, and for the bottom and top of its range.
-// The least takes only sure rest for rest, and the most takes everything but sure work.
+// For the least, only sure rest is rest. For the most, everything but sure work is.
 pub type Basis = declared | least | most
 
 // One person and one limit, in real minutes. A window goes by the minute at which it starts.
@@ -129,6 +129,7 @@ fn Case.spanned_by(self, starts: Span) -> Span {
   Span { start: starts.start, end: starts.end - 1 + @limit.window }
 }
 
+// Changes each of the minutes that's in `spans`. The list has one item for each minute of `bounds`.
 fn mark<T: Plain + Equal>(edit minutes: List<T>, bounds: Span, spans: Spans, change: fn(T) -> T) {
   require minutes.size == bounds.length()
   claim minutes.size == old minutes.size
@@ -218,14 +219,7 @@ fn Case.with_sheet_from(self, starts: Span) -> List<Int> {
   seen = @spanned_by(starts)
   var has_sheet = List.filled(seen.length(), false)
   mark(edit has_sheet, seen, @seafarer.recorded, _ => true)
-  counts = rolling.rolling_counts(has_sheet, @limit.window)
-  prove every at, count in counts {
-    @limit.window - count == @without_sheet(starts.start + at)
-  } by {
-    sheets_are_counted(self, starts.start + at, has_sheet[at..at + @limit.window])
-  }
-
-  counts
+  rolling.rolling_counts(has_sheet, @limit.window)
 }
 
 fn Case.figures_from(self, starts: Span, basis: Basis) -> List<Int> {

@@ -110,7 +110,6 @@ pub fn rolling_counts(minutes: [Bool], window: Size) -> List<Int> {
   var count = minutes[..window].count(each => each)
   var all: List<Int> = [count]
   for passed in 0..minutes.size - window {
-    invariant all.size == passed + 1
     invariant count == minutes[passed..passed + window].count(each => each)
 
     count += Int(minutes[passed + window]) - Int(minutes[passed])

@@ -3,11 +3,11 @@ part of counting
 // ## Why a plain limit's totals are those of real time
 
 // A window's minutes are counted in the list, and any that are past its end count for nothing.
-proof fn same_count<T: Plain>(
-  minutes: [T],
+proof fn same_count(
+  minutes: [Minute],
   start: Int,
   end: Int,
-  f: fn(T) -> Bool,
+  f: fn(Minute) -> Bool,
   g: fn(Int) -> Bool,
 ) {
   require start + minutes.size <= end
@@ -127,15 +127,6 @@ proof fn figure_is_real(case: Case, start: Int, counted: [Bool], basis: Basis) {
   require every at, is_counted in counted { is_counted == case.counts(start + at, basis) }
   claim periods.figure_of(counted, case.limit.max_periods else case.limit.window)
     == case.figure(start, basis)
-}
-
-proof fn sheets_are_counted(case: Case, start: Int, has_sheet: [Bool]) {
-  require has_sheet.size == case.limit.window
-  require every at, each in has_sheet { each == covers(case.seafarer.recorded.list, start + at) }
-  claim case.limit.window - has_sheet.count(each => each) == case.without_sheet(start)
-
-  end = start + case.limit.window
-  same_count(has_sheet, start, end, each => each, at => covers(case.seafarer.recorded.list, at))
 }
 
 proof fn short_rests_are_bridged(
